@@ -1,0 +1,119 @@
+// A box of cubic cells, and a value for each of them.
+import parallel
+
+pub type Axis = x | y | z
+
+// A cell's position, which may be off the grid. z points up.
+pub data Cell { x: Int, y: Int, z: Int }
+
+pub fn Cell.along(self, axis: Axis) -> Int {
+  match axis {
+    :x => @x
+    :y => @y
+    :z => @z
+  }
+}
+
+pub fn Cell.moved_to(self, axis: Axis, position: Int) -> Cell {
+  match axis {
+    :x => Cell { ..self, x: position }
+    :y => Cell { ..self, y: position }
+    :z => Cell { ..self, z: position }
+  }
+}
+
+// Whether two cells share a face.
+pub spec fn touches(a: Cell, b: Cell) -> Bool {
+  (a.x - b.x).abs() + (a.y - b.y).abs() + (a.z - b.z).abs() == 1
+}
+
+pub fn Cell.neighbors(self) -> [Cell; 6] {
+  claim every other: Cell { result.has(other) == touches(self, other) }
+
+  [
+    Cell { ..self, x: @x - 1 },
+    Cell { ..self, x: @x + 1 },
+    Cell { ..self, y: @y - 1 },
+    Cell { ..self, y: @y + 1 },
+    Cell { ..self, z: @z - 1 },
+    Cell { ..self, z: @z + 1 },
+  ]
+}
+
+// Squared distances and counts of cells are stored in 32 bits, which sets both of these limits.
+pub const max_side = 16_384
+pub const max_cells = 4_000_000_000
+
+pub type Side = Int where 1 <= it <= max_side
+
+pub data Grid { width: Side, depth: Side, height: Side }
+
+pub fn Grid.cell_count(self) -> Size { @width * @depth * @height }
+
+pub fn Grid.side(self, axis: Axis) -> Side {
+  match axis {
+    :x => @width
+    :y => @depth
+    :z => @height
+  }
+}
+
+pub fn Grid.has(self, cell: Cell) -> Bool {
+  0 <= cell.x < @width and 0 <= cell.y < @depth and 0 <= cell.z < @height
+}
+
+fn Grid.index_of(self, cell: Cell) -> Size {
+  require @has(cell)
+  claim result < @cell_count() and @cell_at(result) == cell
+
+  (cell.z * @depth + cell.y) * @width + cell.x
+}
+
+// Numbers the cells from 0 to `cell_count`, a layer at a time from the bottom.
+pub fn Grid.cell_at(self, index: Size) -> Cell {
+  claim if index < @cell_count() { @has(result) }
+
+  row = index / @width
+  Cell { x: index % @width, y: row % @depth, z: row / @depth }
+}
+
+pub type Volume<T: Plain> { pub readonly grid: Grid, items: List<T> }
+  claim @items.size == @grid.cell_count()
+
+pub fn Volume.filled<T: Plain>(grid: Grid, value: T) -> Volume<T> {
+  claim result.grid == grid
+  claim every cell: Cell {
+    if grid.has(cell) { identical(result.at(cell), value) }
+  }
+
+  Volume { grid, items: List.filled(grid.cell_count(), value) }
+}
+
+// Works out the cells' values on all cores.
+pub fn Volume.filled_by<T: Plain>(grid: Grid, value_of: pure fn(Cell) -> T) -> Volume<T> {
+  claim result.grid == grid
+  claim every cell: Cell {
+    if grid.has(cell) { identical(result.at(cell), value_of(cell)) }
+  }
+
+  items = parallel.filled_by(grid.cell_count(), index => value_of(grid.cell_at(index)))
+  Volume { grid, items }
+}
+
+pub fn Volume.at(self, cell: Cell) -> T {
+  require @grid.has(cell)
+
+  @items[@grid.index_of(cell)]
+}
+
+pub fn Volume.set(edit self, cell: Cell, value: T) {
+  require @grid.has(cell)
+  claim @grid == old @grid and identical(@at(cell), value)
+  claim every other: Cell {
+    if @grid.has(other) and other != cell { identical(@at(other), (old self).at(other)) }
+  }
+
+  @items[@grid.index_of(cell)] = value
+}
+
+pub fn Volume.count(self, is_counted: fn(T) -> Bool) -> Size { @items.count(is_counted) }
