@@ -24,3 +24,19 @@ pub fn all_cells(grid: Grid) -> List<Cell> {
 
   cells
 }
+
+pub fn steps_apart(a: Cell, b: Cell) -> Int {
+  (a.x - b.x).abs() + (a.y - b.y).abs() + (a.z - b.z).abs()
+}
+
+// The cells among `allowed` that are joined to one of the `starts`, face to face.
+pub fn joined_to(starts: [Cell], allowed: [Cell]) -> List<Cell> {
+  var joined = allowed.filter(cell => starts.has(cell)), done = 0
+  while done < joined.size {
+    from = joined[done]
+    joined += allowed.filter(cell => steps_apart(cell, from) == 1 and not joined.has(cell))
+    done += 1
+  }
+
+  joined
+}
