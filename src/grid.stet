@@ -62,6 +62,51 @@ pub fn Grid.has(self, cell: Cell) -> Bool {
   0 <= cell.x < @width and 0 <= cell.y < @depth and 0 <= cell.z < @height
 }
 
+// The cells that are at one position along an axis.
+pub fn Grid.layer(self, axis: Axis, position: Int) -> List<Cell> {
+  require 0 <= position < @side(axis)
+  claim every cell: Cell {
+    result.has(cell) == (@has(cell) and cell.along(axis) == position)
+  }
+
+  flat = match axis {
+    :x => Grid { ..self, width: 1 }
+    :y => Grid { ..self, depth: 1 }
+    :z => Grid { ..self, height: 1 }
+  }
+
+  cells = List.filled_by(flat.cell_count(), index => flat.cell_at(index).moved_to(axis, position))
+  prove every cell: Cell {
+    if @has(cell) and cell.along(axis) == position {
+      cells[flat.index_of(cell.moved_to(axis, 0))] == cell
+    }
+  }
+
+  cells
+}
+
+pub spec fn Grid.is_on_border(self, cell: Cell) -> Bool {
+  @has(cell)
+    and (cell.x == 0
+      or cell.y == 0
+      or cell.z == 0
+      or cell.x == @width - 1
+      or cell.y == @depth - 1
+      or cell.z == @height - 1)
+}
+
+// The cells on the six faces. Those on an edge are listed more than once.
+pub fn Grid.border(self) -> List<Cell> {
+  claim every cell: Cell { result.has(cell) == @is_on_border(cell) }
+
+  @layer(:x, 0)
+    + @layer(:x, @width - 1)
+    + @layer(:y, 0)
+    + @layer(:y, @depth - 1)
+    + @layer(:z, 0)
+    + @layer(:z, @height - 1)
+}
+
 fn Grid.index_of(self, cell: Cell) -> Size {
   require @has(cell)
   claim result < @cell_count() and @cell_at(result) == cell
