@@ -1,0 +1,103 @@
+// Finds the largest ball that can cross the grid, and the way that it goes.
+import ./clearance { BallSize }
+import ./flood { Ball, Steps, Trail, is_reached }
+import ./grid { Axis, Cell, Volume, touches }
+
+// `doorway` is the position in `cells` of the place that stops any larger ball.
+pub data Route { ball: BallSize, cells: List<Cell>, doorway: Size }
+
+pub fn Route.doorway_cell(self) -> Cell { @cells[@doorway] }
+
+// Whether a ball can roll along `path`, a cell at a time, from the first layer to the last.
+pub spec fn is_crossing(room: Volume<BallSize>, axis: Axis, size: Int, path: [Cell]) -> Bool {
+  path.size > 0
+    and path[0].along(axis) == 0
+    and path[path.size - 1].along(axis) == room.grid.side(axis) - 1
+    and (every i in 0..path.size { room.grid.has(path[i]) and room.at(path[i]) >= size })
+    and (every i in 1..path.size { touches(path[i - 1], path[i]) })
+}
+
+pub spec fn can_cross(room: Volume<BallSize>, axis: Axis, size: Int) -> Bool {
+  any trail: Trail { is_crossing(room, axis, size, trail.cells) }
+}
+
+// Whether `found` is a route that no other is wider than, or is none because there's no route.
+pub spec fn is_widest(room: Volume<BallSize>, axis: Axis, found: Route?) -> Bool {
+  match found {
+    some(route) => route.ball >= 1
+      and is_crossing(room, axis, route.ball, route.cells)
+      and not can_cross(room, axis, route.ball + 1)
+      and route.doorway < route.cells.size
+      and room.at(route.cells[route.doorway]) == route.ball
+    none => not can_cross(room, axis, 1)
+  }
+}
+
+pub fn widest(room: Volume<BallSize>, axis: Axis) -> Route? {
+  claim is_widest(room, axis, result)
+
+  size = largest_size(room, axis)
+  if size == 0 { return none }
+  cells = cross(room, axis, size) else panic("a ball of this size has just crossed")
+  Route { ball: size, doorway: find_doorway(room, axis, size, cells), cells }
+}
+
+// A binary search. It returns 0 if nothing can cross.
+fn largest_size(room: Volume<BallSize>, axis: Axis) -> BallSize {
+  claim result == 0 or can_cross(room, axis, result)
+  claim not can_cross(room, axis, result + 1)
+
+  var crosses = 0, sticks = Int(BallSize.max_value()) + 1
+  while sticks - crosses > 1 {
+    invariant 0 <= crosses < sticks <= BallSize.max_value() + 1
+    invariant (crosses == 0 or can_cross(room, axis, crosses)) and not can_cross(room, axis, sticks)
+
+    size = (crosses + sticks) / 2
+    if cross(room, axis, size) is none { sticks = size } else { crosses = size }
+  }
+
+  BallSize(crosses)
+}
+
+// Returns a shortest crossing for a ball of this size, if there's any.
+fn cross(room: Volume<BallSize>, axis: Axis, size: Int) -> List<Cell>? {
+  claim (result is not none) == can_cross(room, axis, size)
+  claim if result is some(path) { is_crossing(room, axis, size, path) }
+
+  entries = room.grid.layer(axis, 0)
+  ball = Ball { size, room, sources: entries }
+  steps = ball.flood()
+  exits = room.grid.layer(axis, room.grid.side(axis) - 1).filter(cell => is_reached(steps, cell))
+  prove every trail: Trail {
+    if is_crossing(room, axis, size, trail.cells) { exits.has(trail.cells[trail.cells.size - 1]) }
+  } by {
+    prove ball.can_follow(trail.cells, trail.cells[trail.cells.size - 1])
+  }
+
+  exit = try exits.min_by(cell => steps.at(cell))
+  path = ball.path_to(steps, exit)
+  proof shows_a_crossing(room, axis, size, Trail { cells: path })
+  path
+}
+
+proof fn shows_a_crossing(room: Volume<BallSize>, axis: Axis, size: Int, trail: Trail) {
+  require is_crossing(room, axis, size, trail.cells)
+  claim can_cross(room, axis, size)
+}
+
+// A route may graze a wall in a wide place too. The doorway is where it finally leaves the cells
+// that a larger ball can get to.
+fn find_doorway(room: Volume<BallSize>, axis: Axis, size: BallSize, path: [Cell]) -> Size {
+  proved require is_crossing(room, axis, size, path) and not can_cross(room, axis, size + 1)
+  claim result < path.size and room.at(path[result]) == size
+
+  entries = room.grid.layer(axis, 0)
+  larger = Ball { size: Int(size) + 1, room, sources: entries }
+  steps = larger.flood()
+  prove every trail: Trail { not larger.can_follow(trail.cells, path[path.size - 1]) } by {
+    prove not is_crossing(room, axis, size + 1, trail.cells)
+  }
+
+  last_shared = path.find_last_where(cell => is_reached(steps, cell)) else return 0
+  last_shared + 1
+}

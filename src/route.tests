@@ -1,0 +1,50 @@
+import random
+import ./grid { Grid }
+import ./helpers { Noise, all_cells, joined_to, steps_apart }
+
+// Tries every size in turn, from the largest down.
+fn slow_widest(room: Volume<BallSize>, axis: Axis) -> Int? {
+  cells = all_cells(room.grid)
+  entries = cells.filter(cell => cell.along(axis) == 0)
+  for size in reverse 1..10 {
+    reached = joined_to(entries, cells.filter(cell => room.at(cell) >= size))
+    if reached.any(cell => cell.along(axis) == room.grid.side(axis) - 1) { return size }
+  }
+
+  none
+}
+
+test "the route is connected, and as wide as a slow search finds" (noise: Noise, axis: Axis) {
+  solid = noise.solid()
+  var room = Volume.filled(solid.grid, u32(0)), rng = random.new(noise.seed)
+  for cell in all_cells(solid.grid) {
+    if not solid.at(cell) { room.set(cell, u32(1 + rng.below(9))) }
+  }
+
+  found = widest(room, axis)
+  expect found.map(route => Int(route.ball)) == slow_widest(room, axis)
+  route = found else return
+  expect route.cells[0].along(axis) == 0
+  expect route.cells[route.cells.size - 1].along(axis) == room.grid.side(axis) - 1
+  expect route.cells.map(cell => room.at(cell)).min() == route.ball
+  for i in 1..route.cells.size { expect steps_apart(route.cells[i - 1], route.cells[i]) == 1 }
+}
+
+// A flat map, in which each digit is the room at a cell.
+fn floor_plan(rows: [Str]) -> Volume<BallSize> {
+  grid = Grid { width: rows[0].size, depth: rows.size, height: 1 }
+  Volume.filled_by(grid, cell => u32(rows[cell.y][cell.x] - '0'))
+}
+
+test "a long wide way beats a short narrow one" {
+  route = widest(floor_plan(["9929", "0909", "0959"]), :x) else panic("there's a route")
+  expect route.ball == 5 and route.doorway_cell() == Cell { x: 2, y: 2, z: 0 }
+}
+
+test "a wall that the route only grazes isn't the doorway" {
+  route = widest(floor_plan(["939939", "999000"]), :x) else panic("there's a route")
+  expect route.cells.has(Cell { x: 1, y: 0, z: 0 })
+  expect route.doorway_cell() == Cell { x: 4, y: 0, z: 0 }
+}
+
+test "nothing slips between two corners" { expect widest(floor_plan(["90", "09"]), :x) is none }
