@@ -1,0 +1,42 @@
+// Gathers cells into groups that are joined face to face, such as pockets of air or solid pieces.
+import vectors { Vec3, vec3 }
+import ./grid { Cell, Volume }
+
+// `middle` is the mean of its cells' positions, and `label` marks them in `Groups.labels`.
+pub data Group { label: u32, cell_count: Size, middle: Vec3<F64> }
+
+// A cell that's in no group has the label 0. Of groups of one size, the lowest comes first.
+pub data Groups { labels: Volume<u32>, largest_first: List<Group> }
+
+pub fn find(is_member: Volume<Bool>) -> Groups {
+  grid = is_member.grid
+  var labels = Volume.filled(grid, u32(0)), groups = List<Group>()
+  for index in 0..grid.cell_count() {
+    cell = grid.cell_at(index)
+    if is_member.at(cell) and labels.at(cell) == 0 {
+      groups.push(gather(is_member, cell, u32(groups.size + 1), edit labels))
+    }
+  }
+
+  groups.sort_by_int(group => -group.cell_count)
+  Groups { labels, largest_first: groups }
+}
+
+// Gives the label to `start` and to all that's joined to it.
+fn gather(is_member: Volume<Bool>, start: Cell, label: u32, edit labels: Volume<u32>) -> Group {
+  var waiting = Deque<Cell>(), cell_count: Size = 0, total = Vec3.zero<F64>()
+  labels.set(start, label)
+  waiting.push_back(start)
+  while waiting.pop_front() is some(cell) {
+    cell_count += 1
+    total += vec3(F64(cell.x), F64(cell.y), F64(cell.z))
+    for next in cell.neighbors() {
+      if is_member.grid.has(next) and is_member.at(next) and labels.at(next) == 0 {
+        labels.set(next, label)
+        waiting.push_back(next)
+      }
+    }
+  }
+
+  Group { label, cell_count, middle: total / F64(cell_count) }
+}

@@ -1,0 +1,22 @@
+import ./grid { Grid }
+import ./helpers { Noise, all_cells, joined_to }
+
+test "each group is all that's joined to one cell, and no member is left out" (noise: Noise) {
+  solid = noise.solid()
+  cells = all_cells(solid.grid)
+  members = cells.filter(cell => solid.at(cell))
+  found = find(solid)
+  for group in found.largest_first {
+    labeled = cells.filter(cell => found.labels.at(cell) == group.label)
+    expect Set.of(labeled) == Set.of(joined_to([labeled[0]], members))
+    expect group.cell_count == labeled.size
+  }
+
+  expect found.largest_first.sum(group => group.cell_count) == members.size
+  expect found.largest_first.map(group => -group.cell_count).is_sorted()
+}
+
+test "a group's middle is the mean of its cells" {
+  row = Volume.filled_by(Grid { width: 4, depth: 1, height: 1 }, cell => cell.x != 1)
+  expect find(row).largest_first.map(group => group.middle.x) == [2.5, 0.0]
+}
