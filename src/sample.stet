@@ -1,0 +1,159 @@
+// Samples a design's solid at the middle of each cell of a grid.
+import math { tau }
+import vectors { Vec3, vec2, vec3 }
+import ./design { Design, DesignError }
+import ./grid { Cell, Grid, Side, Volume, max_cells, max_side }
+import ./ramp { Ramp, interpolate }
+import ./shape { Point }
+
+// The number of cells along the longest side, if the design doesn't give their size.
+const default_cell_count = 160.0
+
+// Where the grid is. `cell` is a cell's width, and `origin` is the middle of the first cell.
+pub data Scale { cell: F64, origin: Point }
+
+// Converts from cells to millimeters.
+pub fn Scale.point(self, position: Vec3<F64>) -> Point { @origin + position * @cell }
+
+pub fn Scale.middle_of(self, cell: Cell) -> Point {
+  @point(vec3(F64(cell.x), F64(cell.y), F64(cell.z)))
+}
+
+// `field` is about how many cells each cell is from the solid's surface, and is negative inside it.
+// `outside` marks the cells beyond the outer shape, which include all those on the border.
+pub data Sample { scale: Scale, field: Volume<F32>, outside: Volume<Bool> }
+
+pub fn Sample.solid(self) -> Volume<Bool> {
+  Volume.filled_by(@field.grid, cell => @field.at(cell) < 0.0)
+}
+
+pub fn Sample.new(design: Design) -> Sample {
+  extent = design.shape.extent()
+  width = design.cell else extent.max_abs_component() / default_cell_count
+  grid = Grid {
+    width: side(extent.x, width),
+    depth: side(extent.y, width),
+    height: side(extent.z, width),
+  }
+
+  if grid.cell_count() > max_cells { fail too_fine() }
+
+  span = vec3(F64(grid.width - 1), F64(grid.depth - 1), F64(grid.height - 1)) * width
+  scale = Scale { cell: width, origin: vec3(0.0, 0.0, extent.z / 2.0) - span / 2.0 }
+  field = Volume.filled_by(
+    grid,
+    cell => F32(solid_distance(design, scale.middle_of(cell), width) / width),
+  )
+  if field.count(distance => distance < 0.0) == 0 {
+    fail DesignError {
+      line_number: none,
+      message: "no cell is solid: try a thicker wall or a smaller `cell`",
+    }
+  }
+
+  outside = Volume.filled_by(grid, cell => design.shape.distance(scale.middle_of(cell)) >= 0.0)
+  Sample { scale, field, outside }
+}
+
+// Enough cells for a length, and an empty one at each end.
+fn side(length: F64, cell: F64) -> Side {
+  (max((length / cell).round(), 1.0) + 2.0).to_int(3, max_side) else fail too_fine()
+}
+
+fn too_fine() -> DesignError {
+  DesignError {
+    line_number: none,
+    message: "`cell` is too small: a grid can have {max_side.with_commas()} cells on a side, "
+      + "and {max_cells.with_commas()} in all",
+  }
+}
+
+// About how far a point is from the solid's surface. It's negative inside the solid.
+fn solid_distance(design: Design, point: Point, cell: F64) -> F64 {
+  outer = design.shape.distance(point)
+  var shell = outer
+  if design.hollow is some(depth) {
+    shell = max(outer, -design.shape.distance_from_sides(point) - depth)
+  }
+
+  // The formulas are the slow part, and well away from the shell they can't matter.
+  var distance = if shell > 4.0 * cell { shell } else { max(shell, wall_distance(design, point)) }
+  if design.base is some(height) { distance = min(distance, max(outer, point.z - height)) }
+  if design.rim is some(height) {
+    distance = min(distance, max(shell, design.shape.extent().z - height - point.z))
+  }
+
+  distance
+}
+
+// About how far a point is from the nearest face of a wall. It's negative inside the wall.
+fn wall_distance(design: Design, point: Point) -> F64 {
+  var total_weight = 0.0, total_rate = 0.0
+  for wave in design.waves {
+    weight = value_at(design, wave.weight, point)
+    total_weight += weight
+    total_rate += weight * wave.surface.frequency * tau / wave.period
+  }
+
+  // Where every weight is zero, there's no surface to put a wall on.
+  if total_rate <= 0.0 { return design.waves[0].period / 4.0 }
+  rate = total_rate / total_weight  // in radians per millimeter
+
+  value = blend(design, point)
+  nudge = 1e-6 / rate
+  slope = (
+    vec3(
+      blend(design, point + vec3(nudge, 0.0, 0.0)),
+      blend(design, point + vec3(0.0, nudge, 0.0)),
+      blend(design, point + vec3(0.0, 0.0, nudge)),
+    ).map(nudged => nudged - value) / nudge
+  ).length()
+
+  // This is the exact distance to a zero of a sine wave, and close to that of any smooth formula.
+  // So a wall is as thick as it's meant to be, however steep the blend is there.
+  (value.abs() * rate).atan2(slope) / rate - thickness(design, point) / 2.0
+}
+
+fn blend(design: Design, point: Point) -> F64 {
+  var turned = point
+  if design.twist != 0.0 {
+    angle = -design.twist.to_radians() * design.shape.fraction_along(:z, point)
+    turned = Vec3.of(point.xy().rotate(vec2(angle.cos(), angle.sin())), point.z)
+  }
+
+  var sum = 0.0
+  for wave in design.waves {
+    sum += value_at(design, wave.weight, point) * wave.surface.wave(turned * (tau / wave.period))
+  }
+
+  sum
+}
+
+fn thickness(design: Design, point: Point) -> F64 {
+  var wall = value_at(design, design.wall, point)
+  for spot in design.spots {
+    // A spot has its own thickness out to half of its radius.
+    share = interpolate([1.0, 1.0, 0.0, 0.0], (point - spot.center).length() / (1.5 * spot.radius))
+    wall += (spot.wall - wall) * share
+  }
+
+  wall
+}
+
+fn value_at(design: Design, ramp: Ramp, point: Point) -> F64 {
+  interpolate(ramp.stops, design.shape.fraction_along(ramp.along, point))
+}
+
+// The largest cell that's sure to catch the design's walls and waves.
+pub fn largest_sound_cell(design: Design) -> F64 {
+  var cell = F64.infinity()
+  for wave in design.waves {
+    cell = min(cell, wave.period / (8.0 * wave.surface.frequency))
+  }
+
+  for wall in design.wall.stops + design.spots.map(spot => spot.wall) {
+    if wall > 0.0 { cell = min(cell, wall / 2.0) }
+  }
+
+  cell
+}

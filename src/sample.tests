@@ -1,0 +1,70 @@
+import ./design { parse }
+
+fn solid_volume(text: Str) -> F64 {
+  sample = Sample(parse(text))
+  F64(sample.solid().count(is_solid => is_solid)) * sample.scale.cell.powi(3)
+}
+
+fn is_near(value: F64, expected: F64, share: F64) -> Bool { (value / expected - 1.0).abs() < share }
+
+const filled = "\nsurface gyroid 10\nwall 100\ncell 0.5\n"
+
+test "a wall that fills everything leaves the outer shape" {
+  expect solid_volume("shape box 4 5 6" + filled) == 120.0
+  expect is_near(solid_volume("shape sphere 12" + filled), 904.8, 0.02)
+  expect is_near(solid_volume("shape dome 12 9" + filled), 678.6, 0.02)
+  expect is_near(solid_volume("shape vase 6 12 10" + filled), 659.7, 0.02)
+}
+
+// The areas are the published ones, for a period of 1.
+test "a wall's volume is its thickness times the surface's area" {
+  (name, area) = each(("gyroid", 3.09), ("primitive", 2.35), ("diamond", 3.84))
+  volume = solid_volume("shape box 10 10 10\nsurface {name} 10\nwall 0.8\ncell 0.27")
+  expect is_near(volume, area * 100.0 * 0.8, 0.05)
+}
+
+test "a hollow shape is open at both ends, unless it has a base" {
+  tube = "shape box 10 10 10" + filled + "hollow 2\n"
+  expect solid_volume(tube) == 1000.0 - 360.0
+  expect solid_volume(tube + "base 1") == 1000.0 - 324.0
+  expect solid_volume(tube.replace("wall 100", "wall 0") + "rim 1") == 64.0
+}
+
+test "the wall follows its ramp and its spots" {
+  design =
+    parse("shape box 40 40 40\nsurface gyroid 10\nwall 1 3 along x\nwall 9 near 0 0 30 within 8")
+  expect thickness(design, vec3(-20.0, 0.0, 0.0)) == 1.0
+    and thickness(design, vec3(10.0, 0.0, 0.0)) == 2.5
+  expect [33.0, 36.0, 38.0].map(z => thickness(design, vec3(0.0, 0.0, z))) == [9.0, 5.5, 2.0]
+  expect largest_sound_cell(design) == 0.5
+}
+
+test "each end of a blend is one of its surfaces" {
+  design = parse(
+    "shape box 9 9 9\nsurface gyroid 7 weight 1 0 along z\nsurface iwp 5 weight 0 1 along z\nwall 1"
+  )
+  bottom = vec3(1.0, 2.0, 0.0)
+  top = vec3(1.0, 2.0, 9.0)
+  expect blend(design, bottom) == design.waves[0].surface.wave(bottom * (tau / 7.0))
+  expect blend(design, top) == design.waves[1].surface.wave(top * (tau / 5.0))
+}
+
+test "a twist turns the lattice counterclockwise as it rises" (x: i8, y: i8) {
+  straight = "shape box 300 300 20\nsurface gyroid 13\nwall 2\n"
+  turned = blend(parse(straight + "twist 180"), vec3(-F64(y), F64(x), 10.0))
+  expect (turned - blend(parse(straight), vec3(F64(x), F64(y), 10.0))).abs() < 1e-9
+}
+
+test "the border is empty and outside, whatever the size of a cell" {
+  sample = Sample(
+    parse("shape box 5 3 0.2\nsurface gyroid 10\nwall 100\ncell {each(0.4, 0.7, 2.0, 50.0)}")
+  )
+  expect sample.field.grid.border()
+    .all(cell => sample.outside.at(cell) and sample.field.at(cell) >= 0.0)
+}
+
+test "a design with nothing solid, or too many cells, is refused" {
+  design = parse("shape sphere 10\nsurface gyroid 10 weight 0\nwall 1\ncell 1")
+  expect Sample(design) fails DesignError { .. }
+  expect Sample(Design { ..design, cell: each(0.005, 0.0001) }) fails too_fine()
+}
