@@ -5,10 +5,14 @@ import ./grid { Axis, Cell, Grid, Volume }
 import ./groups { Group }
 import ./route { Route }
 
+// The largest ball that fits anywhere inside the outer shape.
+pub data Chamber { ball: BallSize, center: Cell }
+
 pub data Survey {
   kinds: Volume<Kind>,
   clearance: Volume<BallSize>,
   route: Route?,
+  chamber: Chamber?,
   pockets: List<Group>,       // largest first
   loose_pieces: List<Group>,  // largest first
   is_loose: Volume<Bool>,
@@ -66,6 +70,7 @@ pub fn Survey.new(solid: Volume<Bool>, outside: Volume<Bool>, axis: Axis) -> Sur
     kinds,
     clearance: clearance.measure(solid),
     route: widest,
+    chamber: find_chamber(solid, outside),
     pockets,
     loose_pieces,
     is_loose,
@@ -81,6 +86,19 @@ fn room_for_route(solid: Volume<Bool>, outside: Volume<Bool>, axis: Axis) -> Vol
   })
 
   clearance.measure(blocked)
+}
+
+fn find_chamber(solid: Volume<Bool>, outside: Volume<Bool>) -> Chamber? {
+  room = clearance.measure(Volume.filled_by(solid.grid, cell => solid.at(cell) or outside.at(cell)))
+  var largest: Chamber? = none
+  for index in 0..solid.grid.cell_count() {
+    center = solid.grid.cell_at(index)
+    if room.at(center) > (largest?.ball else 0) {
+      largest = Chamber { ball: room.at(center), center }
+    }
+  }
+
+  largest
 }
 
 // The largest piece is the body, and all the others are loose.

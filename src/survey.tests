@@ -40,3 +40,10 @@ test "the fence leaves a tenth free at each end" {
   expect List.filled_by(20, x => x).filter(x => not is_fenced_layer(grid, :x, x)) == [0, 1, 18, 19]
   expect [0, 1, 2].filter(y => is_fenced_layer(grid, :y, y)) == [1]
 }
+
+test "the largest chamber is inside the outer shape, and a solid block has none" {
+  shell = Volume.filled_by(cube, cell => 3 < reach(cell) < 7)
+  expect Survey(shell, outside, :z).chamber
+    == Chamber { ball: 7 * 7, center: Cell { x: 7, y: 7, z: 7 } }
+  expect Survey(Volume.filled_by(cube, cell => reach(cell) < 7), outside, :z).chamber is none
+}
