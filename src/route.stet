@@ -1,7 +1,7 @@
 // Finds the largest ball that can cross the grid, and the way that it goes.
 import ./clearance { BallSize }
-import ./flood { Ball, Steps, Trail, is_reached }
-import ./grid { Axis, Cell, Volume, touches }
+import ./flood { Ball, Trail, is_reached }
+import ./grid { Axis, Cell, Grid, Volume, touches }
 
 // `doorway` is the position in `cells` of the place that stops any larger ball.
 pub data Route { ball: BallSize, cells: List<Cell>, doorway: Size }
@@ -74,10 +74,15 @@ fn cross(room: Volume<BallSize>, axis: Axis, size: Int) -> List<Cell>? {
     prove ball.can_follow(trail.cells, trail.cells[trail.cells.size - 1])
   }
 
-  exit = try exits.min_by(cell => steps.at(cell))
+  exit = try exits.min_by(cell => (steps.at(cell), off_center(room.grid, cell)))
   path = ball.path_to(steps, exit)
   proof shows_a_crossing(room, axis, size, Trail { cells: path })
   path
+}
+
+// A lattice has many routes that are as good, and one near the middle is the best one to show.
+fn off_center(grid: Grid, cell: Cell) -> Int {
+  Axis.all.sum(axis => (2 * cell.along(axis) + 1 - grid.side(axis)).pow(2))
 }
 
 proof fn shows_a_crossing(room: Volume<BallSize>, axis: Axis, size: Int, trail: Trail) {

@@ -2,22 +2,13 @@
 import math { tau }
 import vectors { Vec3, vec2, vec3 }
 import ./design { Design, DesignError }
-import ./grid { Cell, Grid, Side, Volume, max_cells, max_side }
+import ./grid { Grid, Side, Volume, max_cells, max_side }
 import ./ramp { Ramp, interpolate }
+import ./scale { Scale }
 import ./shape { Point }
 
 // The number of cells along the longest side, if the design doesn't give their size.
 const default_cell_count = 160.0
-
-// Where the grid is. `cell` is a cell's width, and `origin` is the middle of the first cell.
-pub data Scale { cell: F64, origin: Point }
-
-// Converts from cells to millimeters.
-pub fn Scale.point(self, position: Vec3<F64>) -> Point { @origin + position * @cell }
-
-pub fn Scale.middle_of(self, cell: Cell) -> Point {
-  @point(vec3(F64(cell.x), F64(cell.y), F64(cell.z)))
-}
 
 // `field` is about how many cells each cell is from the solid's surface, and is negative inside it.
 // `outside` marks the cells beyond the outer shape, which include all those on the border.
