@@ -1,14 +1,25 @@
 import ./grid { Grid }
-import ./helpers { Noise, all_cells, joined_to }
+import ./helpers { Noise, all_cells, joined_by, steps_apart }
 
-test "each group is all that's joined to one cell, and no member is left out" (noise: Noise) {
+fn shares(contact: Contact, a: Cell, b: Cell) -> Bool {
+  match contact {
+    :face => steps_apart(a, b) == 1
+    :corner => [a.x - b.x, a.y - b.y, a.z - b.z].all(apart => apart.abs() <= 1)
+  }
+}
+
+test "each group is all that's joined to one cell, and no member is left out" (
+  noise: Noise,
+  contact: Contact,
+) {
   solid = noise.solid()
   cells = all_cells(solid.grid)
   members = cells.filter(cell => solid.at(cell))
-  found = find(solid)
+  found = find(solid, contact)
   for group in found.largest_first {
     labeled = cells.filter(cell => found.labels.at(cell) == group.label)
-    expect Set.of(labeled) == Set.of(joined_to([labeled[0]], members))
+    expect Set.of(labeled)
+      == Set.of(joined_by([labeled[0]], members, (a, b) => shares(contact, a, b)))
     expect group.cell_count == labeled.size
   }
 
@@ -18,5 +29,5 @@ test "each group is all that's joined to one cell, and no member is left out" (n
 
 test "a group's middle is the mean of its cells" {
   row = Volume.filled_by(Grid { width: 4, depth: 1, height: 1 }, cell => cell.x != 1)
-  expect find(row).largest_first.map(group => group.middle.x) == [2.5, 0.0]
+  expect find(row, :face).largest_first.map(group => group.middle.x) == [2.5, 0.0]
 }

@@ -31,10 +31,14 @@ pub fn steps_apart(a: Cell, b: Cell) -> Int {
 
 // The cells among `allowed` that are joined to one of the `starts`, face to face.
 pub fn joined_to(starts: [Cell], allowed: [Cell]) -> List<Cell> {
+  joined_by(starts, allowed, (a, b) => steps_apart(a, b) == 1)
+}
+
+pub fn joined_by(starts: [Cell], allowed: [Cell], is_joined: fn(Cell, Cell) -> Bool) -> List<Cell> {
   var joined = allowed.filter(cell => starts.has(cell)), done = 0
   while done < joined.size {
     from = joined[done]
-    joined += allowed.filter(cell => steps_apart(cell, from) == 1 and not joined.has(cell))
+    joined += allowed.filter(cell => is_joined(cell, from) and not joined.has(cell))
     done += 1
   }
 

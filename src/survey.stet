@@ -63,8 +63,10 @@ pub fn Survey.new(solid: Volume<Bool>, outside: Volume<Bool>, axis: Axis) -> Sur
 
   widest = route.widest(room_for_route(solid, outside, axis), axis)
   kinds = air.classify(solid)
-  pockets =
-    groups.find(Volume.filled_by(solid.grid, cell => kinds.at(cell) == :sealed)).largest_first
+  pockets = groups.find(
+    Volume.filled_by(solid.grid, cell => kinds.at(cell) == :sealed),
+    :face,
+  ).largest_first
   (loose_pieces, is_loose) = find_loose(solid)
   Survey {
     kinds,
@@ -101,9 +103,10 @@ fn find_chamber(solid: Volume<Bool>, outside: Volume<Bool>) -> Chamber? {
   largest
 }
 
-// The largest piece is the body, and all the others are loose.
+// The largest piece is the body, and all the others are loose. A corner is enough to join two
+// cells, since a slanting knife edge is sampled as a row of cells that touch only so.
 fn find_loose(solid: Volume<Bool>) -> (List<Group>, Volume<Bool>) {
-  pieces = groups.find(solid)
+  pieces = groups.find(solid, :corner)
   body = pieces.largest_first.first() else return ([], Volume.filled(solid.grid, false))
   is_loose =
     Volume.filled_by(solid.grid, cell => solid.at(cell) and pieces.labels.at(cell) != body.label)
