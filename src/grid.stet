@@ -151,6 +151,26 @@ pub fn Volume.at(self, cell: Cell) -> T {
   @items[@grid.index_of(cell)]
 }
 
+// The values of the two by two by two cells that begin at `low`. x changes fastest, and then y.
+pub fn Volume.block(self, low: Cell) -> [T; 8] {
+  require @grid.has(low), @grid.has(Cell { x: low.x + 1, y: low.y + 1, z: low.z + 1 })
+
+  a = @grid.index_of(low)
+  b = a + @grid.width
+  c = a + @grid.width * @grid.depth
+  d = c + @grid.width
+  [
+    @items[a],
+    @items[a + 1],
+    @items[b],
+    @items[b + 1],
+    @items[c],
+    @items[c + 1],
+    @items[d],
+    @items[d + 1],
+  ]
+}
+
 pub fn Volume.set(edit self, cell: Cell, value: T) {
   require @grid.has(cell)
   claim @grid == old @grid and identical(@at(cell), value)

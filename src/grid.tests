@@ -5,6 +5,7 @@ test "each cell has a value of its own" {
   volume.set(Cell { x: 1, y: 0, z: 2 }, -1)
   expect volume.at(Cell { x: 1, y: 0, z: 2 }) == -1
   expect volume.at(Cell { x: 1, y: 2, z: 3 }) == 123
+  expect volume.block(Cell { x: 0, y: 1, z: 2 }) == [12, 112, 22, 122, 13, 113, 23, 123]
   expect volume.count(value => value >= 0) == 23
 }
 

@@ -4,31 +4,61 @@ import error
 import io
 import system
 import ./design { DesignError }
+import ./render { render }
 import ./report
 import ./sample { Sample }
 import ./survey { Survey }
+import ./view { Cut, View }
 
-// Measures a spongelike lattice, and finds the largest ball that can travel through it.
+type Turn = F64 where -360.0 <= it <= 360.0
+type Tilt = F64 where -90.0 <= it <= 90.0
+type Pixels = Int where 1 <= it <= 16_384
+
+// Measures a spongelike lattice, finds the largest ball that can travel through it, and draws it.
 data Options {
   design: cli.File,
-  route: cli.File?,  // save the route's cells as CSV
+  ppm: cli.File?,      // save a lit cutaway view
+  route: cli.File?,    // save the route's cells as CSV
+  cut: Cut = :wedge,   // what to cut away from the view
+  turn: Turn?,         // look from this far counterclockwise from the front, and not at the doorway
+  tilt: Tilt = 22.0,   // look from this far above the horizon
+  size: Pixels = 800,  // the view's width and height
 }
 
-Options is cli.Cli { design as "DESIGN", route as "--route FILE" }
+Options is cli.Cli {
+  design as "DESIGN",
+  ppm as "--ppm FILE",
+  route as "--route FILE",
+  cut as "--cut",
+  turn as "--turn DEGREES",
+  tilt as "--tilt DEGREES",
+  size as "--size PIXELS"
+}
 
 fn run(options: Options) {
-  if options.route is some(file) and io.is_same_file(file.path(), options.design.path()) {
-    fail error.other("--route would overwrite the design")
-  }
+  source = options.design.path()
+  protect(source, options.ppm?.path())
+  protect(source, options.route?.path())
 
-  plan = design.parse(io.read_text(options.design.path()))
+  plan = design.parse(io.read_text(source))
   sample = Sample(plan)
   survey = Survey(sample.solid(), sample.outside, plan.through)
   io.write_stdout(report.text(report.lines(plan, sample.scale, survey)))
-  if options.route is some(file) {
-    io.save_or_print(file.path(), add => add(report.route_table(sample.scale, survey)))
+
+  view = View { cut: options.cut, turn: options.turn, tilt: options.tilt }
+  if options.route is some(file) { save(file.path(), report.route_table(sample.scale, survey)) }
+  if options.ppm is some(file) {
+    save(file.path(), render(sample.field, survey, view, options.size).ppm())
   }
 }
+
+fn protect(source: Path, output: Path?) {
+  if output is some(path) and io.is_same_file(path, source) {
+    fail error.other("an output would overwrite the design")
+  }
+}
+
+fn save(path: Path, contents: [u8]) { io.save_or_print(path, add => add(contents)) }
 
 fn main() -> u8 {
   options = cli.read<Options>("sponge") catch e { return cli.report(e) }

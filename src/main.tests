@@ -1,5 +1,5 @@
 // These tests run the real main on a simulated machine.
-import server/scenarios { CommandResult, read_file, run_command, write_file }
+import server/scenarios { CommandResult, read_file, read_file_bytes, run_command, write_file }
 
 // A square tube, whose bore is 4 mm across.
 const tube = "shape box 8 8 10\nsurface gyroid 40\nwall 100\nhollow 2\ncell 1\n"
@@ -55,6 +55,22 @@ test "the route is saved a cell to a line" with scenarios {
   })
 }
 
+test "each cut gives a picture of its own, and the same measurements" with scenarios {
+  with_tool(() => {
+    plain = run_command("tube --route plain.csv")
+    var pictures = Set<List<u8>>()
+    for view in ["wedge", "half", "top", "off", "wedge --turn 200 --tilt -90"] {
+      expect run_command("tube --route way.csv --ppm view.ppm --size 8 --cut {view}") == plain
+      expect read_file("way.csv") == read_file("plain.csv")
+      picture = read_file_bytes("view.ppm") else panic("it was saved")
+      expect picture.starts_with("P6\n8 8\n255\n") and picture.size == 11 + 8 * 8 * 3
+      pictures.add(picture)
+    }
+
+    expect pictures.size == 5
+  })
+}
+
 test "a mistake in the design exits with 1, and any other with 2" with scenarios {
   with_tool(() => {
     write_file("bad", "rim")
@@ -63,6 +79,8 @@ test "a mistake in the design exits with 1, and any other with 2" with scenarios
     expect run_command("x")
       == CommandResult { exit_code: 2, stderr: "sponge: \"x\": no such file or folder\n" }
     expect run_command("tube --route ./tube").exit_code == 2 and read_file("tube") == tube
+    expect run_command("tube --ppm tube").exit_code == 2 and read_file("tube") == tube
+    expect run_command("tube --tilt 91").exit_code == 2
     expect run_command("--help").stdout.contains("usage")
   })
 }
