@@ -2,6 +2,7 @@
 import shading { Rgb, Vec2, Vec3, black, mix, rgb, smoothstep, vec2, vec3 }
 import ./air { Kind }
 import ./grid { Cell, Volume }
+import ./highlights { Mark, XRay, paint_marks }
 import ./image { Image }
 import ./palette { Paint }
 import ./survey { Survey }
@@ -23,13 +24,21 @@ const floor_height: F32 = 0.5
 pub fn render(field: Volume<F32>, survey: Survey, view: View, pixels: Size) -> Image {
   camera = framed(Camera(view, field.grid, survey.route.map(route => route.doorway_cell())), survey)
   scene = Scene { field, camera }
+  marks = highlights.marks(camera, survey)
+  x_rays = [
+    XRay(camera, field.grid, :sealed, cell => survey.kinds.at(cell) == :sealed),
+    XRay(camera, field.grid, :loose, cell => survey.is_loose.at(cell)),
+  ]
+
   pixel = camera.span / F32(pixels)
   Image.from_rows(pixels, pixels, y => {
+    row_marks =
+      marks.filter(mark => mark.is_near_row(camera, camera.span / 2.0 - F32(y) * pixel, pixel))
     List.filled_by(pixels, x => {
       var total = black
       for offset in ray_offsets {
         place = vec2(F32(x) + offset.x, -F32(y) - offset.y) * pixel + vec2(-0.5, 0.5) * camera.span
-        total += color_at(scene, survey, place)
+        total += color_at(scene, survey, x_rays, row_marks, place)
       }
 
       total / F32(ray_offsets.size)
@@ -56,10 +65,18 @@ fn off_center(camera: Camera, cell: Cell) -> F32 {
   camera.project(position_of(cell)).xy().max_abs_component()
 }
 
-fn color_at(scene: Scene, survey: Survey, place: Vec2) -> Rgb {
-  start = scene.camera.unproject(place, scene.camera.center.length() + 1.0)
-  hit = scene.first_hit(start, -scene.camera.toward) else return backdrop(scene, start)
-  lit(scene, hit, paint_at(scene, survey, hit))
+fn color_at(scene: Scene, survey: Survey, x_rays: [XRay], marks: [Mark], place: Vec2) -> Rgb {
+  camera = scene.camera
+  start = camera.unproject(place, camera.center.length() + 1.0)
+  hit = scene.first_hit(start, -camera.toward)
+  var color = match hit {
+    some(point) => lit(scene, point, paint_at(scene, survey, point))
+    none => backdrop(scene, start)
+  }
+
+  for x_ray in x_rays { color = x_ray.tint(camera, place, color) }
+  nearness = hit.map(point => camera.project(point).z) else -F32.max_value()
+  paint_marks(camera, marks, place, nearness, color)
 }
 
 fn paint_at(scene: Scene, survey: Survey, point: Vec3) -> Paint {
