@@ -1,0 +1,17 @@
+import ./grid { Grid }
+
+test "a section shows each kind of cell where it is" {
+  grid = Grid { width: 5, depth: 5, height: 9 }
+  outside = Volume.filled_by(grid, cell => cell.x is 0 | 4 or cell.y is 0 | 4 or cell.z is 0 | 8)
+
+  // A box with a pocket in it, under a loose lid.
+  pocket = Cell { x: 2, y: 2, z: 2 }
+  solid =
+    Volume.filled_by(grid, cell => not outside.at(cell) and cell != pocket and cell.z is 1..=3 | 7)
+  survey = Survey(solid, outside, :z)
+  image = Section(survey, :z).image(survey, outside)
+  column = List.filled_by(9, row => image.bytes.be32((row * 5 + 2) * 3).map(bytes => bytes >> 8))
+  expect column[..2] == [Paint.water.hex, Paint.loose.hex]
+  expect column[3] == heat_colors[3]
+  expect column[5..] == [Paint.glass.hex, Paint.sealed.hex, Paint.glass.hex, Paint.water.hex]
+}
