@@ -7,6 +7,7 @@ import ./design { DesignError }
 import ./render { render }
 import ./report
 import ./sample { Sample }
+import ./sheet { sheet }
 import ./survey { Survey }
 import ./view { Cut, View }
 
@@ -17,6 +18,7 @@ type Pixels = Int where 1 <= it <= 16_384
 // Measures a spongelike lattice, finds the largest ball that can travel through it, and draws it.
 data Options {
   design: cli.File,
+  svg: cli.File?,      // save a sheet of views, with the measurements
   ppm: cli.File?,      // save a lit cutaway view
   route: cli.File?,    // save the route's cells as CSV
   cut: Cut = :wedge,   // what to cut away from the view
@@ -27,6 +29,7 @@ data Options {
 
 Options is cli.Cli {
   design as "DESIGN",
+  svg as "--svg FILE",
   ppm as "--ppm FILE",
   route as "--route FILE",
   cut as "--cut",
@@ -37,6 +40,7 @@ Options is cli.Cli {
 
 fn run(options: Options) {
   source = options.design.path()
+  protect(source, options.svg?.path())
   protect(source, options.ppm?.path())
   protect(source, options.route?.path())
 
@@ -47,6 +51,10 @@ fn run(options: Options) {
 
   view = View { cut: options.cut, turn: options.turn, tilt: options.tilt }
   if options.route is some(file) { save(file.path(), report.route_table(sample.scale, survey)) }
+  if options.svg is some(file) {
+    save(file.path(), sheet(plan, sample, survey, view, options.size))
+  }
+
   if options.ppm is some(file) {
     save(file.path(), render(sample.field, survey, view, options.size).ppm())
   }

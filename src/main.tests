@@ -71,6 +71,20 @@ test "each cut gives a picture of its own, and the same measurements" with scena
   })
 }
 
+test "the sheet has three pictures and the report, with a route or without" with scenarios {
+  with_tool(() => {
+    floor = each("", "base 1")
+    write_file("design", tube + floor)
+    printed = run_command("design --svg sheet.svg --size 8 --cut {each("wedge", "off")}")
+    expect printed == run_command("design")
+    svg = read_file("sheet.svg") else panic("it was saved")
+    expect svg.starts_with("<svg ") and svg.count("data:image/png;base64,") == 3
+    expect printed.stdout.lines().all(line => svg.contains(">{line[9..]}</text>"))
+    expect svg.contains("Clearance along the route") == floor.is_empty()
+    expect not svg.contains("'NaN") and not svg.contains(",NaN")
+  })
+}
+
 test "a mistake in the design exits with 1, and any other with 2" with scenarios {
   with_tool(() => {
     write_file("bad", "rim")

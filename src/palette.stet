@@ -12,4 +12,6 @@ pub table Paint | hex: u32 {
 }
 
 pub fn Paint.color(self) -> Rgb { srgb(@hex) }
-pub fn Paint.css(self) -> Text { "#{@hex.hex(6)}" }
+pub fn Paint.css(self) -> Text { css(@hex) }
+
+pub fn css(hex: u32) -> Text { "#{hex.hex(6)}" }
