@@ -1,5 +1,6 @@
-# A paperweight that wouldn't print: thick walls seal its cells, and its corners fall off.
-shape box 64 64 56
-surface neovius 24 weight 1 0 along z
-surface iwp 24 weight 0 1 along z
-wall 4.6 1.6 along z
+# A paperweight that wouldn't print well. Its thick walls seal pockets on the left, and its thin
+# ones leave scraps loose on the right.
+shape box 64 52 46
+surface primitive 20 weight 1 1 0 0 along x
+surface gyroid 24 weight 0 0.2 1 1 along x
+wall 8.6 6 2 1.8 along x

@@ -1,7 +1,7 @@
 // Draws the route, its doorway and the flaws over a view, even where the solid hides them.
 import shading { Rgb, Vec2, Vec3, mix, saturate, sqrt, vec2, vec3, white }
 import ./clearance { diameter_in_cells }
-import ./grid { Cell, Grid, Volume, max_side }
+import ./grid { Cell, Grid, Volume }
 import ./groups { Group }
 import ./palette { Paint }
 import ./route { Route }
@@ -16,15 +16,18 @@ pub data Mark { form: Form, center: Vec3, radius: F32, paint: Paint }
 // These sizes are shares of the picture's width.
 const bead_radius: F32 = 0.0055
 const ring_width: F32 = 0.003
-const flaw_ring_radius: F32 = 0.013
+const flaw_ring_radius: F32 = 0.016
 const doorway_ring_gap: F32 = 0.018
 
-// A flaw that's less than this across is easy to miss, so it gets a ring.
-const small_flaw: F32 = 0.012
+// A flaw that's less than this across is easy to miss, so it gets a ring. A loose piece is often a
+// sliver, which shows less than a round pocket of the same volume.
+const small_pocket: F32 = 0.008
+const small_piece: F32 = 0.035
 
 // The marks in the order that they're painted.
 pub fn marks(camera: Camera, survey: Survey) -> List<Mark> {
-  flaws = rings(camera, survey.pockets, :sealed) + rings(camera, survey.loose_pieces, :loose)
+  flaws = rings(camera, survey.pockets, small_pocket, :sealed)
+    + rings(camera, survey.loose_pieces, small_piece, :loose)
   route = survey.route else return flaws
   center = camera.project(position_of(route.doorway_cell()))
   radius = F32(diameter_in_cells(route.ball) / 2.0)
@@ -34,8 +37,8 @@ pub fn marks(camera: Camera, survey: Survey) -> List<Mark> {
   ]
 }
 
-fn rings(camera: Camera, flaws: [Group], paint: Paint) -> List<Mark> {
-  flaws.filter(flaw => F32(flaw.cell_count) < (small_flaw * camera.span).powi(3)).map(flaw => Mark {
+fn rings(camera: Camera, flaws: [Group], small: F32, paint: Paint) -> List<Mark> {
+  flaws.filter(flaw => F32(flaw.cell_count) < (small * camera.span).powi(3)).map(flaw => Mark {
     form: :ring,
     center: camera.project(flaw.middle.to_f32()),
     radius: flaw_ring_radius * camera.span,
@@ -130,7 +133,7 @@ pub fn paint_marks(
 pub type XRay { paint: Paint, depths: Volume<F32> }
 
 pub fn XRay.new(camera: Camera, grid: Grid, paint: Paint, is_shown: fn(Cell) -> Bool) -> XRay {
-  side = camera.span.to_int_clamped(2, max_side)
+  side = camera.span.to_int_clamped(2, 1024)  // Any finer wouldn't show.
   var depths = Volume.filled(Grid { width: side, depth: side, height: 1 }, F32(0))
   for index in 0..grid.cell_count() {
     cell = grid.cell_at(index)
@@ -167,7 +170,7 @@ pub fn XRay.tint(self, camera: Camera, place: Vec2, under: Rgb) -> Rgb {
     depth += @depths.at(square) * share
   }
 
-  under.mix(@paint.color() * (0.25 + 0.75 * under.g), 0.55 * saturate(depth / 2.0))
+  under.mix(@paint.color() * (0.55 + 0.45 * under.g), 0.6 * saturate(depth / 2.0))
 }
 
 test "the route is painted over the solid, and more faintly where it's behind it" {

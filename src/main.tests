@@ -15,7 +15,7 @@ fn report_of(text: Str) -> Text {
 
 test "the report on a tube" with scenarios {
   expected = """
-    Grid     10 x 10 x 12 cells of 1.00 mm
+    Grid     10 x 10 x 12 cells of 1 mm
     Solid    480.00 mm³ in 480 cells
     Open     720 empty cells
     Sealed   no pockets

@@ -16,7 +16,7 @@ pub fn lines(design: Design, scale: Scale, survey: Survey) -> List<Line> {
   grid = survey.kinds.grid
   var report = List<Line>()
   add(edit report, "Grid", [
-    "{grid.width} x {grid.depth} x {grid.height} cells of {scale.length(scale.cell)} mm",
+    "{grid.width} x {grid.depth} x {grid.height} cells of {scale.cell.round_to(6)} mm",
   ])
   add(edit report, "Solid", [scale.amount(survey.kinds.count(kind => kind == :solid))])
   add(edit report, "Open", [survey.kinds.count(kind => kind == :open).with_noun("empty cell")])
@@ -82,7 +82,7 @@ fn describe_route(scale: Scale, survey: Survey, axis: Axis) -> List<Text> {
   ]
 
   if survey.is_stopped_by_fence(route) {
-    texts.push("there it's the outer shape that stops a larger ball, and not a wall")
+    texts.push("there it's the outer shape that stops a larger ball, and not the walls alone")
   }
 
   texts

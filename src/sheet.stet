@@ -23,7 +23,7 @@ data Panel { x: F32, y: F32, width: F32, height: F32 }
 const main_panel = Panel { x: 0.0, y: 0.0, width: 800.0, height: 800.0 }
 const other_panel = Panel { x: 800.0, y: 0.0, width: 400.0, height: 400.0 }
 const section_panel = Panel { x: 824.0, y: 452.0, width: 352.0, height: 296.0 }
-const chart_panel = Panel { x: 824.0, y: 862.0, width: 352.0, height: 150.0 }
+const chart_panel = Panel { x: 824.0, y: 872.0, width: 352.0, height: 140.0 }
 const report_top = 880
 const line_height = 21
 
@@ -183,6 +183,8 @@ fn route_chart(scale: Scale, survey: Survey, route: Route) -> Html {
     <path d="M{left} {level}H{right}" stroke="{Paint.doorway.css()}" stroke-dasharray="3 4"/>
     <circle cx="{points[route.doorway].x}" cy="{level}" r="5" fill="{Paint.doorway.css()}"/>
     {label(left + 6.0, level + 20.0, "start", "{scale.diameter(route.ball)} mm ball")}
+    {label(left + width / 2.0, top - 6.0, "middle", "{scale.rounded_down(F64(ceiling) * scale.cell)} mm or more")}
+    <path d="M{left} {top}H{right}" stroke="#22405a"/>
     {label(left, bottom + 18.0, "start", "way in")}
     {label(right, bottom + 18.0, "end", "way out")}
     """

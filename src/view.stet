@@ -48,15 +48,18 @@ pub fn Camera.new(view: View, grid: Grid, doorway: Cell?) -> Camera {
   Camera { center, toward, right, up, span, cut: view.cut, cut_height: target?.z else center.z }
 }
 
-// Turns so that the left face of the cut passes through the doorway.
+// Turns so that a face of the cut passes through the doorway, from whichever side is more usual.
 fn best_facing(cut: Cut, doorway: Vec2?) -> F32 {
   usual = F32(-tau / 6.0)
   offset = doorway else return usual
-  match cut {
-    :wedge => offset.y.atan2(offset.x) + half_wedge
-    :half => offset.y.atan2(offset.x) + F32(tau / 4.0)
-    :top | :off => usual
+  swing = match cut {
+    :wedge => half_wedge
+    :half => F32(tau / 4.0)
+    :top | :off => return usual
   }
+
+  bearing = offset.y.atan2(offset.x)
+  if direction(bearing).cross(direction(usual)) > 0.0 { bearing + swing } else { bearing - swing }
 }
 
 // Where a point is in the picture, from its middle. z is how much nearer it is than the center.
