@@ -3,12 +3,11 @@ import cli
 import error
 import io
 import system
-import ./design { DesignError }
+import ./design { Design, DesignError }
 import ./render { render }
 import ./report
-import ./sample { Sample }
 import ./sheet { sheet }
-import ./survey { Survey }
+import ./study { Study }
 import ./view { Cut, View }
 
 type Turn = F64 where -360.0 <= it <= 360.0
@@ -44,19 +43,25 @@ fn run(options: Options) {
   protect(source, options.ppm?.path())
   protect(source, options.route?.path())
 
-  plan = design.parse(io.read_text(source))
-  sample = Sample(plan)
-  survey = Survey(sample.solid(), sample.outside, plan.through)
-  io.write_stdout(report.text(report.lines(plan, sample.scale, survey)))
+  publish(design.parse(io.read_text(source)), options)
+}
+
+fn publish(plan: Design, options: Options) {
+  // Whatever the view, the report is that of the design alone, and the pictures show the same
+  // study.
+  claim before io.write_stdout(printed) { printed == report.text(report.lines(Study(plan))) }
+  claim before sheet(shown, _, _) { identical(shown, Study(plan)) }
+  claim before report.route_table(listed) { identical(listed, Study(plan)) }
+  claim before render(_, shown, _, _) { identical(shown, Study(plan).survey) }
+
+  study = Study(plan)
+  io.write_stdout(report.text(report.lines(study)))
+  if options.route is some(file) { save(file.path(), report.route_table(study)) }
 
   view = View { cut: options.cut, turn: options.turn, tilt: options.tilt }
-  if options.route is some(file) { save(file.path(), report.route_table(sample.scale, survey)) }
-  if options.svg is some(file) {
-    save(file.path(), sheet(plan, sample, survey, view, options.size))
-  }
-
+  if options.svg is some(file) { save(file.path(), sheet(study, view, options.size)) }
   if options.ppm is some(file) {
-    save(file.path(), render(sample.field, survey, view, options.size).ppm())
+    save(file.path(), render(study.sample.field, study.survey, view, options.size).ppm())
   }
 }
 

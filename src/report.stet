@@ -1,9 +1,9 @@
 // Puts the measurements into words.
-import ./design { Design }
 import ./grid { Axis }
 import ./groups { Group }
 import ./sample { largest_sound_cell }
 import ./scale { Scale }
+import ./study { Study }
 import ./survey { Survey }
 
 // A line of the report. One with no label adds to the line above it.
@@ -12,7 +12,9 @@ pub data Line { label: Text, text: Text }
 // How many pockets or loose pieces get a line each.
 const listed_count = 3
 
-pub fn lines(design: Design, scale: Scale, survey: Survey) -> List<Line> {
+pub fn lines(study: Study) -> List<Line> {
+  scale = study.sample.scale
+  survey = study.survey
   grid = survey.kinds.grid
   var report = List<Line>()
   add(edit report, "Grid", [
@@ -29,8 +31,8 @@ pub fn lines(design: Design, scale: Scale, survey: Survey) -> List<Line> {
     ])
   }
 
-  add(edit report, "Route", describe_route(scale, survey, design.through))
-  sound = largest_sound_cell(design)
+  add(edit report, "Route", describe_route(scale, survey, study.design.through))
+  sound = largest_sound_cell(study.design)
   if scale.cell > sound {
     add(edit report, "Caution", [
       "these cells are coarse for this design, and may show false holes or pieces",
@@ -89,7 +91,9 @@ fn describe_route(scale: Scale, survey: Survey, axis: Axis) -> List<Text> {
 }
 
 // Lists the route's cells as CSV, each with the diameter of the largest ball that clears the walls.
-pub fn route_table(scale: Scale, survey: Survey) -> Text {
+pub fn route_table(study: Study) -> Text {
+  scale = study.sample.scale
+  survey = study.survey
   var table = "x,y,z,clearance\n"
   route = survey.route else return table
   for cell in route.cells {

@@ -3,7 +3,6 @@ import codec
 import markup
 import shading { Vec2, vec2 }
 import ./clearance { diameter_in_cells }
-import ./design { Design }
 import ./grid { Axis }
 import ./highlights { smoothed }
 import ./image { Image }
@@ -15,6 +14,7 @@ import ./route { Route }
 import ./sample { Sample }
 import ./scale { Scale }
 import ./section { Section, heat_colors, hottest }
+import ./study { Study }
 import ./survey { Survey }
 import ./view { Camera, View, position_of }
 
@@ -28,8 +28,10 @@ const report_top = 880
 const line_height = 21
 
 // `pixels` is the width of the main view's image. The layout is the same whatever it is.
-pub fn sheet(design: Design, sample: Sample, survey: Survey, view: View, pixels: Size) -> Text {
-  lines = report.lines(design, sample.scale, survey)
+pub fn sheet(study: Study, view: View, pixels: Size) -> Text {
+  sample = study.sample
+  survey = study.survey
+  lines = report.lines(study)
   height = max(report_top + line_height * lines.size + 10, 1056)
   main = render(sample.field, survey, view, pixels)
   other_view = View { ..view, cut: if view.cut == :off { :wedge } else { :off } }
@@ -46,7 +48,7 @@ pub fn sheet(design: Design, sample: Sample, survey: Survey, view: View, pixels:
     <rect width="1200" height="{height}" fill="{Paint.water.css()}"/>
     {picture(main, main_panel)}{view_notes(survey, view, main_panel)}
     {picture(other, other_panel)}{view_notes(survey, other_view, other_panel)}
-    {section_figure(sample, survey, Section(survey, design.through))}
+    {section_figure(sample, survey, Section(survey, study.design.through))}
     <path d="M800 0V{height}M0 800H1200M800 400H1200" fill="none" stroke="#22405a"/>
     {legend()}
     {report_text(lines)}
