@@ -112,12 +112,15 @@ fn blend(design: Design, point: Point) -> F64 {
     turned = Vec3.of(point.xy().rotate(vec2(angle.cos(), angle.sin())), point.z)
   }
 
-  var sum = 0.0
+  var sum = 0.0, total_weight = 0.0
   for wave in design.waves {
-    sum += value_at(design, wave.weight, point) * wave.surface.wave(turned * (tau / wave.period))
+    weight = value_at(design, wave.weight, point)
+    sum += weight * wave.surface.wave(turned * (tau / wave.period))
+    total_weight += weight
   }
 
-  sum
+  // A plain sum would fade to zero along with the weights, and that would look like a surface.
+  if total_weight > 0.0 { sum / total_weight } else { 0.0 }
 }
 
 fn thickness(design: Design, point: Point) -> F64 {

@@ -49,6 +49,12 @@ test "each end of a blend is one of its surfaces" {
   expect blend(design, top) == design.waves[1].surface.wave(top * (tau / 5.0))
 }
 
+test "a weight that fades to nothing ends the lattice, and doesn't cap it" {
+  whole = "shape box 10 10 20\nsurface gyroid 10\nwall 1\ncell 0.5"
+  faded = whole.replace("gyroid 10", "gyroid 10 weight 0 0 1 along z")
+  expect is_near(solid_volume(faded), solid_volume(whole) / 2.0, 0.001)
+}
+
 test "a twist turns the lattice counterclockwise as it rises" (x: i8, y: i8) {
   straight = "shape box 300 300 20\nsurface gyroid 13\nwall 2\n"
   turned = blend(parse(straight + "twist 180"), vec3(-F64(y), F64(x), 10.0))
