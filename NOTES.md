@@ -16,3 +16,20 @@
 4. A cell's clearance is its true distance to the nearest solid cell, no more and no less.
 5. Cutting the view open, or turning it, never changes the measurements.
 6. Every piece that isn't joined to the body of the print is reported as loose, and nothing else is.
+
+## Other rules
+- The body is the solid piece with the most cells, or the lowest of those if they tie.
+- Of the widest routes, a shortest is reported. If several doorways are as narrow, the one named is
+  where the route finally leaves the cells that a larger ball can get to.
+- If the outer shape limits the ball at the doorway, and not the walls alone, the report says so.
+- A ball's diameter is rounded down. The largest chamber is wholly inside the outer shape.
+- The report lists the three largest pockets and loose pieces, and counts the rest.
+- The report adds a caution if a wall that the design names is under two cells thick, or a wave is
+  under eight cells long. A wall that fades to 0 gets none, though its thin edge may shed crumbs.
+- A `wall … near` has its own thickness out to half its radius, and later ones go over earlier ones.
+- Only the ratios of the weights matter. Where they're all 0, there's no lattice.
+- A wall of half a period or more fills the space.
+- A design is refused if no cell is solid, if a length isn't from 0.001 to 1,000,000 mm, or if its
+  grid is too large for 32-bit distances and counts: 16,384 cells on a side, or 4 billion in all.
+  Memory, at about 20 bytes a cell, usually runs out first.
+- An output that would overwrite the design is refused. With no route, the CSV has only its header.
