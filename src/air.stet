@@ -35,6 +35,8 @@ pub fn classify(solid: Volume<Bool>) -> Volume<Kind> {
   border = solid.grid.border()
   air = Ball { size: 1, room, sources: border }
   steps = air.flood()
+
+  // So the paths that it can follow are just the airways.
   prove every cell: Cell {
     every trail: Trail {
       air.can_follow(trail.cells, cell) == is_airway(solid, trail.cells, cell)

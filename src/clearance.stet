@@ -96,6 +96,7 @@ fn least_on_line(sizes: Volume<BallSize>, axis: Axis, cell: Cell) -> BallSize {
       if (at - here).abs() < offset { least <= size_by_way_of(sizes, axis, cell, at) }
     }
 
+    // The least so far is a real cell's, so the answer is never too small.
     invariant any at in 0..side { least == size_by_way_of(sizes, axis, cell, at) }
 
     extra = (2 * offset - 1) * (2 * offset - 1)

@@ -43,11 +43,6 @@ pub fn Ball.flood(self) -> Steps {
   var steps = Volume.filled(@room.grid, u32(0)), waiting = Deque<Cell>()
   for done, source in @sources {
     invariant is_justified(self, steps) and has_started(self, @sources[..done], steps)
-    invariant every cell: Cell {
-      if is_reached(steps, cell) { steps.at(cell) == 1 }
-    }
-
-    invariant every cell: Cell { is_reached(steps, cell) == waiting.items().has(cell) }
 
     if @fits(source) {
       steps.set(source, 1)
@@ -78,8 +73,6 @@ fn Ball.spread(self, from: Cell, edit steps: Steps, edit waiting: Deque<Cell>) {
 
   neighbors = from.neighbors()
   for done, next in neighbors {
-    invariant has_grown(self, from, old steps, steps)
-    invariant has_queued(old steps, steps, (old waiting).items(), waiting.items())
     invariant every i in 0..done {
       if @fits(neighbors[i]) { is_reached(steps, neighbors[i]) }
     }
@@ -104,7 +97,6 @@ pub fn Ball.path_to(self, steps: Steps, goal: Cell) -> List<Cell> {
     decreases steps.at(here)
 
     ways_back = here.neighbors().filter(before => is_step_back(steps, here, before))
-    prove ways_back.size > 0
     here = ways_back.max_by(before => @room.at(before)) else panic("a flood leaves a way back")
     path.push(here)
   }

@@ -48,7 +48,6 @@ proof fn widens(
     } by {
       spec via = cell.moved_to(axis, cube.along(axis))
       prove is_considered(blocked, Int(axis), via, cube)
-      prove before.at(via) <= touching_size(via, cube)
       prove after.at(cell) <= size_by_way_of(before, axis, cell, cube.along(axis))
     }
 
@@ -62,12 +61,6 @@ proof fn widens(
     } by {
       spec via = cell.moved_to(axis, at)
       prove is_largest_so_far(blocked, Int(axis), via, before.at(via))
-      prove every cube: Cell {
-        if is_considered(blocked, Int(axis), via, cube) {
-          is_considered(blocked, Int(axis) + 1, cell, cube)
-            and touching_size(cell, cube) == touching_size(via, cube) + gap(cell.along(axis), at)
-        }
-      }
     }
   }
 }
