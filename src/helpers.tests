@@ -1,5 +1,6 @@
 // Small random solids, for comparing the measurements with slow and obvious models.
 import random
+import vectors { Vec3, vec3 }
 import ./grid { Cell, Grid, Volume }
 
 pub type SmallSide = Int where 1 <= it <= 7
@@ -29,9 +30,15 @@ pub fn steps_apart(a: Cell, b: Cell) -> Int {
   (a.x - b.x).abs() + (a.y - b.y).abs() + (a.z - b.z).abs()
 }
 
+pub fn share_a_face(a: Cell, b: Cell) -> Bool { steps_apart(a, b) == 1 }
+
+pub fn share_a_corner(a: Cell, b: Cell) -> Bool {
+  (a.x - b.x).abs() <= 1 and (a.y - b.y).abs() <= 1 and (a.z - b.z).abs() <= 1
+}
+
 // The cells among `allowed` that are joined to one of the `starts`, face to face.
 pub fn joined_to(starts: [Cell], allowed: [Cell]) -> List<Cell> {
-  joined_by(starts, allowed, (a, b) => steps_apart(a, b) == 1)
+  joined_by(starts, allowed, share_a_face)
 }
 
 pub fn joined_by(starts: [Cell], allowed: [Cell], is_joined: fn(Cell, Cell) -> Bool) -> List<Cell> {
@@ -43,4 +50,37 @@ pub fn joined_by(starts: [Cell], allowed: [Cell], is_joined: fn(Cell, Cell) -> B
   }
 
   joined
+}
+
+// Splits cells into those that are joined. The largest come first, and of those the lowest.
+pub fn split_by(cells: [Cell], is_joined: fn(Cell, Cell) -> Bool) -> List<List<Cell>> {
+  var left = cells.sorted_by(cell => cell.z), parts = List<List<Cell>>()
+  while left.size > 0 {
+    joined = joined_by(left[..1], left, is_joined)
+    left.retain(cell => not joined.has(cell))
+    parts.push(joined)
+  }
+
+  parts.sorted_by(joined => (-joined.size, joined[0].z))
+}
+
+// The empty cells that air can't get to from the border.
+pub fn sealed_cells(solid: Volume<Bool>) -> List<Cell> {
+  Grid { width, depth, height } = solid.grid
+  empty = all_cells(solid.grid).filter(cell => not solid.at(cell))
+  border = empty.filter(cell => {
+    [cell.x, cell.y, cell.z, width - 1 - cell.x, depth - 1 - cell.y, height - 1 - cell.z].has(0)
+  })
+
+  open = joined_to(border, empty)
+  empty.filter(cell => not open.has(cell))
+}
+
+pub fn mean_of(cells: [Cell]) -> Vec3<F64> {
+  total = vec3(
+    F64(cells.sum(cell => cell.x)),
+    F64(cells.sum(cell => cell.y)),
+    F64(cells.sum(cell => cell.z)),
+  )
+  total / F64(cells.size)
 }

@@ -1,4 +1,4 @@
-import ./helpers { all_cells }
+import ./helpers { Noise, all_cells, mean_of, sealed_cells, share_a_corner, share_a_face, split_by }
 
 const cube = Grid { width: 15, depth: 15, height: 15 }
 const outside = Volume.filled_by(cube, cell => reach(cell) == 7)
@@ -33,6 +33,74 @@ test "a rattle has a sealed pocket, with a loose piece in it" {
   expect survey.pockets.map(pocket => pocket.cell_count) == [7 * 7 * 7 - 27]
   expect survey.loose_pieces.map(piece => piece.cell_count) == [27]
   for cell in all_cells(cube) { expect survey.is_loose.at(cell) == (reach(cell) <= 1) }
+}
+
+// A survey of a solid that has no outer shape around it.
+fn survey_of(solid: Volume<Bool>) -> Survey { Survey(solid, Volume.filled(solid.grid, false), :z) }
+
+fn expect_groups(found: [Group], expected: [List<Cell>]) {
+  expect found.map(group => (Int(group.cell_count), group.middle))
+    == expected.map(cells => (cells.size, mean_of(cells)))
+}
+
+test "every piece but the body is loose, as a slow search finds them" (noise: Noise) {
+  // Corners join so much that only a sparse solid is in several pieces.
+  solid = Noise { ..noise, filled: noise.filled / each(1, 5) }.solid()
+  cells = all_cells(solid.grid)
+  pieces = split_by(cells.filter(cell => solid.at(cell)), share_a_corner)
+  loose = pieces[min(1, pieces.size)..]
+  survey = survey_of(solid)
+  expect_groups(survey.loose_pieces, loose)
+  for cell in cells {
+    expect survey.is_loose.at(cell) == loose.any(piece => piece.has(cell))
+  }
+}
+
+test "the pockets are those that a slow search finds" (noise: Noise) {
+  // Only a large, dense solid has many pockets.
+  solid = each(noise, Noise { ..noise, width: 7, depth: 7, height: 7, filled: 75 }).solid()
+  expect_groups(survey_of(solid).pockets, split_by(sealed_cells(solid), share_a_face))
+}
+
+const small_cube = Grid { width: 5, depth: 5, height: 5 }
+
+// The loose cells of a solid that's made of these cells.
+fn loose_among(cells: [Cell]) -> List<Cell> {
+  survey = survey_of(Volume.filled_by(small_cube, cell => cells.has(cell)))
+  loose = cells.filter(cell => survey.is_loose.at(cell))
+  expect survey.loose_pieces.sum(piece => piece.cell_count) == loose.size
+  loose
+}
+
+test "a cell hangs on by a face, an edge or a corner, and is loose across any gap" {
+  body = Cell { x: 2, y: 2, z: 2 }
+  for other in all_cells(small_cube).filter(cell => cell != body) {
+    is_apart = [other.x, other.y, other.z].any(at => at is 0 | 4)
+    expect loose_among([body, other]).size == Int(is_apart)
+  }
+}
+
+test "the body is the largest piece, and the lowest if they tie" {
+  low = Cell { x: 4, y: 4, z: 0 }
+  high = Cell { x: 0, y: 0, z: 3 }
+  expect loose_among([low, high]) == [high]
+  expect loose_among([low, high, Cell { ..high, z: 4 }]) == [low]
+
+  // It's a piece's lowest cell that counts, and not its middle.
+  post = List.filled_by(4, z => Cell { x: 4, y: 4, z })
+  beam = List.filled_by(4, x => Cell { x, y: 0, z: 1 })
+  expect loose_among(post + beam) == beam
+}
+
+test "sealed cells that meet only at an edge or a corner are two pockets" {
+  first = Cell { x: 1, y: 1, z: 1 }
+  (second, sizes) = each(
+    (Cell { x: 2, y: 1, z: 1 }, [2][..]),
+    (Cell { x: 2, y: 2, z: 1 }, [1, 1][..]),
+    (Cell { x: 2, y: 2, z: 2 }, [1, 1][..]),
+  )
+  survey = survey_of(Volume.filled_by(small_cube, cell => cell != first and cell != second))
+  expect survey.pockets.map(pocket => pocket.cell_count) == sizes
 }
 
 test "the fence leaves a tenth free at each end" {
