@@ -122,6 +122,30 @@ pub fn Grid.cell_at(self, index: Size) -> Cell {
   Cell { x: index % @width, y: row % @depth, z: row / @depth }
 }
 
+// Every cell, once each, for claims to count.
+pub spec fn Grid.cells(self) -> [Cell] {
+  opaque
+
+  claim result.size == @cell_count() and every i in 0..result.size { result[i] == @cell_at(i) }
+
+  range_list(0, @cell_count()).map(index => @cell_at(index))
+}
+
+pub proof fn lists_each_cell_once(grid: Grid) {
+  claim every cell: Cell { grid.cells().has(cell) == grid.has(cell) } by {
+    if grid.has(cell) { prove grid.cells()[grid.index_of(cell)] == cell }
+  }
+
+  claim grid.cells().all_distinct(cell => cell) by {
+    prove every i in 0..grid.cell_count() { grid.index_of(grid.cell_at(i)) == i }
+  }
+}
+
+pub proof fn lists_upward(grid: Grid, earlier: Size, later: Size) {
+  require earlier <= later
+  claim grid.cell_at(earlier).z <= grid.cell_at(later).z
+}
+
 pub type Volume<T: Plain> { pub readonly grid: Grid, items: List<T> }
   claim @items.size == @grid.cell_count()
 
@@ -181,4 +205,10 @@ pub fn Volume.set(edit self, cell: Cell, value: T) {
   @items[@grid.index_of(cell)] = value
 }
 
-pub fn Volume.count(self, is_counted: fn(T) -> Bool) -> Size { @items.count(is_counted) }
+pub fn Volume.count(self, is_counted: pure fn(T) -> Bool) -> Size {
+  claim result == @grid.cells().count(cell => is_counted(@at(cell)))
+
+  prove every i in 0..@items.size { @grid.index_of(@grid.cell_at(i)) == i }
+  prove identical(@items[..], @grid.cells().map(cell => @at(cell))[..])
+  @items.count(is_counted)
+}

@@ -1,9 +1,13 @@
 // Gathers cells into connected groups, such as pockets of air or solid pieces.
-import vectors { Vec3, vec3 }
-import ./grid { Cell, Volume }
+part proofs/groups
 
-// `middle` is the mean of its cells' positions, and `label` marks them in `Groups.labels`.
-pub data Group { label: u32, cell_count: Size, middle: Vec3<F64> }
+import vectors { Vec3, vec3 }
+import ./flood { Trail }
+import ./grid { Cell, Volume, lists_each_cell_once, lists_upward, touches }
+
+// `lowest` is a cell that none of its others is below, and `middle` is the mean of their positions.
+// `label` marks them in `Groups.labels`.
+pub data Group { label: u32, lowest: Cell, cell_count: Size, middle: Vec3<F64> }
 
 // A cell that's in no group has the label 0. Of groups of one size, the lowest comes first.
 pub data Groups { labels: Volume<u32>, largest_first: List<Group> }
@@ -11,51 +15,252 @@ pub data Groups { labels: Volume<u32>, largest_first: List<Group> }
 // What two cells have to share to be joined. Cells that share a face also share corners.
 pub type Contact = face | corner
 
+pub spec fn Contact.is_between(self, a: Cell, b: Cell) -> Bool {
+  match self {
+    :face => touches(a, b)
+    :corner => (a.x - b.x).abs() <= 1 and (a.y - b.y).abs() <= 1 and (a.z - b.z).abs() <= 1
+  }
+}
+
+pub spec fn is_among(members: Volume<Bool>, cell: Cell) -> Bool {
+  members.grid.has(cell) and members.at(cell)
+}
+
+// Whether `path` leads from `a` to `b` through members alone, each in contact with the next.
+pub spec fn is_chain(
+  members: Volume<Bool>,
+  contact: Contact,
+  path: [Cell],
+  a: Cell,
+  b: Cell,
+) -> Bool {
+  path.size > 0
+    and path[0] == a
+    and path[path.size - 1] == b
+    and (every i in 0..path.size { is_among(members, path[i]) })
+    and (every i in 1..path.size { contact.is_between(path[i - 1], path[i]) })
+}
+
+pub spec fn are_joined(members: Volume<Bool>, contact: Contact, a: Cell, b: Cell) -> Bool {
+  opaque
+
+  claim if result { is_among(members, a) and is_among(members, b) }
+
+  any trail: Trail { is_chain(members, contact, trail.cells, a, b) }
+}
+
+// Whether `group` has the size and the lowest cell of some members and all that's joined to them.
+pub spec fn is_whole_group(members: Volume<Bool>, contact: Contact, group: Group) -> Bool {
+  is_among(members, group.lowest)
+    and group.cell_count
+      == members.grid.cells().count(cell => are_joined(members, contact, group.lowest, cell))
+    and every cell: Cell {
+      if are_joined(members, contact, group.lowest, cell) { group.lowest.z <= cell.z }
+    }
+}
+
+// Whether `a` is larger than `b`, or as large and no higher.
+pub spec fn may_come_before(a: Group, b: Group) -> Bool {
+  a.cell_count > b.cell_count or (a.cell_count == b.cell_count and a.lowest.z <= b.lowest.z)
+}
+
+// Whether `groups` lists each group of the members just once, in order, and nothing else.
+pub spec fn is_census(members: Volume<Bool>, contact: Contact, groups: [Group]) -> Bool {
+  (every group in groups { is_whole_group(members, contact, group) })
+    and (every cell: Cell {
+      if is_among(members, cell) {
+        any group in groups { are_joined(members, contact, group.lowest, cell) }
+      }
+    })
+    and every j in 0..groups.size {
+      every i in 0..j {
+        not are_joined(members, contact, groups[i].lowest, groups[j].lowest)
+          and may_come_before(groups[i], groups[j])
+      }
+    }
+}
+
+// Whether just the cells of `group` have its label.
+pub spec fn is_labeled(
+  members: Volume<Bool>,
+  contact: Contact,
+  labels: Volume<u32>,
+  group: Group,
+) -> Bool {
+  every cell: Cell {
+    if labels.grid.has(cell) {
+      (labels.at(cell) == group.label) == are_joined(members, contact, group.lowest, cell)
+    }
+  }
+}
+
 // The offsets from a cell to those that it's joined to.
 fn Contact.offsets(self) -> List<Cell> {
+  claim are_offsets_of(self, result)
+
   match self {
     :face => copy Cell { x: 0, y: 0, z: 0 }.neighbors()[..]
     :corner => List.filled_by(27, i => Cell { x: i % 3 - 1, y: i / 3 % 3 - 1, z: i / 9 - 1 })
   }
 }
 
-pub fn find(is_member: Volume<Bool>, contact: Contact) -> Groups {
+pub fn find(members: Volume<Bool>, contact: Contact) -> Groups {
+  claim is_census(members, contact, result.largest_first)
+  claim result.labels.grid == members.grid
+  claim every group in result.largest_first { is_labeled(members, contact, result.labels, group) }
+
   offsets = contact.offsets()
-  grid = is_member.grid
+  grid = members.grid
   var labels = Volume.filled(grid, u32(0)), groups = List<Group>()
   for index in 0..grid.cell_count() {
+    invariant are_numbered(members, contact, labels, groups)
+    invariant has_scanned(members, labels, index)
+
     cell = grid.cell_at(index)
-    if is_member.at(cell) and labels.at(cell) == 0 {
-      groups.push(gather(is_member, offsets, cell, u32(groups.size + 1), edit labels))
+    if members.at(cell) and labels.at(cell) == 0 {
+      spec before = labels
+      proof is_new_and_lowest(members, contact, labels, groups, index)
+      group = gather(members, contact, offsets, cell, u32(groups.size + 1), edit labels)
+      proof numbers_one_more(members, contact, before, labels, groups, group)
+      proof is_joined_to_itself(members, contact, cell)
+      groups.push(group)
     }
   }
 
-  groups.sort_by_int(group => -group.cell_count)
+  spec as_found = groups
+  groups.sort_by(group => (-group.cell_count, group.lowest.z))
+  proof sorts_into_census(members, contact, labels, as_found, groups)
   Groups { labels, largest_first: groups }
 }
 
 // Gives the label to `start` and to all that's joined to it.
 fn gather(
-  is_member: Volume<Bool>,
+  members: Volume<Bool>,
+  contact: Contact,
   offsets: [Cell],
   start: Cell,
   label: u32,
   edit labels: Volume<u32>,
 ) -> Group {
-  var waiting = Deque<Cell>(), cell_count: Size = 0, total = Vec3.zero<F64>()
-  labels.set(start, label)
-  waiting.push_back(start)
-  while waiting.pop_front() is some(cell) {
-    cell_count += 1
-    total += vec3(F64(cell.x), F64(cell.y), F64(cell.z))
-    for offset in offsets {
-      next = Cell { x: cell.x + offset.x, y: cell.y + offset.y, z: cell.z + offset.z }
-      if is_member.grid.has(next) and is_member.at(next) and labels.at(next) == 0 {
-        labels.set(next, label)
-        waiting.push_back(next)
-      }
+  proved require labels.grid == members.grid and are_offsets_of(contact, offsets)
+  proved require is_among(members, start) and label > 0
+  proved require every cell: Cell {
+    if members.grid.has(cell) { labels.at(cell) != label }
+  }
+
+  proved require every cell: Cell {
+    if are_joined(members, contact, start, cell) { labels.at(cell) == 0 }
+  }
+
+  claim result.label == label and result.lowest == start and labels.grid == members.grid
+  claim result.cell_count
+    == members.grid.cells().count(cell => are_joined(members, contact, start, cell))
+  claim every cell: Cell {
+    if members.grid.has(cell) {
+      labels.at(cell)
+        == if are_joined(members, contact, start, cell) { label } else { (old labels).at(cell) }
     }
   }
 
-  Group { label, cell_count, middle: total / F64(cell_count) }
+  var waiting = Deque<Cell>(), cell_count: Size = 0, total = Vec3.zero<F64>()
+  proof is_joined_to_itself(members, contact, start)
+  proof count_range(members.grid.cells(), cell => labels.at(cell) == label)
+  mark(start, label, edit labels, edit waiting)
+  loop {
+    invariant labels.grid == members.grid and has_label(labels, label, start)
+    invariant every cell: Cell {
+      if members.grid.has(cell) {
+        labels.at(cell) == (old labels).at(cell)
+          or (labels.at(cell) == label and are_joined(members, contact, start, cell))
+      }
+    }
+
+    invariant every cell in waiting.items() { has_label(labels, label, cell) }
+    invariant every cell: Cell {
+      if has_label(labels, label, cell) {
+        waiting.items().has(cell) or has_spread(members, contact, labels, cell)
+      }
+    }
+
+    invariant cell_count + waiting.items().size == label_count(labels, label)
+
+    cell = waiting.pop_front() else break
+    cell_count += 1
+    total += vec3(F64(cell.x), F64(cell.y), F64(cell.z))
+    spread(members, contact, offsets, cell, label, edit labels, edit waiting)
+    prove every next: Cell {
+      if is_among(members, next) and contact.is_between(cell, next) {
+        are_joined(members, contact, start, next)
+      }
+    } by {
+      joins_one_more(members, contact, start, cell, next)
+    }
+  }
+
+  prove every cell: Cell {
+    every next: Cell {
+      if has_label(labels, label, cell)
+          and is_among(members, next)
+          and contact.is_between(cell, next) {
+        has_label(labels, label, next)
+      }
+    }
+  } by {
+    joins_one_more(members, contact, start, cell, next)
+  }
+
+  prove every cell: Cell {
+    if are_joined(members, contact, start, cell) { has_label(labels, label, cell) }
+  } by {
+    reaches_all(members, contact, labels, label, start, cell)
+  }
+
+  proof lists_each_cell_once(members.grid)
+  proof count_same(
+    members.grid.cells(),
+    cell => has_label(labels, label, cell),
+    cell => are_joined(members, contact, start, cell),
+  )
+
+  Group { label, lowest: start, cell_count, middle: total / F64(cell_count) }
+}
+
+// Marks the members that are in contact with `from`, and have no label yet.
+fn spread(
+  members: Volume<Bool>,
+  contact: Contact,
+  offsets: [Cell],
+  from: Cell,
+  label: u32,
+  edit labels: Volume<u32>,
+  edit waiting: Deque<Cell>,
+) {
+  proved require labels.grid == members.grid and are_offsets_of(contact, offsets) and label > 0
+  claim labels.grid == members.grid and has_spread(members, contact, labels, from)
+  claim has_grown(members, contact, from, label, old labels, labels)
+  claim has_queued(old labels, labels, (old waiting).items(), waiting.items())
+  claim label_count(labels, label) - waiting.items().size
+    == label_count(old labels, label) - (old waiting).items().size
+
+  for done, offset in offsets {
+    invariant every next: Cell {
+      every i in 0..done {
+        if is_among(members, next) and is_offset(from, offsets[i], next) { labels.at(next) != 0 }
+      }
+    }
+
+    next = Cell { x: from.x + offset.x, y: from.y + offset.y, z: from.z + offset.z }
+    if members.grid.has(next) and members.at(next) and labels.at(next) == 0 {
+      mark(next, label, edit labels, edit waiting)
+    }
+  }
+}
+
+fn mark(cell: Cell, label: u32, edit labels: Volume<u32>, edit waiting: Deque<Cell>) {
+  proved require labels.grid.has(cell) and labels.at(cell) != label
+  claim label_count(labels, label) == label_count(old labels, label) + 1
+
+  labels.set(cell, label)
+  waiting.push_back(cell)
+  proof counts_one_more(old labels, labels, label, cell)
 }

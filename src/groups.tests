@@ -20,7 +20,7 @@ test "each group is all that's joined to one cell, and no member is left out" (
     labeled = cells.filter(cell => found.labels.at(cell) == group.label)
     expect Set.of(labeled)
       == Set.of(joined_by([labeled[0]], members, (a, b) => shares(contact, a, b)))
-    expect group.cell_count == labeled.size
+    expect group.cell_count == labeled.size and group.lowest == labeled[0]
   }
 
   expect found.largest_first.sum(group => group.cell_count) == members.size

@@ -1,0 +1,288 @@
+// Why each label goes to just the cells that are joined.
+part of groups
+
+spec fn is_offset(from: Cell, offset: Cell, to: Cell) -> Bool {
+  to.x == from.x + offset.x and to.y == from.y + offset.y and to.z == from.z + offset.z
+}
+
+spec fn are_offsets_of(contact: Contact, offsets: [Cell]) -> Bool {
+  every from: Cell {
+    every to: Cell {
+      contact.is_between(from, to) == any offset in offsets { is_offset(from, offset, to) }
+    }
+  }
+}
+
+spec fn has_label(labels: Volume<u32>, label: u32, cell: Cell) -> Bool {
+  labels.grid.has(cell) and labels.at(cell) == label
+}
+
+spec fn label_count(labels: Volume<u32>, label: u32) -> Int {
+  labels.grid.cells().count(cell => has_label(labels, label, cell))
+}
+
+spec fn has_spread(
+  members: Volume<Bool>,
+  contact: Contact,
+  labels: Volume<u32>,
+  cell: Cell,
+) -> Bool {
+  every next: Cell {
+    if is_among(members, next) and contact.is_between(cell, next) { not has_label(labels, 0, next) }
+  }
+}
+
+spec fn is_new(before: Volume<u32>, after: Volume<u32>, cell: Cell) -> Bool {
+  before.grid.has(cell) and not has_label(after, before.at(cell), cell)
+}
+
+// The only change is that some members in contact with `from` have been given a first label.
+spec fn has_grown(
+  members: Volume<Bool>,
+  contact: Contact,
+  from: Cell,
+  label: u32,
+  before: Volume<u32>,
+  after: Volume<u32>,
+) -> Bool {
+  every cell: Cell {
+    if is_new(before, after, cell) {
+      is_among(members, cell)
+        and contact.is_between(from, cell)
+        and has_label(before, 0, cell)
+        and has_label(after, label, cell)
+    }
+  }
+}
+
+spec fn has_queued(
+  before: Volume<u32>,
+  after: Volume<u32>,
+  were_waiting: [Cell],
+  waiting: [Cell],
+) -> Bool {
+  every cell: Cell {
+    waiting.has(cell) == (were_waiting.has(cell) or is_new(before, after, cell))
+  }
+}
+
+proof fn counts_one_more(before: Volume<u32>, after: Volume<u32>, label: u32, cell: Cell) {
+  require after.grid == before.grid,
+    has_label(after, label, cell),
+    not has_label(before, label, cell)
+  require every other: Cell {
+    if other != cell {
+      has_label(after, label, other) == has_label(before, label, other)
+    }
+  }
+
+  claim label_count(after, label) == label_count(before, label) + 1
+
+  lists_each_cell_once(before.grid)
+  if before.grid.cells().find(cell) is some(at) {
+    count_differs_at(
+      before.grid.cells(),
+      at,
+      other => has_label(after, label, other),
+      other => has_label(before, label, other),
+    )
+  }
+}
+
+proof fn is_joined_by(members: Volume<Bool>, contact: Contact, trail: Trail, a: Cell, b: Cell) {
+  require is_chain(members, contact, trail.cells, a, b)
+  claim are_joined(members, contact, a, b)
+}
+
+proof fn is_joined_to_itself(members: Volume<Bool>, contact: Contact, cell: Cell) {
+  require is_among(members, cell)
+  claim are_joined(members, contact, cell, cell)
+
+  is_joined_by(members, contact, Trail { cells: [cell] }, cell, cell)
+}
+
+proof fn joins_one_more(members: Volume<Bool>, contact: Contact, a: Cell, b: Cell, next: Cell) {
+  require are_joined(members, contact, a, b), is_among(members, next), contact.is_between(b, next)
+  claim are_joined(members, contact, a, next)
+
+  prove every trail: Trail {
+    if is_chain(members, contact, trail.cells, a, b) { are_joined(members, contact, a, next) }
+  } by {
+    is_joined_by(members, contact, Trail { cells: trail.cells + [next] }, a, next)
+  }
+}
+
+// What's joined to one cell is joined together. It's by induction along each chain.
+proof fn are_joined_through(members: Volume<Bool>, contact: Contact, a: Cell, via: Cell, b: Cell) {
+  require are_joined(members, contact, a, via), are_joined(members, contact, b, via)
+  claim are_joined(members, contact, a, b)
+
+  prove every trail: Trail {
+    if is_chain(members, contact, trail.cells, b, via) { are_joined(members, contact, a, b) }
+  } by {
+    joins_backward(members, contact, a, trail.cells, b, via)
+  }
+}
+
+proof fn joins_backward(
+  members: Volume<Bool>,
+  contact: Contact,
+  a: Cell,
+  path: [Cell],
+  b: Cell,
+  via: Cell,
+) {
+  require are_joined(members, contact, a, via), is_chain(members, contact, path, b, via)
+  claim are_joined(members, contact, a, b)
+  decreases path.size
+
+  if path.size > 1 {
+    joins_one_more(members, contact, a, via, path[path.size - 2])
+    joins_backward(members, contact, a, path[..path.size - 1], b, path[path.size - 2])
+  }
+}
+
+// By induction along the chain.
+proof fn reaches_all(
+  members: Volume<Bool>,
+  contact: Contact,
+  labels: Volume<u32>,
+  label: u32,
+  start: Cell,
+  goal: Cell,
+) {
+  require has_label(labels, label, start), are_joined(members, contact, start, goal)
+  require every cell: Cell {
+    every next: Cell {
+      if has_label(labels, label, cell)
+          and is_among(members, next)
+          and contact.is_between(cell, next) {
+        has_label(labels, label, next)
+      }
+    }
+  }
+
+  claim has_label(labels, label, goal)
+
+  prove every trail: Trail {
+    if is_chain(members, contact, trail.cells, start, goal) { has_label(labels, label, goal) }
+  } by {
+    prove every i in 0..trail.cells.size { has_label(labels, label, trail.cells[i]) }
+  }
+}
+
+// Whether `groups` are whole groups, whose labels count up from 1, and no other label is in use.
+spec fn are_numbered(
+  members: Volume<Bool>,
+  contact: Contact,
+  labels: Volume<u32>,
+  groups: [Group],
+) -> Bool {
+  labels.grid == members.grid
+    and (every i, group in groups {
+      group.label == i + 1
+        and is_whole_group(members, contact, group)
+        and is_labeled(members, contact, labels, group)
+    })
+    and every cell: Cell {
+      if labels.grid.has(cell) { labels.at(cell) <= groups.size }
+    }
+}
+
+// Whether the members among the grid's first `count` cells all have labels.
+spec fn has_scanned(members: Volume<Bool>, labels: Volume<u32>, count: Int) -> Bool {
+  every index, cell in members.grid.cells() {
+    if index < count and is_among(members, cell) { not has_label(labels, 0, cell) }
+  }
+}
+
+// What's joined to the first member with no label has none either, and so the scan, which goes
+// upward, hasn't passed it.
+proof fn is_new_and_lowest(
+  members: Volume<Bool>,
+  contact: Contact,
+  labels: Volume<u32>,
+  groups: [Group],
+  index: Size,
+) {
+  require are_numbered(members, contact, labels, groups), has_scanned(members, labels, index)
+  require index < members.grid.cell_count(), has_label(labels, 0, members.grid.cell_at(index))
+  claim every cell: Cell {
+    if are_joined(members, contact, members.grid.cell_at(index), cell) {
+      labels.at(cell) == 0 and members.grid.cell_at(index).z <= cell.z
+    }
+  } by {
+    if labels.at(cell) > 0 {
+      are_joined_through(
+        members,
+        contact,
+        groups[labels.at(cell) - 1].lowest,
+        cell,
+        members.grid.cell_at(index),
+      )
+    }
+
+    lists_each_cell_once(members.grid)
+    if members.grid.cells().find(cell) is some(at) { lists_upward(members.grid, index, at) }
+  }
+}
+
+proof fn numbers_one_more(
+  members: Volume<Bool>,
+  contact: Contact,
+  before: Volume<u32>,
+  after: Volume<u32>,
+  groups: [Group],
+  group: Group,
+) {
+  require are_numbered(members, contact, before, groups), after.grid == members.grid
+  require group.label == groups.size + 1, is_whole_group(members, contact, group)
+  require every cell: Cell {
+    if members.grid.has(cell) {
+      if are_joined(members, contact, group.lowest, cell) {
+        before.at(cell) == 0 and after.at(cell) == group.label
+      } else {
+        after.at(cell) == before.at(cell)
+      }
+    }
+  }
+
+  claim are_numbered(members, contact, after, groups + [group])
+}
+
+proof fn sorts_into_census(
+  members: Volume<Bool>,
+  contact: Contact,
+  labels: Volume<u32>,
+  as_found: [Group],
+  sorted: [Group],
+) {
+  require are_numbered(members, contact, labels, as_found),
+    has_scanned(members, labels, members.grid.cell_count())
+  require is_permutation(sorted, as_found)
+  require every j in 0..sorted.size {
+    every i in 0..j { may_come_before(sorted[i], sorted[j]) }
+  }
+
+  claim is_census(members, contact, sorted)
+  claim every group in sorted { is_labeled(members, contact, labels, group) }
+
+  prove every group in sorted {
+    is_whole_group(members, contact, group) and is_labeled(members, contact, labels, group)
+  }
+
+  prove sorted.all_distinct(group => group.label)
+  prove every group in sorted { labels.at(group.lowest) == group.label } by {
+    is_joined_to_itself(members, contact, group.lowest)
+  }
+
+  lists_each_cell_once(members.grid)
+  prove every cell: Cell {
+    if is_among(members, cell) {
+      any group in sorted { are_joined(members, contact, group.lowest, cell) }
+    }
+  } by {
+    prove labels.at(cell) > 0
+    prove are_joined(members, contact, as_found[labels.at(cell) - 1].lowest, cell)
+  }
+}
