@@ -2,7 +2,7 @@
 import ./air { Kind }
 import ./clearance { BallSize }
 import ./grid { Axis, Cell, Grid, Volume }
-import ./groups { Group }
+import ./groups { Group, are_joined, is_among, is_census }
 import ./route { Route }
 
 // The largest ball that fits anywhere inside the outer shape.
@@ -46,6 +46,47 @@ pub spec fn is_room(
   }
 }
 
+// Whether `pockets` lists the sealed cells, gathered face to face.
+pub spec fn are_pockets(kinds: Volume<Kind>, pockets: [Group]) -> Bool {
+  any sealed: Volume<Bool> {
+    sealed.grid == kinds.grid
+      and (every cell: Cell {
+        if kinds.grid.has(cell) { sealed.at(cell) == (kinds.at(cell) == :sealed) }
+      })
+      and is_census(sealed, :face, pockets)
+  }
+}
+
+// Whether `pieces` lists all the pieces that come after `body`, and `is_loose` marks their cells.
+pub spec fn are_loose_from(
+  solid: Volume<Bool>,
+  body: Group,
+  pieces: [Group],
+  is_loose: Volume<Bool>,
+) -> Bool {
+  is_census(solid, :corner, [body] + pieces) and every cell: Cell {
+    is_among(is_loose, cell)
+      == (is_among(solid, cell) and not are_joined(solid, :corner, body.lowest, cell))
+  }
+}
+
+pub spec fn are_loose(solid: Volume<Bool>, pieces: [Group], is_loose: Volume<Bool>) -> Bool {
+  is_loose.grid == solid.grid
+    and if any cell: Cell { is_among(solid, cell) } {
+      any body: Group { are_loose_from(solid, body, pieces, is_loose) }
+    } else {
+      pieces.is_empty() and every cell: Cell { not is_among(is_loose, cell) }
+    }
+}
+
+pub spec fn is_one_piece(solid: Volume<Bool>) -> Bool {
+  every a: Cell {
+    every b: Cell {
+      if is_among(solid, a) and is_among(solid, b) { are_joined(solid, :corner, a, b) }
+    }
+  }
+}
+
 // `outside` marks the cells beyond the outer shape, and `axis` is the way that the route goes.
 pub fn Survey.new(solid: Volume<Bool>, outside: Volume<Bool>, axis: Axis) -> Survey {
   require outside.grid == solid.grid
@@ -61,12 +102,18 @@ pub fn Survey.new(solid: Volume<Bool>, outside: Volume<Bool>, axis: Axis) -> Sur
     is_room(solid, outside, axis, room) and route.is_widest(room, axis, result.route)
   }
 
+  claim are_pockets(result.kinds, result.pockets)
+  claim are_loose(solid, result.loose_pieces, result.is_loose)
+
+  // A print is never passed as sound if it would fall apart or trap air, nor failed if it wouldn't.
+  claim result.loose_pieces.is_empty() == is_one_piece(solid)
+  claim result.pockets.is_empty() == every cell: Cell {
+    if solid.grid.has(cell) { not air.is_right_kind(solid, cell, :sealed) }
+  }
+
   widest = route.widest(room_for_route(solid, outside, axis), axis)
   kinds = air.classify(solid)
-  pockets = groups.find(
-    Volume.filled_by(solid.grid, cell => kinds.at(cell) == :sealed),
-    :face,
-  ).largest_first
+  pockets = find_pockets(kinds)
   (loose_pieces, is_loose) = find_loose(solid)
   Survey {
     kinds,
@@ -103,14 +150,31 @@ fn find_chamber(solid: Volume<Bool>, outside: Volume<Bool>) -> Chamber? {
   largest
 }
 
+fn find_pockets(kinds: Volume<Kind>) -> List<Group> {
+  claim are_pockets(kinds, result)
+  claim result.is_empty() == every cell: Cell {
+    if kinds.grid.has(cell) { kinds.at(cell) != :sealed }
+  }
+
+  sealed = Volume.filled_by(kinds.grid, cell => kinds.at(cell) == :sealed)
+  groups.find(sealed, :face).largest_first
+}
+
 // The largest piece is the body, and all the others are loose. A corner is enough to join two
 // cells, since a slanting knife edge is sampled as a row of cells that touch only so.
 fn find_loose(solid: Volume<Bool>) -> (List<Group>, Volume<Bool>) {
+  claim are_loose(solid, result.0, result.1)
+  claim result.0.is_empty() == is_one_piece(solid)
+
   pieces = groups.find(solid, :corner)
+  proof groups.is_one_group(solid, :corner, pieces.largest_first)
   body = pieces.largest_first.first() else return ([], Volume.filled(solid.grid, false))
   is_loose =
     Volume.filled_by(solid.grid, cell => solid.at(cell) and pieces.labels.at(cell) != body.label)
-  (copy pieces.largest_first[1..], is_loose)
+  loose = copy pieces.largest_first[1..]
+  prove identical([body] + loose, pieces.largest_first[..])
+  prove are_loose_from(solid, body, loose, is_loose)
+  (loose, is_loose)
 }
 
 // Whether it's the fence that stops a larger ball at the route's doorway, and not a wall.

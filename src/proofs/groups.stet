@@ -286,3 +286,30 @@ proof fn sorts_into_census(
     prove are_joined(members, contact, as_found[labels.at(cell) - 1].lowest, cell)
   }
 }
+
+pub proof fn is_one_group(members: Volume<Bool>, contact: Contact, groups: [Group]) {
+  require is_census(members, contact, groups)
+  claim (groups.size <= 1) == every a: Cell {
+    every b: Cell {
+      if is_among(members, a) and is_among(members, b) { are_joined(members, contact, a, b) }
+    }
+  }
+
+  if groups.size == 1 {
+    prove every a: Cell {
+      every b: Cell {
+        if is_among(members, a) and is_among(members, b) { are_joined(members, contact, a, b) }
+      }
+    } by {
+      is_joined_to_itself(members, contact, a)
+      is_joined_to_itself(members, contact, b)
+      are_joined_through(members, contact, a, a, groups[0].lowest)
+      are_joined_through(members, contact, b, b, groups[0].lowest)
+      are_joined_through(members, contact, a, groups[0].lowest, b)
+    }
+  }
+
+  if groups.size > 1 {
+    prove not are_joined(members, contact, groups[0].lowest, groups[1].lowest)
+  }
+}
