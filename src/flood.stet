@@ -39,10 +39,18 @@ fn is_step_back(steps: Steps, cell: Cell, before: Cell) -> Bool {
 pub fn Ball.flood(self) -> Steps {
   claim result.grid == @room.grid and is_flood(self, result)
   claim every cell: Cell { is_reached(result, cell) == @can_reach(cell) }
+  claim every cell: Cell {
+    every trail: Trail {
+      if @can_follow(trail.cells, cell) { result.at(cell) <= trail.cells.size }
+    }
+  }
 
   var steps = Volume.filled(@room.grid, u32(0)), waiting = Deque<Cell>()
   for done, source in @sources {
     invariant is_justified(self, steps) and has_started(self, @sources[..done], steps)
+    invariant every cell: Cell {
+      if is_reached(steps, cell) { steps.at(cell) == 1 }
+    }
 
     if @fits(source) {
       steps.set(source, 1)
@@ -57,8 +65,13 @@ pub fn Ball.flood(self) -> Steps {
       if is_reached(steps, cell) { waiting.items().has(cell) or has_spread(self, steps, cell) }
     }
 
+    invariant is_nearest_first(steps, waiting.items())
+
+    spec were_waiting = waiting.items()
     cell = waiting.pop_front() else break
+    spec before = steps
     @spread(cell, edit steps, edit waiting)
+    proof stays_nearest_first(self, before, steps, were_waiting, waiting.items())
   }
 
   proof is_exact(self, steps)
@@ -68,6 +81,7 @@ pub fn Ball.flood(self) -> Steps {
 // Marks the new neighbors of a cell that has been reached, and adds them to those waiting.
 fn Ball.spread(self, from: Cell, edit steps: Steps, edit waiting: Deque<Cell>) {
   proved require steps.grid == @room.grid and is_reached(steps, from)
+  proved require is_at_frontier(steps, from)
   claim has_spread(self, steps, from) and has_grown(self, from, old steps, steps)
   claim has_queued(old steps, steps, (old waiting).items(), waiting.items())
 
@@ -76,6 +90,9 @@ fn Ball.spread(self, from: Cell, edit steps: Steps, edit waiting: Deque<Cell>) {
     invariant every i in 0..done {
       if @fits(neighbors[i]) { is_reached(steps, neighbors[i]) }
     }
+
+    invariant has_grown(self, from, old steps, steps)
+    invariant has_queued(old steps, steps, (old waiting).items(), waiting.items())
 
     if @fits(next) and steps.at(next) == 0 {
       steps.set(next, steps.at(from) + 1)
@@ -87,13 +104,14 @@ fn Ball.spread(self, from: Cell, edit steps: Steps, edit waiting: Deque<Cell>) {
 // Returns a shortest path to `goal`. Where it has a choice, it keeps away from the walls.
 pub fn Ball.path_to(self, steps: Steps, goal: Cell) -> List<Cell> {
   proved require is_flood(self, steps) and is_reached(steps, goal)
-  claim @can_follow(result, goal)
+  claim @can_follow(result, goal) and result.size <= steps.at(goal)
 
   var path: List<Cell> = [goal], here = goal
   while steps.at(here) > 1 {
     invariant path.size > 0 and path[0] == goal and path[path.size - 1] == here
     invariant every i in 0..path.size { is_reached(steps, path[i]) }
     invariant every i in 1..path.size { touches(path[i - 1], path[i]) }
+    invariant path.size + steps.at(here) <= steps.at(goal) + 1
     decreases steps.at(here)
 
     ways_back = here.neighbors().filter(before => is_step_back(steps, here, before))

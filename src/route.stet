@@ -21,12 +21,20 @@ pub spec fn can_cross(room: Volume<BallSize>, axis: Axis, size: Int) -> Bool {
   any trail: Trail { is_crossing(room, axis, size, trail.cells) }
 }
 
-// Whether `found` is a route that no other is wider than, or is none because there's no route.
+// Whether a ball of this size has no crossing with fewer cells than `path`.
+pub spec fn is_shortest(room: Volume<BallSize>, axis: Axis, size: Int, path: [Cell]) -> Bool {
+  every trail: Trail {
+    if is_crossing(room, axis, size, trail.cells) { path.size <= trail.cells.size }
+  }
+}
+
+// Whether `found` is a shortest of the widest routes, or is none because there's no route.
 pub spec fn is_widest(room: Volume<BallSize>, axis: Axis, found: Route?) -> Bool {
   match found {
     some(route) => route.ball >= 1
       and is_crossing(room, axis, route.ball, route.cells)
       and not can_cross(room, axis, route.ball + 1)
+      and is_shortest(room, axis, route.ball, route.cells)
       and route.doorway < route.cells.size
       and room.at(route.cells[route.doorway]) == route.ball
     none => not can_cross(room, axis, 1)
@@ -62,7 +70,9 @@ fn largest_size(room: Volume<BallSize>, axis: Axis) -> BallSize {
 // Returns a shortest crossing for a ball of this size, if there's any.
 fn cross(room: Volume<BallSize>, axis: Axis, size: Int) -> List<Cell>? {
   claim (result is not none) == can_cross(room, axis, size)
-  claim if result is some(path) { is_crossing(room, axis, size, path) }
+  claim if result is some(path) {
+    is_crossing(room, axis, size, path) and is_shortest(room, axis, size, path)
+  }
 
   entries = room.grid.layer(axis, 0)
   ball = Ball { size, room, sources: entries }
@@ -70,6 +80,15 @@ fn cross(room: Volume<BallSize>, axis: Axis, size: Int) -> List<Cell>? {
   exits = room.grid.layer(axis, room.grid.side(axis) - 1).filter(cell => is_reached(steps, cell))
 
   exit = try exits.min_by(cell => (steps.at(cell), off_center(room.grid, cell)))
+  prove every trail: Trail {
+    if is_crossing(room, axis, size, trail.cells) { steps.at(exit) <= trail.cells.size }
+  } by {
+    spec end = trail.cells[trail.cells.size - 1]
+    prove ball.can_follow(trail.cells, end)
+    prove exits.has(end)
+    prove steps.at(exit) <= steps.at(end)
+  }
+
   ball.path_to(steps, exit)
 }
 

@@ -14,7 +14,22 @@ fn slow_widest(room: Volume<BallSize>, axis: Axis) -> Int? {
   none
 }
 
-test "the route is connected, and as wide as a slow search finds" (noise: Noise, axis: Axis) {
+// The fewest cells in a crossing, found by growing all the paths a cell at a time.
+fn slow_shortest(room: Volume<BallSize>, axis: Axis, size: Int) -> Int {
+  roomy = all_cells(room.grid).filter(cell => room.at(cell) >= size)
+  var ends = roomy.filter(cell => cell.along(axis) == 0), length = 1
+  while not ends.any(cell => cell.along(axis) == room.grid.side(axis) - 1) {
+    ends = roomy.filter(cell => ends.any(end => steps_apart(end, cell) <= 1))
+    length += 1
+  }
+
+  length
+}
+
+test "the route is connected, and as wide and as short as a slow search finds" (
+  noise: Noise,
+  axis: Axis,
+) {
   solid = noise.solid()
   var room = Volume.filled(solid.grid, u32(0)), rng = random.new(noise.seed)
   for cell in all_cells(solid.grid) {
@@ -27,6 +42,7 @@ test "the route is connected, and as wide as a slow search finds" (noise: Noise,
   expect route.cells[0].along(axis) == 0
   expect route.cells[route.cells.size - 1].along(axis) == room.grid.side(axis) - 1
   expect route.cells.map(cell => room.at(cell)).min() == route.ball
+  expect route.cells.size == slow_shortest(room, axis, route.ball)
   for i in 1..route.cells.size { expect steps_apart(route.cells[i - 1], route.cells[i]) == 1 }
 }
 
@@ -39,6 +55,16 @@ fn floor_plan(rows: [Str]) -> Volume<BallSize> {
 test "a long wide way beats a short narrow one" {
   route = widest(floor_plan(["9929", "0909", "0959"]), :x) else panic("there's a route")
   expect route.ball == 5 and route.doorway_cell() == Cell { x: 2, y: 2, z: 0 }
+}
+
+test "the route takes the nearest exit, though another is nearer the middle" {
+  route = widest(floor_plan(["555", "050", "055", "000", "000"]), :x) else panic("there's a route")
+  expect route.cells == List.filled_by(3, x => Cell { x, y: 0, z: 0 })
+}
+
+test "of routes that are as short, it takes the one nearest the middle" {
+  route = widest(floor_plan(["555", "000", "555", "000", "555"]), :x) else panic("there's a route")
+  expect route.cells == List.filled_by(3, x => Cell { x, y: 2, z: 0 })
 }
 
 test "a wall that the route only grazes isn't the doorway" {

@@ -1,4 +1,4 @@
-// Why a flood reaches just the cells that the ball can roll to.
+// Why a flood reaches just the cells that the ball can roll to, each by a shortest path.
 part of flood
 
 // Whether `steps` is the ball's finished flood.
@@ -24,13 +24,15 @@ spec fn is_justified(ball: Ball, steps: Steps) -> Bool {
 
 spec fn has_started(ball: Ball, sources: [Cell], steps: Steps) -> Bool {
   every source in sources {
-    if ball.fits(source) { is_reached(steps, source) }
+    if ball.fits(source) { is_reached(steps, source) and steps.at(source) == 1 }
   }
 }
 
 spec fn has_spread(ball: Ball, steps: Steps, cell: Cell) -> Bool {
-  every next: Cell {
-    if touches(cell, next) and ball.fits(next) { is_reached(steps, next) }
+  is_reached(steps, cell) and every next: Cell {
+    if touches(cell, next) and ball.fits(next) {
+      is_reached(steps, next) and steps.at(next) <= steps.at(cell) + 1
+    }
   }
 }
 
@@ -47,14 +49,50 @@ spec fn has_grown(ball: Ball, from: Cell, before: Steps, after: Steps) -> Bool {
     })
     and every cell: Cell {
       if is_new(before, after, cell) {
-        ball.fits(cell) and touches(cell, from) and after.at(cell) > before.at(from)
+        ball.fits(cell) and touches(cell, from) and after.at(cell) == before.at(from) + 1
       }
     }
 }
 
 spec fn has_queued(before: Steps, after: Steps, were_waiting: [Cell], waiting: [Cell]) -> Bool {
-  every cell: Cell {
-    waiting.has(cell) == (were_waiting.has(cell) or is_new(before, after, cell))
+  were_waiting.is_prefix_of(waiting)
+    and (every i in were_waiting.size..waiting.size { is_new(before, after, waiting[i]) })
+    and every cell: Cell {
+      waiting.has(cell) == (were_waiting.has(cell) or is_new(before, after, cell))
+    }
+}
+
+// Whether the flood has got no more than a step beyond `cell`.
+spec fn is_at_frontier(steps: Steps, cell: Cell) -> Bool {
+  is_reached(steps, cell) and every other: Cell {
+    if is_reached(steps, other) { steps.at(other) <= steps.at(cell) + 1 }
+  }
+}
+
+// This is what makes the search breadth-first.
+spec fn is_nearest_first(steps: Steps, waiting: [Cell]) -> Bool {
+  (every cell in waiting { is_at_frontier(steps, cell) }) and every j in 0..waiting.size {
+    every i in 0..j { steps.at(waiting[i]) <= steps.at(waiting[j]) }
+  }
+}
+
+proof fn stays_nearest_first(
+  ball: Ball,
+  before: Steps,
+  after: Steps,
+  were_waiting: [Cell],
+  waiting: [Cell],
+) {
+  require were_waiting.size > 0, is_nearest_first(before, were_waiting)
+  require has_grown(ball, were_waiting[0], before, after),
+    has_queued(before, after, were_waiting[1..], waiting)
+  claim is_nearest_first(after, waiting)
+
+  spec front = before.at(were_waiting[0])
+  prove every i in 0..waiting.size {
+    is_reached(after, waiting[i])
+      and after.at(waiting[i])
+        == if i + 1 < were_waiting.size { before.at(were_waiting[i + 1]) } else { front + 1 }
   }
 }
 
@@ -68,14 +106,24 @@ proof fn is_exact(ball: Ball, steps: Steps) {
       reaches_all(ball, steps, trail.cells, cell)
     }
   }
+
+  claim every cell: Cell {
+    every trail: Trail {
+      if ball.can_follow(trail.cells, cell) {
+        is_reached(steps, cell) and steps.at(cell) <= trail.cells.size
+      }
+    }
+  } by {
+    reaches_all(ball, steps, trail.cells, cell)
+  }
 }
 
 // By induction along the path.
 proof fn reaches_all(ball: Ball, steps: Steps, path: [Cell], goal: Cell) {
   require is_flood(ball, steps), ball.can_follow(path, goal)
-  claim is_reached(steps, goal)
+  claim is_reached(steps, goal) and steps.at(goal) <= path.size
 
-  prove every i in 0..path.size { is_reached(steps, path[i]) }
+  prove every i in 0..path.size { is_reached(steps, path[i]) and steps.at(path[i]) <= i + 1 }
 }
 
 // By induction on the steps: a trail to the cell before is one cell short of a trail to the goal.
