@@ -8,13 +8,32 @@ pub data Route { ball: BallSize, cells: List<Cell>, doorway: Size }
 
 pub fn Route.doorway_cell(self) -> Cell { @cells[@doorway] }
 
-// Whether a ball can roll along `path`, a cell at a time, from the first layer to the last.
-pub spec fn is_crossing(room: Volume<BallSize>, axis: Axis, size: Int, path: [Cell]) -> Bool {
+// Whether a ball can roll along `path`, a cell at a time, from the first layer to `goal`.
+pub spec fn is_way_in(
+  room: Volume<BallSize>,
+  axis: Axis,
+  size: Int,
+  path: [Cell],
+  goal: Cell,
+) -> Bool {
   path.size > 0
     and path[0].along(axis) == 0
-    and path[path.size - 1].along(axis) == room.grid.side(axis) - 1
+    and path[path.size - 1] == goal
     and (every i in 0..path.size { room.grid.has(path[i]) and room.at(path[i]) >= size })
     and (every i in 1..path.size { touches(path[i - 1], path[i]) })
+}
+
+pub spec fn can_get_to(room: Volume<BallSize>, axis: Axis, size: Int, goal: Cell) -> Bool {
+  opaque
+
+  any trail: Trail { is_way_in(room, axis, size, trail.cells, goal) }
+}
+
+// Whether a ball can roll along `path` from the first layer to the last.
+pub spec fn is_crossing(room: Volume<BallSize>, axis: Axis, size: Int, path: [Cell]) -> Bool {
+  path.last() is some(end)
+    and end.along(axis) == room.grid.side(axis) - 1
+    and is_way_in(room, axis, size, path, end)
 }
 
 pub spec fn can_cross(room: Volume<BallSize>, axis: Axis, size: Int) -> Bool {
@@ -28,6 +47,22 @@ pub spec fn is_shortest(room: Volume<BallSize>, axis: Axis, size: Int, path: [Ce
   }
 }
 
+// Whether `path[at]` has just room for this size, and is where the path finally leaves the cells
+// that a larger ball can get to.
+pub spec fn is_doorway(
+  room: Volume<BallSize>,
+  axis: Axis,
+  size: Int,
+  path: [Cell],
+  at: Size,
+) -> Bool {
+  at < path.size
+    and room.grid.has(path[at])
+    and room.at(path[at]) == size
+    and (at == 0 or can_get_to(room, axis, size + 1, path[at - 1]))
+    and every i in at..path.size { not can_get_to(room, axis, size + 1, path[i]) }
+}
+
 // Whether `found` is a shortest of the widest routes, or is none because there's no route.
 pub spec fn is_widest(room: Volume<BallSize>, axis: Axis, found: Route?) -> Bool {
   match found {
@@ -35,8 +70,7 @@ pub spec fn is_widest(room: Volume<BallSize>, axis: Axis, found: Route?) -> Bool
       and is_crossing(room, axis, route.ball, route.cells)
       and not can_cross(room, axis, route.ball + 1)
       and is_shortest(room, axis, route.ball, route.cells)
-      and route.doorway < route.cells.size
-      and room.at(route.cells[route.doorway]) == route.ball
+      and is_doorway(room, axis, route.ball, route.cells, route.doorway)
     none => not can_cross(room, axis, 1)
   }
 }
@@ -101,11 +135,18 @@ fn off_center(grid: Grid, cell: Cell) -> Int {
 // that a larger ball can get to.
 fn find_doorway(room: Volume<BallSize>, axis: Axis, size: BallSize, path: [Cell]) -> Size {
   proved require is_crossing(room, axis, size, path) and not can_cross(room, axis, size + 1)
-  claim result < path.size and room.at(path[result]) == size
+  claim is_doorway(room, axis, size, path, result)
 
   entries = room.grid.layer(axis, 0)
   larger = Ball { size: Int(size) + 1, room, sources: entries }
   steps = larger.flood()
+  prove every cell: Cell {
+    is_reached(steps, cell) == can_get_to(room, axis, size + 1, cell)
+  } by {
+    prove every trail: Trail {
+      larger.can_follow(trail.cells, cell) == is_way_in(room, axis, size + 1, trail.cells, cell)
+    }
+  }
 
   // The larger ball doesn't get to the end, so there's a cell after the last one that they share.
   prove not is_reached(steps, path[path.size - 1])

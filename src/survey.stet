@@ -1,7 +1,7 @@
 // Takes all the measurements of a sampled solid. Nothing here knows how it will be shown.
 import ./air { Kind }
 import ./clearance { BallSize }
-import ./grid { Axis, Cell, Grid, Volume }
+import ./grid { Axis, Cell, Grid, Volume, lists_each_cell_once }
 import ./groups { Group, are_joined, is_among, is_census }
 import ./route { Route }
 
@@ -21,6 +21,9 @@ pub data Survey {
 // The widest way past anything is around it. So except in the first and last tenth of its way, the
 // ball has to keep inside the outer shape, as though all that's outside were a fence.
 pub fn is_fenced_layer(grid: Grid, axis: Axis, position: Int) -> Bool {
+  spec tenth = grid.side(axis).ceil_div(10)
+  claim result == (tenth <= position < grid.side(axis) - tenth)
+
   side = grid.side(axis)
   10 * position >= side and 10 * (side - 1 - position) >= side
 }
@@ -43,6 +46,34 @@ pub spec fn is_room(
           and clearance.is_largest_ball(blocked, cell, room.at(cell))
       }
     }
+  }
+}
+
+// Whether a ball at `center` overlaps no cell that's solid or beyond the outer shape.
+pub spec fn fits_inside(
+  solid: Volume<Bool>,
+  outside: Volume<Bool>,
+  center: Cell,
+  size: Int,
+) -> Bool {
+  solid.grid.has(center) and size <= clearance.unbounded and every cube: Cell {
+    if is_among(solid, cube) or is_among(outside, cube) {
+      size <= clearance.touching_size(center, cube)
+    }
+  }
+}
+
+// Whether `found` is the largest ball that fits inside, or is none because no ball does.
+pub spec fn is_largest_chamber(
+  solid: Volume<Bool>,
+  outside: Volume<Bool>,
+  found: Chamber?,
+) -> Bool {
+  match found {
+    some(chamber) => chamber.ball >= 1
+      and fits_inside(solid, outside, chamber.center, chamber.ball)
+      and every center: Cell { not fits_inside(solid, outside, center, chamber.ball + 1) }
+    none => every center: Cell { not fits_inside(solid, outside, center, 1) }
   }
 }
 
@@ -102,6 +133,7 @@ pub fn Survey.new(solid: Volume<Bool>, outside: Volume<Bool>, axis: Axis) -> Sur
     is_room(solid, outside, axis, room) and route.is_widest(room, axis, result.route)
   }
 
+  claim is_largest_chamber(solid, outside, result.chamber)
   claim are_pockets(result.kinds, result.pockets)
   claim are_loose(solid, result.loose_pieces, result.is_loose)
 
@@ -138,13 +170,29 @@ fn room_for_route(solid: Volume<Bool>, outside: Volume<Bool>, axis: Axis) -> Vol
 }
 
 fn find_chamber(solid: Volume<Bool>, outside: Volume<Bool>) -> Chamber? {
+  require outside.grid == solid.grid
+  claim is_largest_chamber(solid, outside, result)
+
   room = clearance.measure(Volume.filled_by(solid.grid, cell => solid.at(cell) or outside.at(cell)))
   var largest: Chamber? = none
   for index in 0..solid.grid.cell_count() {
+    invariant if largest is some(chamber) {
+      solid.grid.has(chamber.center)
+        and chamber.ball == room.at(chamber.center)
+        and chamber.ball >= 1
+    }
+
+    invariant every i in 0..index { room.at(solid.grid.cells()[i]) <= (largest?.ball else 0) }
+
     center = solid.grid.cell_at(index)
     if room.at(center) > (largest?.ball else 0) {
       largest = Chamber { ball: room.at(center), center }
     }
+  }
+
+  proof lists_each_cell_once(solid.grid)
+  prove every center: Cell {
+    if solid.grid.has(center) { room.at(center) <= (largest?.ball else 0) }
   }
 
   largest
