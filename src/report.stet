@@ -1,10 +1,11 @@
 // Puts the measurements into words.
+import ./air { Kind }
 import ./grid { Axis }
 import ./groups { Group }
 import ./sample { largest_sound_cell }
 import ./scale { Scale }
 import ./study { Study }
-import ./survey { Survey }
+import ./survey { Chamber, Survey }
 
 // A line of the report. One with no label adds to the line above it.
 pub data Line { label: Text, text: Text }
@@ -12,7 +13,47 @@ pub data Line { label: Text, text: Text }
 // How many pockets or loose pieces get a line each.
 const listed_count = 3
 
+// Whether `texts` are the report's lines from `start` on, and the first of them has the label.
+pub spec fn is_entry_at(report: [Line], start: Int, label: [u8], texts: [Text]) -> Bool {
+  0 <= start <= report.size - texts.size and every i in 0..texts.size {
+    report[start + i].text == texts[i]
+      and report[start + i].label == if i == 0 { label } else { "" }
+  }
+}
+
+pub spec fn has_entry(report: [Line], label: [u8], texts: [Text]) -> Bool {
+  opaque
+
+  any start in 0..=report.size { is_entry_at(report, start, label, texts) }
+}
+
+pub spec fn count_of(survey: Survey, kind: Kind) -> Int {
+  survey.kinds.grid.cells().count(cell => survey.kinds.at(cell) == kind)
+}
+
 pub fn lines(study: Study) -> List<Line> {
+  claim has_entry(result, "Solid", [study.sample.scale.amount(count_of(study.survey, :solid))])
+  claim has_entry(result, "Open", [count_of(study.survey, :open).with_noun("empty cell")])
+  claim has_entry(
+    result,
+    "Sealed",
+    describe_groups(study.sample.scale, study.survey.pockets, "pocket"),
+  )
+  claim has_entry(
+    result,
+    "Loose",
+    describe_groups(study.sample.scale, study.survey.loose_pieces, "piece"),
+  )
+  claim has_entry(
+    result,
+    "Route",
+    describe_route(study.sample.scale, study.survey, study.design.through),
+  )
+
+  claim if study.survey.chamber is some(chamber) {
+    has_entry(result, "Chamber", [describe_chamber(study.sample.scale, chamber)])
+  }
+
   scale = study.sample.scale
   survey = study.survey
   grid = survey.kinds.grid
@@ -25,10 +66,7 @@ pub fn lines(study: Study) -> List<Line> {
   add(edit report, "Sealed", describe_groups(scale, survey.pockets, "pocket"))
   add(edit report, "Loose", describe_groups(scale, survey.loose_pieces, "piece"))
   if survey.chamber is some(chamber) {
-    place = scale.place(scale.middle_of(chamber.center))
-    add(edit report, "Chamber", [
-      "the largest holds a ball of {scale.diameter(chamber.ball)} mm, at {place}",
-    ])
+    add(edit report, "Chamber", [describe_chamber(scale, chamber)])
   }
 
   add(edit report, "Route", describe_route(scale, survey, study.design.through))
@@ -48,12 +86,42 @@ pub fn text(report: [Line]) -> Text {
 }
 
 fn add(edit report: List<Line>, label: Str, texts: [Text]) {
+  claim (old report).is_prefix_of(report) and has_entry(report, label, texts)
+
   for index, line in texts {
     report.push(Line { label: if index == 0 { label } else { "" }, text: line })
+  }
+
+  prove is_entry_at(report, (old report).size, label, texts)
+}
+
+proof fn keeps_entry(report: [Line], longer: [Line], label: [u8], texts: [Text]) {
+  require has_entry(report, label, texts), report.is_prefix_of(longer)
+
+  about has_entry(report, label, texts), report.is_prefix_of(longer)
+  claim has_entry(longer, label, texts)
+
+  prove every start in 0..=report.size {
+    if is_entry_at(report, start, label, texts) { is_entry_at(longer, start, label, texts) }
   }
 }
 
 fn describe_groups(scale: Scale, groups: [Group], noun: Str) -> List<Text> {
+  claim result.size == 1 + min(groups.size, 4)
+  claim result[0]
+    == if groups.is_empty() {
+      "no {noun}s"
+    } else {
+      "{groups.size.with_noun(noun)}, {scale.amount(groups.sum(group => group.cell_count))}"
+    }
+
+  claim every i in 0..min(groups.size, 3) {
+    result[1 + i]
+      == "- {scale.amount(groups[i].cell_count)}, around {scale.place(scale.point(groups[i].middle))}"
+  }
+
+  claim if groups.size > 3 { result[4] == "- and {(groups.size - 3).with_commas()} more" }
+
   if groups.is_empty() { return ["no {noun}s"] }
   total = groups.sum(group => group.cell_count)
   var texts: List<Text> = ["{groups.size.with_noun(noun)}, {scale.amount(total)}"]
@@ -70,6 +138,11 @@ fn describe_groups(scale: Scale, groups: [Group], noun: Str) -> List<Text> {
   texts
 }
 
+fn describe_chamber(scale: Scale, chamber: Chamber) -> Text {
+  place = scale.place(scale.middle_of(chamber.center))
+  "the largest holds a ball of {scale.diameter(chamber.ball)} mm, at {place}"
+}
+
 pub table crossing(axis: Axis) -> Str {
   :x => "from left to right"
   :y => "from front to back"
@@ -77,6 +150,15 @@ pub table crossing(axis: Axis) -> Str {
 }
 
 fn describe_route(scale: Scale, survey: Survey, axis: Axis) -> List<Text> {
+  claim match survey.route {
+    some(route) => result.size >= 2
+      and result[0]
+        == "a ball of {scale.diameter(route.ball)} mm passes {crossing(axis)}, by way of {route.cells.size.with_noun("cell")}"
+      and result[1]
+        == "the narrowest doorway is at {scale.place(scale.middle_of(route.cells[route.doorway]))}"
+    none => result == ["no ball can pass {crossing(axis)}"]
+  }
+
   route = survey.route else return ["no ball can pass {crossing(axis)}"]
   var texts: List<Text> = [
     "a ball of {scale.diameter(route.ball)} mm passes {crossing(axis)}, by way of {route.cells.size.with_noun("cell")}",

@@ -53,6 +53,13 @@ test "a diameter is never rounded up" {
   expect [1, 25, 99].map(ball => scale.diameter(u32(ball))) == ["0.29", "1.45", "2.88"]
 }
 
+test "a volume is in cm³ from 1,000 mm³ up" {
+  scale = Scale { cell: 2.0, origin: vec3(0.0, 0.0, 0.0) }
+  expect scale.amount(124) == "992.00 mm³ in 124 cells"
+  expect scale.amount(125) == "1.00 cm³ in 125 cells"
+  expect scale.amount(12_345) == "98.76 cm³ in 12,345 cells"
+}
+
 test "smaller cells get more places, and zero has no sign" {
   scale = Scale { cell: 0.004, origin: vec3(-1e-12, 0.0, 1.0) }
   expect scale.place(scale.middle_of(Cell { x: 0, y: 1, z: 2 })) == "(0.0000, 0.0040, 1.0080)"

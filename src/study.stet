@@ -11,7 +11,8 @@ pub type Study {
 
 pub fn Study.new(design: Design) -> Study {
   claim if succeeds {
-    identical(result.sample, Sample(design))
+    identical(result.design, design)
+      and identical(result.sample, Sample(design))
       and identical(
         result.survey,
         Survey(result.sample.solid(), result.sample.outside, design.through),
