@@ -37,3 +37,73 @@ test "a loose piece shows, even behind the body" {
   expect hues_in(:off, cell => cell.y < 4 or cell.y > 8).has(:loose)
   expect not hues_in(:off, cell => cell.y < 4).has(:loose)
 }
+
+// A picture, with the camera that ought to have taken it.
+data Shot { image: Image, camera: Camera }
+
+fn shoot(solid: Volume<Bool>, view: View, pixels: Size) -> Shot {
+  border = Set.of(solid.grid.border())
+  survey = Survey(solid, Volume.filled_by(solid.grid, cell => border.has(cell)), :z)
+  doorway = survey.route.map(route => route.doorway_cell())
+  field = Volume.filled_by(solid.grid, cell => F32(if solid.at(cell) { -0.5 } else { 0.5 }))
+  Shot {
+    image: render(field, survey, view, pixels),
+    camera: framed(Camera(view, solid.grid, doorway), survey),
+  }
+}
+
+// Where the pixels of a hue are, in cells to the right of `cell` and above it.
+fn Shot.places_of(self, paint: Paint, cell: Cell) -> List<Vec2> {
+  center = @camera.project(position_of(cell)).xy()
+  var places = List<Vec2>()
+  for at, pixel in @image.bytes.chunks(3).list() {
+    if hue(pixel[0], pixel[1], pixel[2]) != paint { continue }
+    share = vec2(F32(at % @image.width) + 0.5, F32(at / @image.width) + 0.5) / F32(@image.width)
+    places.push(vec2(share.x - 0.5, 0.5 - share.y) * @camera.span - center)
+  }
+
+  places
+}
+
+// Whether the places go just this far to the left and the right, and up and down.
+fn extends_to(places: [Vec2], radius: F32, tolerance: F32) -> Bool {
+  [vec2(1.0, 0.0), vec2(-1.0, 0.0), vec2(0.0, 1.0), vec2(0.0, -1.0)].all(way => {
+    places.any(place => place.dot(way) > radius - tolerance)
+      and places.all(place => place.dot(way) < radius + tolerance)
+  })
+}
+
+test "the green ball is in the doorway, at its true size, with a ring just outside it" {
+  // A plate with a hole that's 7 cells across, well away from the middle and the route's ends.
+  doorway = Cell { x: 7, y: 8, z: 14 }
+  plate = Volume.filled_by(Grid { width: 22, depth: 22, height: 24 }, cell => {
+    cell.z == 14
+      and 0 < cell.x < 21
+      and 0 < cell.y < 21
+      and not (cell.x is 4..=10 and cell.y is 5..=11)
+  })
+
+  shot = shoot(plate, each(View {}, View { cut: :off, turn: 130.0, tilt: -30.0 }), 128)
+  pixel = shot.camera.span / 128.0
+  ring = 3.5 + 0.018 * shot.camera.span
+  green = shot.places_of(:doorway, doorway)
+  expect extends_to(green, ring, pixel)
+
+  // It's green all over, apart from its highlight and where the route crosses it.
+  covered = F32(green.count(place => place.length() < 3.5)) * pixel * pixel
+  expect covered > 0.9 * 3.1416 * 3.5 * 3.5
+}
+
+test "a flaw of one cell in a large print is ringed, even behind the solid" {
+  // A long bar, with a bubble in it and a crumb behind it.
+  bubble = Cell { x: 40, y: 2, z: 2 }
+  crumb = Cell { x: 200, y: 5, z: 3 }
+  solid = Volume.filled_by(Grid { width: 260, depth: 7, height: 6 }, cell => {
+    cell == crumb or (cell != bubble and cell.x is 1..=258 and cell.y is 1..=3 and cell.z is 1..=4)
+  })
+
+  shot = shoot(solid, View { cut: :off, turn: 0.0, tilt: 0.0 }, 250)
+  pixel = shot.camera.span / 250.0
+  expect extends_to(shot.places_of(:sealed, bubble), 4.0 * pixel, pixel)
+  expect extends_to(shot.places_of(:loose, crumb), 4.0 * pixel, pixel)
+}
