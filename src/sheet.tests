@@ -1,0 +1,46 @@
+import ./design { parse }
+
+// Its grid is 16 x 14 x 12 cells, so that no two axes can be mistaken.
+fn lattice_study(axis: Axis) -> Study {
+  Study(parse("shape box 14 12 10\ncell 1\nsurface gyroid 13\nwall 2\nthrough {axis.name}"))
+}
+
+// The x, y and radius of each green circle, apart from the legend's.
+fn green_circles(svg: Str) -> List<List<F64>> {
+  svg.lines()
+    .filter(line => line.starts_with("<circle cx=\"") and line.contains(Paint.doorway.css()))
+    .map(line => line.split('"').filter_map(word => word.to_float()))
+}
+
+fn is_near(found: [F64], expected: [F64]) -> Bool {
+  found.size == expected.size and every i in 0..found.size { (found[i] - expected[i]).abs() < 0.01 }
+}
+
+test "the slice and the chart both mark the doorway" {
+  axis = each(Axis.all)
+  study = lattice_study(axis)
+  route = study.survey.route else panic("a gyroid has channels")
+  doorway = route.cells[route.doorway]
+  expect 0 < route.doorway < route.cells.size - 1
+  expect Section(study.survey, axis).through == doorway
+
+  [in_slice, on_chart] = green_circles(sheet(study, View {}, 2)) else panic("each has a circle")
+  (column, columns) = if axis == :y { (doorway.y, 14) } else { (doorway.x, 16) }
+  zoom = min(352.0 / F64(columns), 296.0 / 12.0)
+  expect is_near(in_slice, [
+    1000.0 + (F64(column) + 0.5 - F64(columns) / 2.0) * zoom,
+    600.0 - (F64(doorway.z) + 0.5 - 6.0) * zoom,
+    F64(route.ball).sqrt() / 2.0 * zoom,
+  ])
+  expect is_near(on_chart[..1], [824.0 + 352.0 * F64(route.doorway) / F64(route.cells.size - 1)])
+}
+
+test "the large picture is the view that was asked for, and the small one is uncut" {
+  study = lattice_study(:z)
+  view = View { cut: :half, turn: 40.0, tilt: 10.0 }
+  svg = sheet(study, view, 12)
+  large = render(study.sample.field, study.survey, view, 12)
+  small = render(study.sample.field, study.survey, View { ..view, cut: :off }, 6)
+  expect svg.contains(picture(large, main_panel).text())
+  expect svg.contains(picture(small, other_panel).text())
+}
