@@ -65,6 +65,17 @@ fn Shot.places_of(self, paint: Paint, cell: Cell) -> List<Vec2> {
   places
 }
 
+// The pixel that a cell is behind, as 0xRRGGBB.
+fn Shot.color_over(self, cell: Cell) -> u32 {
+  place = @camera.project(position_of(cell)).xy() / @camera.span
+  column = ((0.5 + place.x) * F32(@image.width)).to_int_clamped(0, @image.width - 1)
+  row = ((0.5 - place.y) * F32(@image.height)).to_int_clamped(0, @image.height - 1)
+  at = 3 * (row * @image.width + column)
+  (u32(@image.bytes[at]) << 16) | (u32(@image.bytes[at + 1]) << 8) | u32(@image.bytes[at + 2])
+}
+
+fn blue_of(color: u32) -> u32 { color & 0xff }
+
 // Whether the places go just this far to the left and the right, and up and down.
 fn extends_to(places: [Vec2], radius: F32, tolerance: F32) -> Bool {
   [vec2(1.0, 0.0), vec2(-1.0, 0.0), vec2(0.0, 1.0), vec2(0.0, -1.0)].all(way => {
@@ -106,4 +117,31 @@ test "a flaw of one cell in a large print is ringed, even behind the solid" {
   pixel = shot.camera.span / 250.0
   expect extends_to(shot.places_of(:sealed, bubble), 4.0 * pixel, pixel)
   expect extends_to(shot.places_of(:loose, crumb), 4.0 * pixel, pixel)
+}
+
+test "a large loose piece is red just where it is, and redder when nothing hides it" {
+  // A wall, and behind its upper left a block that's 3 cells across.
+  solid = Volume.filled_by(cube, cell => {
+    not outside.at(cell)
+      and (cell.y < 4 or (cell.x is 2..=4 and cell.y is 7..=9 and cell.z is 7..=9))
+  })
+
+  middle = Cell { x: 3, y: 8, z: 8 }
+  hidden = shoot(solid, View { cut: :off, turn: 0.0, tilt: 0.0 }, 48)
+  expect extends_to(hidden.places_of(:loose, middle), 1.5, 0.75)
+
+  shown = shoot(solid, View { cut: :off, turn: 180.0, tilt: 0.0 }, 48)
+  expect extends_to(shown.places_of(:loose, middle), 1.5, 0.75)
+  expect 2 * blue_of(shown.color_over(middle)) < blue_of(hidden.color_over(middle))
+}
+
+test "the top is cut off at the doorway" {
+  // A tube that narrows at one height.
+  solid = Volume.filled_by(cube, cell => {
+    not outside.at(cell) and not (is_in_bore(cell) and (cell.z != 7 or (cell.x, cell.y) == (5, 5)))
+  })
+
+  shot = shoot(solid, View { cut: :top, turn: 0.0, tilt: 0.0 }, 48)
+  expect shot.color_over(Cell { x: 9, y: 1, z: 6 }) != Paint.water.hex
+  expect shot.color_over(Cell { x: 9, y: 1, z: 8 }) == Paint.water.hex
 }
