@@ -26,6 +26,7 @@
 - The report lists the three largest pockets and loose pieces, and counts the rest.
 - The report adds a caution if a wall that the design names is under two cells thick, or a wave is
   under eight cells long. A wall that fades to 0 gets none, though its thin edge may shed crumbs.
+  The caution suggests a cell that would do, unless that would be under 0.001 mm.
 - A `wall … near` has its own thickness out to half its radius, and later ones go over earlier ones.
 - Only the ratios of the weights matter. Where they're all 0, there's no lattice.
 - A wall of half a period or more fills the space.

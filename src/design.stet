@@ -163,7 +163,9 @@ fn only(words: [Str]) -> Str {
 }
 
 // From a micron to a kilometer, so that no formula overflows or divides by zero.
-fn length(word: Str) -> F64 { number(word, 0.001) }
+pub const least_length = 0.001
+
+fn length(word: Str) -> F64 { number(word, least_length) }
 fn amount(word: Str) -> F64 { number(word, 0.0) }
 fn signed(word: Str) -> F64 { number(word, -1e6) }
 

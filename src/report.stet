@@ -1,5 +1,6 @@
 // Puts the measurements into words.
 import ./air { Kind }
+import ./design { least_length }
 import ./grid { Axis }
 import ./groups { Group }
 import ./sample { largest_sound_cell }
@@ -71,12 +72,7 @@ pub fn lines(study: Study) -> List<Line> {
 
   add(edit report, "Route", describe_route(scale, survey, study.design.through))
   sound = largest_sound_cell(study.design)
-  if scale.cell > sound {
-    add(edit report, "Caution", [
-      "these cells are coarse for this design, and may show false holes or pieces",
-      "try `cell {scale.rounded_down(sound)}`",
-    ])
-  }
+  if scale.cell > sound { add(edit report, "Caution", describe_caution(scale, sound)) }
 
   report
 }
@@ -170,6 +166,13 @@ fn describe_route(scale: Scale, survey: Survey, axis: Axis) -> List<Text> {
   }
 
   texts
+}
+
+// `sound` is the largest cell that would do. It's suggested only if a design can ask for it.
+fn describe_caution(scale: Scale, sound: F64) -> List<Text> {
+  caution = "these cells are coarse for this design, and may show false holes or pieces"
+  if sound < least_length { return [caution] }
+  [caution, "try `cell {Scale { ..scale, cell: sound }.rounded_down(sound)}`"]
 }
 
 // Lists the route's cells as CSV, each with the diameter of the largest ball that clears the walls.

@@ -121,3 +121,30 @@ test "three groups get a line each, and the rest are counted" {
   texts = describe_groups(Scale { cell: 1.0, origin: Vec3.zero() }, specks, "piece")
   expect texts.size == 1 + min(count, 4) and texts[texts.size - 1] == last
 }
+
+// The lines of the caution for a design with cells of 1 mm.
+fn caution_for(lattice: Str) -> List<Text> {
+  report = lines(Study(parse("shape box 2 2 2\nbase 1\ncell 1\n{lattice}")))
+  start = report.find_where(line => line.label == "Caution") else return []
+  report[start..].map(line => line.text)
+}
+
+test "there's no caution for walls of two cells and waves of eight, nor for no wall" {
+  expect caution_for("surface gyroid 8\n{each("wall 2", "wall 2 0 along z")}") == []
+}
+
+test "a thin wall or a short wave gets a caution, with a cell that would do" {
+  (lattice, cell) = each(
+    ("surface gyroid 8\nwall 1.9", "0.95"),
+    ("surface gyroid 8\nwall 3 1 along z", "0.50"),
+    ("surface gyroid 8\nwall 2\nwall 1 near 0 0 0 within 1", "0.50"),
+    ("surface gyroid 8\nsurface gyroid 7.6\nwall 2", "0.95"),
+    ("surface gyroid 8\nwall 0.01", "0.0050"),
+    ("surface gyroid 8\nwall 0.002", "0.0010"),
+  )
+  expect caution_for(lattice).get(1) == "try `cell {cell}`"
+}
+
+test "a cell that's too small to ask for isn't suggested" {
+  expect caution_for("surface gyroid 8\nwall 0.001").size == 1
+}
