@@ -57,6 +57,11 @@ test "a mistake is reported with its line" {
   expect complaint("surface sponge 3").contains("gyroid") and complaint("size 3").contains("shape")
 }
 
+test "a length is from 0.001 to 1,000,000 mm" {
+  expect [0.001, 1e6] == ["0.001", "1000000"].map(length)
+  expect length(each("0.00099", "1000000.1")) fails Mistake { .. }
+}
+
 const vocabulary: List<Text> = [
   "0", "2", "-1", "x", "along", "near", "within", "weight", "vase", "iwp",
 ]

@@ -71,6 +71,15 @@ test "each cut gives a picture of its own, and the same measurements" with scena
   })
 }
 
+test "the view's options reach the picture" with scenarios {
+  with_tool(() => {
+    expect run_command("tube --ppm view.ppm --size 8 --cut half --turn 50 --tilt 40").exit_code == 0
+    study = Study(design.parse(tube))
+    view = View { cut: :half, turn: 50.0, tilt: 40.0 }
+    expect read_file_bytes("view.ppm") == render(study.sample.field, study.survey, view, 8).ppm()
+  })
+}
+
 test "the sheet has three pictures and the report, with a route or without" with scenarios {
   with_tool(() => {
     floor = each("", "base 1")
@@ -94,6 +103,7 @@ test "a mistake in the design exits with 1, and any other with 2" with scenarios
       == CommandResult { exit_code: 2, stderr: "sponge: \"x\": no such file or folder\n" }
     expect run_command("tube --route ./tube").exit_code == 2 and read_file("tube") == tube
     expect run_command("tube --ppm tube").exit_code == 2 and read_file("tube") == tube
+    expect run_command("tube --svg tube").exit_code == 2 and read_file("tube") == tube
     expect run_command("tube --tilt 91").exit_code == 2
     expect run_command("--help").stdout.contains("usage")
   })

@@ -1,4 +1,6 @@
 import ./design { parse }
+import ./helpers { all_cells }
+import ./surface { Surface }
 
 fn solid_volume(text: Str) -> F64 {
   sample = Sample(parse(text))
@@ -37,6 +39,25 @@ test "the wall follows its ramp and its spots" {
     and thickness(design, vec3(10.0, 0.0, 0.0)) == 2.5
   expect [33.0, 36.0, 38.0].map(z => thickness(design, vec3(0.0, 0.0, z))) == [9.0, 5.5, 2.0]
   expect largest_sound_cell(design) == 0.5
+}
+
+test "a later spot goes over an earlier one" {
+  design = parse(
+    "shape box 9 9 9\nsurface iwp 5\nwall 1\nwall 4 near 0 0 0 within 8\nwall 2 near 0 0 0 within 2"
+  )
+  expect [0.0, 3.0].map(z => thickness(design, vec3(0.0, 0.0, z))) == [2.0, 4.0]
+}
+
+test "a wall of half a period fills the space, even at the crests of the waves" {
+  lattice = "surface {each(Surface.all).name} 4\nwall 2"
+  expect solid_volume("shape box 5 5 4.5\ncell 1\n{lattice}") == 125.0
+}
+
+test "the cells that are outside are just those that a full shape leaves empty" {
+  shape = each("sphere 7", "dome 8 5", "vase 4 7 3 6")
+  sample = Sample(parse("shape {shape}" + filled))
+  solid = sample.solid()
+  expect all_cells(solid.grid).all(cell => sample.outside.at(cell) != solid.at(cell))
 }
 
 test "each end of a blend is one of its surfaces" {
