@@ -67,11 +67,8 @@ pub fn Ball.flood(self) -> Steps {
 
     invariant is_nearest_first(steps, waiting.items())
 
-    spec were_waiting = waiting.items()
     cell = waiting.pop_front() else break
-    spec before = steps
     @spread(cell, edit steps, edit waiting)
-    proof stays_nearest_first(self, before, steps, were_waiting, waiting.items())
   }
 
   proof is_exact(self, steps)
@@ -92,7 +89,6 @@ fn Ball.spread(self, from: Cell, edit steps: Steps, edit waiting: Deque<Cell>) {
     }
 
     invariant has_grown(self, from, old steps, steps)
-    invariant has_queued(old steps, steps, (old waiting).items(), waiting.items())
 
     if @fits(next) and steps.at(next) == 0 {
       steps.set(next, steps.at(from) + 1)

@@ -136,9 +136,7 @@ pub proof fn lists_each_cell_once(grid: Grid) {
     if grid.has(cell) { prove grid.cells()[grid.index_of(cell)] == cell }
   }
 
-  claim grid.cells().all_distinct(cell => cell) by {
-    prove every i in 0..grid.cell_count() { grid.index_of(grid.cell_at(i)) == i }
-  }
+  claim grid.cells().all_distinct(cell => cell)
 }
 
 pub proof fn lists_upward(grid: Grid, earlier: Size, later: Size) {

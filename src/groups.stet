@@ -114,14 +114,14 @@ pub fn find(members: Volume<Bool>, contact: Contact) -> Groups {
   var labels = Volume.filled(grid, u32(0)), groups = List<Group>()
   for index in 0..grid.cell_count() {
     invariant are_numbered(members, contact, labels, groups)
+
+    // So a member with no label is the first cell of a new group.
     invariant has_scanned(members, labels, index)
 
     cell = grid.cell_at(index)
     if members.at(cell) and labels.at(cell) == 0 {
-      spec before = labels
       proof is_new_and_lowest(members, contact, labels, groups, index)
       group = gather(members, contact, offsets, cell, u32(groups.size + 1), edit labels)
-      proof numbers_one_more(members, contact, before, labels, groups, group)
       proof is_joined_to_itself(members, contact, cell)
       groups.push(group)
     }
@@ -164,10 +164,8 @@ fn gather(
 
   var waiting = Deque<Cell>(), cell_count: Size = 0, total = Vec3.zero<F64>()
   proof is_joined_to_itself(members, contact, start)
-  proof count_range(members.grid.cells(), cell => labels.at(cell) == label)
   mark(start, label, edit labels, edit waiting)
   loop {
-    invariant labels.grid == members.grid and has_label(labels, label, start)
     invariant every cell: Cell {
       if members.grid.has(cell) {
         labels.at(cell) == (old labels).at(cell)
@@ -188,6 +186,8 @@ fn gather(
     cell_count += 1
     total += vec3(F64(cell.x), F64(cell.y), F64(cell.z))
     spread(members, contact, offsets, cell, label, edit labels, edit waiting)
+
+    // The label spreads only to what's joined to `start`.
     prove every next: Cell {
       if is_among(members, next) and contact.is_between(cell, next) {
         are_joined(members, contact, start, next)
@@ -197,6 +197,7 @@ fn gather(
     }
   }
 
+  // With nothing left waiting, it has spread to all of that.
   prove every cell: Cell {
     every next: Cell {
       if has_label(labels, label, cell)
@@ -215,7 +216,6 @@ fn gather(
     reaches_all(members, contact, labels, label, start, cell)
   }
 
-  proof lists_each_cell_once(members.grid)
   proof count_same(
     members.grid.cells(),
     cell => has_label(labels, label, cell),

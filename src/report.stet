@@ -96,10 +96,6 @@ proof fn keeps_entry(report: [Line], longer: [Line], label: [u8], texts: [Text])
 
   about has_entry(report, label, texts), report.is_prefix_of(longer)
   claim has_entry(longer, label, texts)
-
-  prove every start in 0..=report.size {
-    if is_entry_at(report, start, label, texts) { is_entry_at(longer, start, label, texts) }
-  }
 }
 
 fn describe_groups(scale: Scale, groups: [Group], noun: Str) -> List<Text> {

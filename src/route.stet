@@ -142,10 +142,6 @@ fn find_doorway(room: Volume<BallSize>, axis: Axis, size: BallSize, path: [Cell]
   steps = larger.flood()
   prove every cell: Cell {
     is_reached(steps, cell) == can_get_to(room, axis, size + 1, cell)
-  } by {
-    prove every trail: Trail {
-      larger.can_follow(trail.cells, cell) == is_way_in(room, axis, size + 1, trail.cells, cell)
-    }
   }
 
   // The larger ball doesn't get to the end, so there's a cell after the last one that they share.

@@ -101,6 +101,7 @@ pub spec fn are_loose_from(
   }
 }
 
+// The body heads the census, as the largest piece. With nothing solid, nothing is loose.
 pub spec fn are_loose(solid: Volume<Bool>, pieces: [Group], is_loose: Volume<Bool>) -> Bool {
   is_loose.grid == solid.grid
     and if any cell: Cell { is_among(solid, cell) } {
@@ -219,10 +220,7 @@ fn find_loose(solid: Volume<Bool>) -> (List<Group>, Volume<Bool>) {
   body = pieces.largest_first.first() else return ([], Volume.filled(solid.grid, false))
   is_loose =
     Volume.filled_by(solid.grid, cell => solid.at(cell) and pieces.labels.at(cell) != body.label)
-  loose = copy pieces.largest_first[1..]
-  prove identical([body] + loose, pieces.largest_first[..])
-  prove are_loose_from(solid, body, loose, is_loose)
-  (loose, is_loose)
+  (copy pieces.largest_first[1..], is_loose)
 }
 
 // Whether it's the fence that stops a larger ball at the route's doorway, and not a wall.

@@ -76,26 +76,6 @@ spec fn is_nearest_first(steps: Steps, waiting: [Cell]) -> Bool {
   }
 }
 
-proof fn stays_nearest_first(
-  ball: Ball,
-  before: Steps,
-  after: Steps,
-  were_waiting: [Cell],
-  waiting: [Cell],
-) {
-  require were_waiting.size > 0, is_nearest_first(before, were_waiting)
-  require has_grown(ball, were_waiting[0], before, after),
-    has_queued(before, after, were_waiting[1..], waiting)
-  claim is_nearest_first(after, waiting)
-
-  spec front = before.at(were_waiting[0])
-  prove every i in 0..waiting.size {
-    is_reached(after, waiting[i])
-      and after.at(waiting[i])
-        == if i + 1 < were_waiting.size { before.at(were_waiting[i + 1]) } else { front + 1 }
-  }
-}
-
 proof fn is_exact(ball: Ball, steps: Steps) {
   require is_flood(ball, steps)
   claim every cell: Cell { is_reached(steps, cell) == ball.can_reach(cell) } by {
@@ -113,8 +93,6 @@ proof fn is_exact(ball: Ball, steps: Steps) {
         is_reached(steps, cell) and steps.at(cell) <= trail.cells.size
       }
     }
-  } by {
-    reaches_all(ball, steps, trail.cells, cell)
   }
 }
 

@@ -78,7 +78,6 @@ proof fn counts_one_more(before: Volume<u32>, after: Volume<u32>, label: u32, ce
 
   claim label_count(after, label) == label_count(before, label) + 1
 
-  lists_each_cell_once(before.grid)
   if before.grid.cells().find(cell) is some(at) {
     count_differs_at(
       before.grid.cells(),
@@ -112,7 +111,7 @@ proof fn joins_one_more(members: Volume<Bool>, contact: Contact, a: Cell, b: Cel
   }
 }
 
-// What's joined to one cell is joined together. It's by induction along each chain.
+// Two cells that are joined to a third are joined, by induction along one of the chains.
 proof fn are_joined_through(members: Volume<Bool>, contact: Contact, a: Cell, via: Cell, b: Cell) {
   require are_joined(members, contact, a, via), are_joined(members, contact, b, via)
   claim are_joined(members, contact, a, b)
@@ -222,32 +221,9 @@ proof fn is_new_and_lowest(
       )
     }
 
-    lists_each_cell_once(members.grid)
+    // The cell comes no earlier in the scan, so it's no lower.
     if members.grid.cells().find(cell) is some(at) { lists_upward(members.grid, index, at) }
   }
-}
-
-proof fn numbers_one_more(
-  members: Volume<Bool>,
-  contact: Contact,
-  before: Volume<u32>,
-  after: Volume<u32>,
-  groups: [Group],
-  group: Group,
-) {
-  require are_numbered(members, contact, before, groups), after.grid == members.grid
-  require group.label == groups.size + 1, is_whole_group(members, contact, group)
-  require every cell: Cell {
-    if members.grid.has(cell) {
-      if are_joined(members, contact, group.lowest, cell) {
-        before.at(cell) == 0 and after.at(cell) == group.label
-      } else {
-        after.at(cell) == before.at(cell)
-      }
-    }
-  }
-
-  claim are_numbered(members, contact, after, groups + [group])
 }
 
 proof fn sorts_into_census(
@@ -267,26 +243,20 @@ proof fn sorts_into_census(
   claim is_census(members, contact, sorted)
   claim every group in sorted { is_labeled(members, contact, labels, group) }
 
-  prove every group in sorted {
-    is_whole_group(members, contact, group) and is_labeled(members, contact, labels, group)
-  }
-
-  prove sorted.all_distinct(group => group.label)
   prove every group in sorted { labels.at(group.lowest) == group.label } by {
     is_joined_to_itself(members, contact, group.lowest)
   }
 
-  lists_each_cell_once(members.grid)
   prove every cell: Cell {
     if is_among(members, cell) {
       any group in sorted { are_joined(members, contact, group.lowest, cell) }
     }
   } by {
-    prove labels.at(cell) > 0
     prove are_joined(members, contact, as_found[labels.at(cell) - 1].lowest, cell)
   }
 }
 
+// A census has at most one group just when all the members are joined.
 pub proof fn is_one_group(members: Volume<Bool>, contact: Contact, groups: [Group]) {
   require is_census(members, contact, groups)
   claim (groups.size <= 1) == every a: Cell {
@@ -301,11 +271,8 @@ pub proof fn is_one_group(members: Volume<Bool>, contact: Contact, groups: [Grou
         if is_among(members, a) and is_among(members, b) { are_joined(members, contact, a, b) }
       }
     } by {
-      is_joined_to_itself(members, contact, a)
       is_joined_to_itself(members, contact, b)
       are_joined_through(members, contact, a, a, groups[0].lowest)
-      are_joined_through(members, contact, b, b, groups[0].lowest)
-      are_joined_through(members, contact, a, groups[0].lowest, b)
     }
   }
 
