@@ -18,7 +18,7 @@
 6. Every piece that isn't joined to the body of the print is reported as loose, and nothing else is.
 
 ## Other rules
-- The body is the solid piece with the most cells, or the lowest of those if they tie.
+- The body is the solid piece with the most cells. If several tie, it's the one that reaches lowest.
 - Of the widest routes, a shortest is reported. If several doorways are as narrow, the one named is
   where the route finally leaves the cells that a larger ball can get to.
 - If the outer shape limits the ball at the doorway, and not the walls alone, the report says so.

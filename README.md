@@ -61,12 +61,36 @@ Proved of the sampled cells, for any run that finishes:
 - Each cell's clearance is exactly the largest ball there that overlaps no solid cell.
 - The route goes from the first layer of cells to the last, face to face, and its ball fits at every
   cell. No larger ball can cross by any route that keeps inside the outer shape as above, and if
-  none is reported, there is none. At the doorway, nothing larger fits.
+  none is reported, there is none. No route for that ball has fewer cells.
+- At the doorway, nothing larger fits, and it's where the route finally leaves the cells that a
+  larger ball can get to.
 - Every empty cell is open if a path of empty cells leads to it from the grid's border, and is
   sealed otherwise.
+- Each sealed cell is in just one pocket, with all the sealed cells that it's joined to face to
+  face. There are no pockets just when no cell is sealed.
+- Solid cells that share even a corner are in one piece. The body is the piece with the most cells,
+  or of those, one that reaches lowest. Every other piece is loose, even a single cell, and nothing
+  else is. So there are no loose pieces just when the solid is all one piece.
+- Each pocket and loose piece is listed once, with its true number of cells, the largest first.
+- No larger ball than the chamber's fits anywhere among the walls and inside the outer shape, and
+  that one does fit.
+- The report has lines for the numbers of solid and open cells, for the number and total size of
+  the pockets and of the loose pieces, for the three largest of each and how many more there are,
+  and for the route's ball, length and doorway. Each is made from that measurement.
 - The printed report depends on the design alone, and the pictures and the CSV are made from those
   same measurements, whatever the cut or the camera.
 
-Only tested: reading a design and sampling it into cells, which layers count as the first and last
-tenth, gathering sealed cells into pockets, finding loose pieces and the largest chamber, writing
-the measurements in millimeters, and the pictures.
+The proofs begin at the sampled cells, and end at numbers of cells. What's on either side is only
+tested:
+- Reading a design, and sampling it into the cells that are solid or outside the outer shape.
+- Writing a size or a place in millimeters, and finding the middle of a pocket or a piece.
+- The rest of the report: its layout, that it has no other lines, the words for the grid and the
+  chamber, the remark about the outer shape, and the caution. The CSV's rows are only tested too.
+  Both are compared whole on small designs, with counts and groups from a slow search.
+- Which route is taken, of those that are as wide and as short.
+- The pictures. Tests read the pixels to see that the green ball is in the doorway at its true size,
+  that loose pieces are red where they are, and that small flaws are ringed. They check the sheet's
+  marks for the doorway too, but not the lighting.
+
+It isn't proved that a run finishes. Indexes and sums that the compiler can't prove safe are checked
+as the program runs, which stops if one is wrong.
