@@ -74,3 +74,9 @@ test "a wall that the route only grazes isn't the doorway" {
 }
 
 test "nothing slips between two corners" { expect widest(floor_plan(["90", "09"]), :x) is none }
+
+test "the doorway is where the passage narrows, though the route hugs a wall on its way there" {
+  route = widest(floor_plan(["3333339", "9999900"]), :x) else panic("there's a route")
+  expect route.cells == List.filled_by(7, x => Cell { x, y: 0, z: 0 })
+  expect route.doorway_cell() == Cell { x: 5, y: 0, z: 0 }
+}
