@@ -40,6 +40,11 @@ pub fn Cell.neighbors(self) -> [Cell; 6] {
   ]
 }
 
+// Whether two cells share at least a corner.
+pub spec fn is_beside(a: Cell, b: Cell) -> Bool {
+  (a.x - b.x).abs() <= 1 and (a.y - b.y).abs() <= 1 and (a.z - b.z).abs() <= 1
+}
+
 // Squared distances and counts of cells are stored in 32 bits, which sets both of these limits.
 pub const max_side = 16_384
 pub const max_cells = 4_000_000_000

@@ -1,7 +1,7 @@
 // Finds the largest ball that can cross the grid, and the way that it goes.
 import ./clearance { BallSize }
 import ./flood { Ball, Trail, is_reached }
-import ./grid { Axis, Cell, Grid, Volume, touches }
+import ./grid { Axis, Cell, Grid, Volume, is_beside, touches }
 
 // `doorway` is the position in `cells` of the place that stops any larger ball.
 pub data Route { ball: BallSize, cells: List<Cell>, doorway: Size }
@@ -27,6 +27,10 @@ pub spec fn can_get_to(room: Volume<BallSize>, axis: Axis, size: Int, goal: Cell
   opaque
 
   any trail: Trail { is_way_in(room, axis, size, trail.cells, goal) }
+}
+
+pub spec fn can_get_beside(room: Volume<BallSize>, axis: Axis, size: Int, goal: Cell) -> Bool {
+  any near: Cell { is_beside(goal, near) and can_get_to(room, axis, size, near) }
 }
 
 // Whether a ball can roll along `path` from the first layer to the last.
@@ -60,7 +64,12 @@ pub spec fn is_doorway(
     and room.grid.has(path[at])
     and room.at(path[at]) == size
     and (at == 0 or can_get_to(room, axis, size + 1, path[at - 1]))
-    and every i in at..path.size { not can_get_to(room, axis, size + 1, path[i]) }
+    and (every i in at..path.size { not can_get_to(room, axis, size + 1, path[i]) })
+    and every i in at + 1..path.size {
+      if room.grid.has(path[i]) and room.at(path[i]) == size {
+        not can_get_beside(room, axis, size + 1, path[i])
+      }
+    }
 }
 
 // Whether `found` is a shortest of the widest routes, or is none because there's no route.
