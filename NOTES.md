@@ -20,7 +20,7 @@
 ## Other rules
 - The body is the solid piece with the most cells. If several tie, it's the one that reaches lowest.
 - Of the widest routes, a shortest is reported. If several doorways are as narrow, the one named is
-  where the route finally leaves the cells that a larger ball can get to.
+  the last that a larger ball can get up to, by a cell that shares at least a corner with it.
 - If the outer shape limits the ball at the doorway, and not the walls alone, the report says so.
 - A ball's diameter is rounded down. The largest chamber is wholly inside the outer shape.
 - The report lists the three largest pockets and loose pieces, and counts the rest.

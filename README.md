@@ -62,8 +62,8 @@ Proved of the sampled cells, for any run that finishes:
 - The route goes from the first layer of cells to the last, face to face, and its ball fits at every
   cell. No larger ball can cross by any route that keeps inside the outer shape as above, and if
   none is reported, there is none. No route for that ball has fewer cells.
-- At the doorway, nothing larger fits, and it's where the route finally leaves the cells that a
-  larger ball can get to.
+- At the doorway, nothing larger fits. It's the route's last such cell that a larger ball can get
+  next to, or its first cell if there's none, and from there on a larger ball can't join the route.
 - Every empty cell is open if a path of empty cells leads to it from the grid's border, and is
   sealed otherwise.
 - Each sealed cell is in just one pocket, with all the sealed cells that it's joined to face to

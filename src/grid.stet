@@ -67,6 +67,23 @@ pub fn Grid.has(self, cell: Cell) -> Bool {
   0 <= cell.x < @width and 0 <= cell.y < @depth and 0 <= cell.z < @height
 }
 
+// The three by three by three cells that have `cell` in their middle. Some may be off the grid.
+pub fn Grid.surroundings(self, cell: Cell) -> List<Cell> {
+  require @has(cell)
+  claim never panics
+  claim every other: Cell { result.has(other) == is_beside(cell, other) }
+
+  Cell { x, y, z } = cell
+  cells = List.filled_by(27, i => Cell { x: x + i % 3 - 1, y: y + i / 3 % 3 - 1, z: z + i / 9 - 1 })
+  prove every other: Cell {
+    if is_beside(cell, other) {
+      cells[(other.x - x + 1) + 3 * (other.y - y + 1) + 9 * (other.z - z + 1)] == other
+    }
+  }
+
+  cells
+}
+
 // The cells that are at one position along an axis.
 pub fn Grid.layer(self, axis: Axis, position: Int) -> List<Cell> {
   require 0 <= position < @side(axis)

@@ -51,8 +51,8 @@ pub spec fn is_shortest(room: Volume<BallSize>, axis: Axis, size: Int, path: [Ce
   }
 }
 
-// Whether `path[at]` has just room for this size, and is where the path finally leaves the cells
-// that a larger ball can get to.
+// Whether `path[at]` is the last of the cells with just room for this size that a larger ball can
+// get up to, or the first cell if there's none. From there on, the larger ball is shut out.
 pub spec fn is_doorway(
   room: Volume<BallSize>,
   axis: Axis,
@@ -63,7 +63,7 @@ pub spec fn is_doorway(
   at < path.size
     and room.grid.has(path[at])
     and room.at(path[at]) == size
-    and (at == 0 or can_get_to(room, axis, size + 1, path[at - 1]))
+    and (at == 0 or can_get_beside(room, axis, size + 1, path[at]))
     and (every i in at..path.size { not can_get_to(room, axis, size + 1, path[i]) })
     and every i in at + 1..path.size {
       if room.grid.has(path[i]) and room.at(path[i]) == size {
@@ -140,8 +140,8 @@ fn off_center(grid: Grid, cell: Cell) -> Int {
   Axis.all.sum(axis => (2 * cell.along(axis) + 1 - grid.side(axis)).pow(2))
 }
 
-// A route may graze a wall in a wide place too. The doorway is where it finally leaves the cells
-// that a larger ball can get to.
+// A route may graze a wall in a wide place too, or hug one for a long way. The doorway is the last
+// of its tight places that a larger ball can get up to.
 fn find_doorway(room: Volume<BallSize>, axis: Axis, size: BallSize, path: [Cell]) -> Size {
   proved require is_crossing(room, axis, size, path) and not can_cross(room, axis, size + 1)
   claim is_doorway(room, axis, size, path, result)
@@ -153,9 +153,30 @@ fn find_doorway(room: Volume<BallSize>, axis: Axis, size: BallSize, path: [Cell]
     is_reached(steps, cell) == can_get_to(room, axis, size + 1, cell)
   }
 
-  // The larger ball doesn't get to the end, so there's a cell after the last one that they share.
-  prove not is_reached(steps, path[path.size - 1])
+  var doorway = 0
+  for at, cell in path {
+    invariant doorway == 0
+      or (doorway < at
+        and room.at(path[doorway]) == size
+        and can_get_beside(room, axis, size + 1, path[doorway]))
+    invariant every i in doorway + 1..at {
+      if room.at(path[i]) == size { not can_get_beside(room, axis, size + 1, path[i]) }
+    }
 
-  last_shared = path.find_last_where(cell => is_reached(steps, cell)) else return 0
-  last_shared + 1
+    is_met = room.grid.surroundings(cell).any(near => is_reached(steps, near))
+    prove is_met == can_get_beside(room, axis, size + 1, cell)
+    if is_met and room.at(cell) == size { doorway = at }
+  }
+
+  // The larger ball doesn't get to the end, so there's a tight cell after the last that they share.
+  prove not is_reached(steps, path[path.size - 1])
+  spec last_shared = path.find_last_where(cell => is_reached(steps, cell))
+  prove if last_shared is some(at) {
+    room.at(path[at + 1]) == size
+      and can_get_beside(room, axis, size + 1, path[at + 1])
+      and at < doorway
+  }
+
+  prove every i in doorway..path.size { not is_reached(steps, path[i]) }
+  doorway
 }
