@@ -148,3 +148,20 @@ test "a thin wall or a short wave gets a caution, with a cell that would do" {
 test "a cell that's too small to ask for isn't suggested" {
   expect caution_for("surface gyroid 8\nwall 0.001").size == 1
 }
+
+// What the report adds to the route's two lines, on cells of 1 mm.
+fn remark_for(design: Str) -> Text {
+  study = Study(parse("{design}\ncell 1"))
+  expect study.survey.route is not none
+  describe_route(study.sample.scale, study.survey, study.design.through).get(2) else ""
+}
+
+test "a ball between a wall and the outer shape isn't said to be stopped by the wall alone" {
+  expect remark_for("shape box 19 12 30\nsurface gyroid 4\nwall 100 0 0 along x")
+    .contains("the outer shape")
+}
+
+test "a ball that squeezes around the outside of a base isn't said to be stopped by walls" {
+  expect remark_for("shape box 12 12 40\nsurface gyroid 12\nwall 1\nbase 1")
+    .contains("the edge of the grid")
+}
