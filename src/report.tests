@@ -165,3 +165,34 @@ test "a ball that squeezes around the outside of a base isn't said to be stopped
   expect remark_for("shape box 12 12 40\nsurface gyroid 12\nwall 1\nbase 1")
     .contains("the edge of the grid")
 }
+
+type Breadth = Int where 4 <= it <= 12
+type Way = Int where 4 <= it <= 32
+
+fn box_for(axis: Axis, way: Way, breadths: (Breadth, Breadth)) -> Text {
+  var sides: List<Int> = [breadths.0, breadths.1]
+  sides.insert(Int(axis), way)
+  "shape box {sides[0]} {sides[1]} {sides[2]}\nsurface gyroid 4\nthrough {axis.name}"
+}
+
+test "a slab along one side never stops a ball by itself" (
+  axis: Axis,
+  way: Way,
+  breadths: (Breadth, Breadth),
+) {
+  side = Axis.all[(Int(axis) + each(1, 2)) % 3]
+  slab = "wall {each("1000 0 0", "0 0 1000")} along {side.name}"
+  expect remark_for("{box_for(axis, way, breadths)}\n{slab}") != ""
+}
+
+test "nor does a floor or a lid that the ball goes around" (
+  way: Way,
+  breadths: (Breadth, Breadth),
+) {
+  plate = each("base 1", "rim 1")
+  expect remark_for("{box_for(:z, max(way, 19), breadths)}\nwall 0\n{plate}") != ""
+}
+
+test "a tube does, however thin its wall" (way: Way, breadths: (Breadth, Breadth)) {
+  expect remark_for("{box_for(:z, way, breadths)}\nwall 1000\nhollow 1") == ""
+}
