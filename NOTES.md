@@ -21,7 +21,8 @@
 - The body is the solid piece with the most cells. If several tie, it's the one that reaches lowest.
 - Of the widest routes, a shortest is reported. If several doorways are as narrow, the one named is
   the last that a larger ball can get up to, by a cell that shares at least a corner with it.
-- If the outer shape limits the ball at the doorway, and not the walls alone, the report says so.
+- If the outer shape or the edge of the grid limits the ball at the doorway, and not the walls alone,
+  the report says so. That's when it keeps a larger ball from a cell next to the doorway.
 - A ball's diameter is rounded down. The largest chamber is wholly inside the outer shape.
 - The report lists the three largest pockets and loose pieces, and counts the rest.
 - The report adds a caution if a wall that the design names is under two cells thick, or a wave is

@@ -157,8 +157,12 @@ fn describe_route(scale: Scale, survey: Survey, axis: Axis) -> List<Text> {
     "the narrowest doorway is at {scale.place(scale.middle_of(route.doorway_cell()))}",
   ]
 
-  if survey.is_stopped_by_fence(route) {
-    texts.push("there it's the outer shape that stops a larger ball, and not the walls alone")
+  match survey.limit {
+    some(:fence) =>
+      texts.push("there it's the outer shape that stops a larger ball, and not the walls alone")
+    some(:edge) =>
+      texts.push("there it goes around the outside, and the edge of the grid stops a larger ball")
+    some(:walls) | none => {}
   }
 
   texts

@@ -37,8 +37,8 @@ fn listing(groups: [List<Cell>], noun: Str) -> Text {
   words
 }
 
-// Checks all that's before the caution, and the CSV. It takes the balls and the route from the
-// survey.
+// Checks all that's before the caution, and the CSV. It takes the balls, the route and what limits
+// it from the survey.
 fn expect_true_report(study: Study) {
   solid = study.sample.solid()
   filled = all_cells(solid.grid).filter(cell => solid.at(cell))
@@ -67,9 +67,13 @@ fn expect_true_report(study: Study) {
       "Route    a ball of {width_of(route.ball)} mm passes {way}, by way of {route.cells.size} cells\n"
     )
     expected.add("         the narrowest doorway is at {place_of([doorway])}\n")
-    if study.survey.clearance.at(doorway) != route.ball {
+    if study.survey.clearance.at(doorway) != route.ball or study.survey.limit == :fence {
       expected.add(
         "         there it's the outer shape that stops a larger ball, and not the walls alone\n"
+      )
+    } else if study.survey.limit == :edge {
+      expected.add(
+        "         there it goes around the outside, and the edge of the grid stops a larger ball\n"
       )
     }
 

@@ -8,10 +8,17 @@ import ./route { Route }
 // The largest ball that fits anywhere inside the outer shape.
 pub data Chamber { ball: BallSize, center: Cell }
 
+// What stops a larger ball at the route's doorway.
+pub type Limit =
+  | walls  // the walls alone
+  | fence  // the outer shape, with a wall or without
+  | edge   // the edge of the grid, which the ball's middle can't go beyond
+
 pub data Survey {
   kinds: Volume<Kind>,
   clearance: Volume<BallSize>,
   route: Route?,
+  limit: Limit?,  // none if there's no route
   chamber: Chamber?,
   pockets: List<Group>,       // largest first
   loose_pieces: List<Group>,  // largest first
@@ -144,19 +151,57 @@ pub fn Survey.new(solid: Volume<Bool>, outside: Volume<Bool>, axis: Axis) -> Sur
     if solid.grid.has(cell) { not air.is_right_kind(solid, cell, :sealed) }
   }
 
-  widest = route.widest(room_for_route(solid, outside, axis), axis)
+  from_walls = clearance.measure(solid)
+  (widest, limit) = find_route(solid, outside, from_walls, axis)
   kinds = air.classify(solid)
   pockets = find_pockets(kinds)
   (loose_pieces, is_loose) = find_loose(solid)
   Survey {
     kinds,
-    clearance: clearance.measure(solid),
+    clearance: from_walls,
     route: widest,
+    limit,
     chamber: find_chamber(solid, outside),
     pockets,
     loose_pieces,
     is_loose,
   }
+}
+
+fn find_route(
+  solid: Volume<Bool>,
+  outside: Volume<Bool>,
+  from_walls: Volume<BallSize>,
+  axis: Axis,
+) -> (Route?, Limit?) {
+  require outside.grid == solid.grid
+  claim any room: Volume<BallSize> {
+    is_room(solid, outside, axis, room) and route.is_widest(room, axis, result.0)
+  }
+
+  room = room_for_route(solid, outside, axis)
+  widest = route.widest(room, axis)
+  limit = widest.map(found => limit_of(found, room, from_walls, axis))
+  (widest, limit)
+}
+
+// A ball that's squeezed between a wall and something else may touch just the wall. So this asks
+// why a larger one can't step aside.
+fn limit_of(
+  found: Route,
+  room: Volume<BallSize>,
+  from_walls: Volume<BallSize>,
+  axis: Axis,
+) -> Limit {
+  doorway = found.doorway_cell()
+  around = room.grid.surroundings(doorway)
+  if around.any(cell => room.grid.has(cell) and room.at(cell) <= found.ball < from_walls.at(cell)) {
+    return :fence
+  }
+
+  is_at_edge =
+    around.any(cell => cell.along(axis) == doorway.along(axis) and not room.grid.has(cell))
+  if is_at_edge { :edge } else { :walls }
 }
 
 fn room_for_route(solid: Volume<Bool>, outside: Volume<Bool>, axis: Axis) -> Volume<BallSize> {
@@ -221,9 +266,4 @@ fn find_loose(solid: Volume<Bool>) -> (List<Group>, Volume<Bool>) {
   is_loose =
     Volume.filled_by(solid.grid, cell => solid.at(cell) and pieces.labels.at(cell) != body.label)
   (copy pieces.largest_first[1..], is_loose)
-}
-
-// Whether it's the fence that stops a larger ball at the route's doorway, and not a wall.
-pub fn Survey.is_stopped_by_fence(self, found: Route) -> Bool {
-  @clearance.at(found.doorway_cell()) > found.ball
 }

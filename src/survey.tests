@@ -12,7 +12,7 @@ test "the ball goes through the hole in a plate, and not around it" {
   survey = Survey(plate, outside, :z)
   found = survey.route else panic("there's a hole")
   expect clearance.diameter_in_cells(found.ball) == 5.0
-  expect found.doorway_cell() == Cell { x: 7, y: 7, z: 7 } and not survey.is_stopped_by_fence(found)
+  expect found.doorway_cell() == Cell { x: 7, y: 7, z: 7 } and survey.limit == :walls
 }
 
 test "a plate with no hole has no route across it, but has one along it" {
@@ -25,7 +25,7 @@ test "with next to nothing in the way, it's the outer shape that limits the ball
   speck = Volume.filled_by(cube, cell => cell == Cell { x: 1, y: 1, z: 1 })
   survey = Survey(speck, outside, :z)
   found = survey.route else panic("it's all but empty")
-  expect found.ball == 13 * 13 and survey.is_stopped_by_fence(found)
+  expect found.ball == 13 * 13 and survey.limit == :fence
 }
 
 test "a rattle has a sealed pocket, with a loose piece in it" {
