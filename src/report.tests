@@ -200,3 +200,14 @@ test "nor does a floor or a lid that the ball goes around" (
 test "a tube does, however thin its wall" (way: Way, breadths: (Breadth, Breadth)) {
   expect remark_for("{box_for(:z, way, breadths)}\nwall 1000\nhollow 1") == ""
 }
+
+test "a floor that falls between the cells gets a caution" {
+  report =
+    lines(Study(parse("shape box 8 8 4\ncell 1\nsurface gyroid 8\nwall 9\nhollow 2\nbase 0.4")))
+  expect text(report).contains("a ball of 3.00 mm passes from bottom to top")
+  expect text(report).contains("try `cell 0.40`")
+}
+
+test "so does a twist that winds the waves too tightly for the cells" {
+  expect caution_for("surface gyroid 8\nwall 2\ntwist 720") != []
+}
