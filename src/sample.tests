@@ -1,5 +1,6 @@
 import ./design { parse }
 import ./helpers { all_cells }
+import ./study { Study }
 import ./surface { Surface }
 
 fn solid_volume(text: Str) -> F64 {
@@ -94,4 +95,37 @@ test "a design with nothing solid, or too many cells, is refused" {
   design = parse("shape sphere 10\nsurface gyroid 10 weight 0\nwall 1\ncell 1")
   expect Sample(design) fails DesignError { .. }
   expect Sample(Design { ..design, cell: each(0.005, 0.0001) }) fails too_fine()
+}
+
+type Hundredths = Int where 10 <= it <= 150
+
+test "sound cells catch a base, a rim and a shell, however thin" (thin: Hundredths, extra: u8) {
+  thickness = F64(thin) / 100.0
+  size = thickness * (6.0 + F64(extra) / 100.0)
+  (lines, pockets, pieces) = each(
+    ("shape sphere {size}\nwall 99\nhollow {thickness}", 1, 0),
+    ("shape cylinder {size} {size}\nwall 0\nbase {thickness}\nrim {size / 3.0}", 0, 1),
+    ("shape cylinder {size} {size}\nwall 0\nrim {thickness}\nbase {size / 3.0}", 0, 1),
+  )
+
+  design = parse("{lines}\nsurface gyroid 99")
+  survey = Study(Design { ..design, cell: largest_sound_cell(design) }).survey
+  expect (survey.pockets.size, survey.loose_pieces.size) == (pockets, pieces)
+}
+
+test "a wave changes little from one sound cell to the next, however it's twisted" (
+  twist: i16,
+  x: i8,
+  y: i8,
+  z: u8,
+) {
+  design = parse("shape box 256 256 256\nsurface gyroid 40\nwall 99\ntwist {twist}")
+  cell = largest_sound_cell(design)
+  point = vec3(F64(x), F64(y), F64(z))
+
+  // This is what a gyroid can rise by in an eighth of its period, where it's steepest.
+  most = 3.0.sqrt() / 1.5 * tau / 8.0
+  for step in [vec3(cell, 0.0, 0.0), vec3(0.0, cell, 0.0), vec3(0.0, 0.0, cell)] {
+    expect (blend(design, point + step) - blend(design, point)).abs() <= most
+  }
 }
