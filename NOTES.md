@@ -25,8 +25,9 @@
   the report says so. That's when it keeps a larger ball from a cell next to the doorway.
 - A ball's diameter is rounded down. The largest chamber is wholly inside the outer shape.
 - The report lists the three largest pockets and loose pieces, and counts the rest.
-- The report adds a caution if a wall that the design names is under two cells thick, or a wave is
-  under eight cells long. A wall that fades to 0 gets none, though its thin edge may shed crumbs.
+- The report adds a caution if a wall that the design names or a hollow shell is under two cells
+  thick, a base or a rim is under one, or a wave is under eight cells long where the twist shortens
+  it most. A wall that fades to 0 gets none, though its thin edge may shed crumbs.
   The caution suggests a cell that would do, unless that would be under 0.001 mm.
 - A `wall … near` has its own thickness out to half its radius, and later ones go over earlier ones.
 - Only the ratios of the weights matter. Where they're all 0, there's no lattice.

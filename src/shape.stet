@@ -24,6 +24,11 @@ pub fn Shape.extent(self) -> Point {
   }
 }
 
+// How far it goes from the upright axis.
+pub fn Shape.reach(self) -> F64 {
+  if self is :box(_, _, _) { @extent().xy().length() / 2.0 } else { @extent().x / 2.0 }
+}
+
 // About how far a point is outside the shape. It's negative inside, and its sign is exact.
 pub fn Shape.distance(self, point: Point) -> F64 {
   max(@distance_from_sides(point), max(-point.z, point.z - @extent().z))
@@ -66,3 +71,4 @@ expect Shape.dome(16.0, 4.0).distance_from_sides(vec3(6.0, 0.0, 0.0)) == -2.0
 expect Shape.vase([10.0], 30.0).distance(vec3(3.0, 0.0, 15.0)) == -2.0
 expect Shape.vase([10.0, 30.0, 20.0], 40.0).extent() == vec3(30.0, 30.0, 40.0)
 expect Shape.sphere(10.0).fraction_along(:radius, vec3(0.0, -2.5, 1.0)) == 0.5
+expect Shape.box(6.0, 8.0, 1.0).reach() == 5.0 and Shape.dome(6.0, 8.0).reach() == 3.0
