@@ -211,3 +211,8 @@ test "a floor that falls between the cells gets a caution" {
 test "so does a twist that winds the waves too tightly for the cells" {
   expect caution_for("surface gyroid 8\nwall 2\ntwist 720") != []
 }
+
+test "a cell that makes too large a grid isn't suggested" {
+  study = Study(parse("shape box 400 400 400\nbase 200\ncell 200\nsurface gyroid 80\nwall 0.2"))
+  expect text(lines(study)).ends_with("may show false holes or pieces\n")
+}
