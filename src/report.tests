@@ -2,6 +2,7 @@
 import vectors { Vec3, vec3 }
 import ./design { parse }
 import ./grid { Cell }
+import ./sample { grid_for }
 import ./helpers { all_cells, mean_of, sealed_cells, share_a_corner, share_a_face, split_by }
 
 // A box of 8 x 6 x 5 cells. Waves this short leave it full of pockets or of crumbs.
@@ -215,4 +216,31 @@ test "so does a twist that winds the waves too tightly for the cells" {
 test "a cell that makes too large a grid isn't suggested" {
   study = Study(parse("shape box 400 400 400\nbase 200\ncell 200\nsurface gyroid 80\nwall 0.2"))
   expect text(lines(study)).ends_with("may show false holes or pieces\n")
+}
+
+type Power = Int where -30 <= it <= 40
+
+test "a suggested cell is accepted, and draws no caution" (
+  size: Power,
+  wall: Power,
+  period: Power,
+) {
+  [width, thickness, length] = [size, wall, period].map(power => 10.0.pow(F64(power) / 10.0) * 1.01)
+    else panic("there are three")
+  plan = "shape box {width} {width} {width}\nbase {width}\nsurface iwp {length}\nwall {thickness}\n"
+  printed = text(lines(Study(parse(plan + "cell {width}"))))
+  match printed.split('`').get(1) {
+    some(suggestion) => {
+      followed = parse(plan + suggestion)
+      cell = followed.cell else panic("it's a cell that's suggested")
+      expect grid_for(followed.shape.extent(), cell) is not none
+      expect cell <= largest_sound_cell(followed)
+    }
+
+    // Only a cell that's tiny, or tiny for the shape, is held back.
+    none => {
+      sound = largest_sound_cell(parse(plan))
+      expect sound >= width or sound < max(0.001, width / 1400.0)
+    }
+  }
 }

@@ -21,14 +21,7 @@ pub fn Sample.solid(self) -> Volume<Bool> {
 pub fn Sample.new(design: Design) -> Sample {
   extent = design.shape.extent()
   width = design.cell else extent.max_abs_component() / default_cell_count
-  grid = Grid {
-    width: side(extent.x, width),
-    depth: side(extent.y, width),
-    height: side(extent.z, width),
-  }
-
-  if grid.cell_count() > max_cells { fail too_fine() }
-
+  grid = grid_for(extent, width) else fail too_fine()
   span = vec3(F64(grid.width - 1), F64(grid.depth - 1), F64(grid.height - 1)) * width
   scale = Scale { cell: width, origin: vec3(0.0, 0.0, extent.z / 2.0) - span / 2.0 }
   field = Volume.filled_by(
@@ -46,9 +39,20 @@ pub fn Sample.new(design: Design) -> Sample {
   Sample { scale, field, outside }
 }
 
+// The grid of cells of this width that holds a shape, unless that's too large.
+pub fn grid_for(extent: Point, cell: F64) -> Grid? {
+  grid = Grid {
+    width: try side(extent.x, cell),
+    depth: try side(extent.y, cell),
+    height: try side(extent.z, cell),
+  }
+
+  if grid.cell_count() <= max_cells { grid } else { none }
+}
+
 // Enough cells for a length, and an empty one at each end.
-fn side(length: F64, cell: F64) -> Side {
-  (max((length / cell).round(), 1.0) + 2.0).to_int(3, max_side) else fail too_fine()
+fn side(length: F64, cell: F64) -> Side? {
+  (max((length / cell).round(), 1.0) + 2.0).to_int(3, max_side)
 }
 
 fn too_fine() -> DesignError {
