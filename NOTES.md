@@ -28,7 +28,7 @@
 - The report adds a caution if a wall that the design names or a hollow shell is under two cells
   thick, a base or a rim is under one, or a wave is under eight cells long where the twist shortens
   it most. A wall that fades to 0 gets none, though its thin edge may shed crumbs.
-  The caution suggests a cell that would do, unless that would be under 0.001 mm.
+  The caution suggests a cell that would do, unless a design with that cell would be refused.
 - A `wall … near` has its own thickness out to half its radius, and later ones go over earlier ones.
 - Only the ratios of the weights matter. Where they're all 0, there's no lattice.
 - A wall of half a period or more fills the space.

@@ -1,9 +1,9 @@
 // Puts the measurements into words.
 import ./air { Kind }
-import ./design { least_length }
+import ./design { Design, least_length }
 import ./grid { Axis }
 import ./groups { Group }
-import ./sample { largest_sound_cell }
+import ./sample { grid_for, largest_sound_cell }
 import ./scale { Scale }
 import ./study { Study }
 import ./survey { Chamber, Survey }
@@ -71,8 +71,7 @@ pub fn lines(study: Study) -> List<Line> {
   }
 
   add(edit report, "Route", describe_route(scale, survey, study.design.through))
-  sound = largest_sound_cell(study.design)
-  if scale.cell > sound { add(edit report, "Caution", describe_caution(scale, sound)) }
+  if is_coarse(study.design, scale.cell) { add(edit report, "Caution", describe_caution(study)) }
 
   report
 }
@@ -168,11 +167,17 @@ fn describe_route(scale: Scale, survey: Survey, axis: Axis) -> List<Text> {
   texts
 }
 
-// `sound` is the largest cell that would do. It's suggested only if a design can ask for it.
-fn describe_caution(scale: Scale, sound: F64) -> List<Text> {
+// The allowance keeps a float's error from faulting the very cell that was suggested.
+fn is_coarse(design: Design, cell: F64) -> Bool { cell > largest_sound_cell(design) * (1.0 + 1e-9) }
+
+// It suggests the largest cell that would do, but only if the design can ask for it.
+fn describe_caution(study: Study) -> List<Text> {
+  sound = largest_sound_cell(study.design)
   caution = "these cells are coarse for this design, and may show false holes or pieces"
-  if sound < least_length { return [caution] }
-  [caution, "try `cell {Scale { ..scale, cell: sound }.rounded_down(sound)}`"]
+  suggestion = Scale { ..study.sample.scale, cell: sound }.rounded_down(sound)
+  cell = suggestion.to_float() else panic("a length is written as a number")
+  if cell < least_length or grid_for(study.design.shape.extent(), cell) is none { return [caution] }
+  [caution, "try `cell {suggestion}`"]
 }
 
 // Lists the route's cells as CSV, each with the diameter of the largest ball that clears the walls.

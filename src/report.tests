@@ -2,7 +2,6 @@
 import vectors { Vec3, vec3 }
 import ./design { parse }
 import ./grid { Cell }
-import ./sample { grid_for }
 import ./helpers { all_cells, mean_of, sealed_cells, share_a_corner, share_a_face, split_by }
 
 // A box of 8 x 6 x 5 cells. Waves this short leave it full of pockets or of crumbs.
@@ -129,7 +128,7 @@ test "three groups get a line each, and the rest are counted" {
 
 // The lines of the caution for a design with cells of 1 mm.
 fn caution_for(lattice: Str) -> List<Text> {
-  report = lines(Study(parse("shape box 2 2 2\nbase 1\ncell 1\n{lattice}")))
+  report = lines(Study(parse("shape box 1 1 1\nbase 1\ncell 1\n{lattice}")))
   start = report.find_where(line => line.label == "Caution") else return []
   report[start..].map(line => line.text)
 }
@@ -148,6 +147,11 @@ test "a thin wall or a short wave gets a caution, with a cell that would do" {
     ("surface gyroid 8\nwall 0.002", "0.0010"),
   )
   expect caution_for(lattice).get(1) == "try `cell {cell}`"
+}
+
+test "a float's error doesn't fault a cell that's just small enough" {
+  design = parse("shape sphere 9\nsurface diamond 9.072\nwall 9")
+  expect not is_coarse(design, 0.81) and is_coarse(design, 0.8101)
 }
 
 test "a cell that's too small to ask for isn't suggested" {
@@ -234,7 +238,7 @@ test "a suggested cell is accepted, and draws no caution" (
       followed = parse(plan + suggestion)
       cell = followed.cell else panic("it's a cell that's suggested")
       expect grid_for(followed.shape.extent(), cell) is not none
-      expect cell <= largest_sound_cell(followed)
+      expect not is_coarse(followed, cell)
     }
 
     // Only a cell that's tiny, or tiny for the shape, is held back.
