@@ -108,3 +108,9 @@ test "a mistake in the design exits with 1, and any other with 2" with scenarios
     expect run_command("--help").stdout.contains("usage")
   })
 }
+
+test "two outputs can't share a file" with scenarios {
+  with_tool(() => {
+    expect run_command("tube --svg out --ppm out --size 2").exit_code == 2
+  })
+}
