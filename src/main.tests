@@ -114,3 +114,23 @@ test "two outputs can't share a file" with scenarios {
     expect run_command("tube --svg out --ppm out --size 2").exit_code == 2
   })
 }
+
+test "every output is kept, or the command is refused before it saves any" with scenarios {
+  with_tool(() => {
+    outputs = [("--svg", "<svg"), ("--ppm", "P6"), ("--route", "x,y,z")]
+    at = each(0..3)
+    (first, second) = (outputs[at], outputs[(at + 1) % 3])
+    before = if each(false, true) { "old" } else { none }
+    if before is some(text) { write_file("out", text) }
+    name = each("out", "./out", "out2")
+    result = run_command("tube --size 2 {first.0} out {second.0} {name}")
+    if name == "out2" {
+      expect result.exit_code == 0
+      expect (read_file_bytes("out") else []).starts_with(first.1)
+      expect (read_file_bytes("out2") else []).starts_with(second.1)
+    } else {
+      expect result == CommandResult { exit_code: 2, stderr: "sponge: two outputs name one file\n" }
+      expect read_file("out") == before
+    }
+  })
+}
