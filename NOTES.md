@@ -35,4 +35,6 @@
 - A design is refused if no cell is solid, if a length isn't from 0.001 to 1,000,000 mm, or if its
   grid is too large for 32-bit distances and counts: 16,384 cells on a side, or 4 billion in all.
   Memory, at about 20 bytes a cell, usually runs out first.
-- An output that would overwrite the design is refused. With no route, the CSV has only its header.
+- An output that would overwrite the design or another output is refused, before anything is saved.
+  A link to an output that doesn't exist yet isn't noticed.
+- With no route, the CSV has only its header.

@@ -39,9 +39,7 @@ Options is cli.Cli {
 
 fn run(options: Options) {
   source = options.design.path()
-  protect(source, options.svg?.path())
-  protect(source, options.ppm?.path())
-  protect(source, options.route?.path())
+  protect(source, [options.svg, options.ppm, options.route].filter_map(file => file?.path()))
 
   publish(design.parse(io.read_text(source)), options)
 }
@@ -65,9 +63,19 @@ fn publish(plan: Design, options: Options) {
   }
 }
 
-fn protect(source: Path, output: Path?) {
-  if output is some(path) and io.is_same_file(path, source) {
-    fail error.other("an output would overwrite the design")
+// Refuses outputs that would replace the design, or each other.
+fn protect(source: Path, outputs: [Path]) {
+  for at, output in outputs {
+    if io.is_same_file(output, source) { fail error.other("an output would overwrite the design") }
+
+    // A pipe or a device can take several, one after the other.
+    if io.stat(output) is some(found) and found.kind != :file { continue }
+    for earlier in outputs[..at] {
+      // Unlike `is_same_file`, this works for a file that isn't there yet.
+      if io.is_within(output, earlier) and io.is_within(earlier, output) {
+        fail error.other("two outputs name one file")
+      }
+    }
   }
 }
 

@@ -112,6 +112,7 @@ test "a mistake in the design exits with 1, and any other with 2" with scenarios
 test "two outputs can't share a file" with scenarios {
   with_tool(() => {
     expect run_command("tube --svg out --ppm out --size 2").exit_code == 2
+    expect run_command("tube --svg /dev/null --ppm /dev/null --size 2").exit_code == 0
   })
 }
 
