@@ -129,3 +129,11 @@ test "a wave changes little from one sound cell to the next, however it's twiste
     expect (blend(design, point + step) - blend(design, point)).abs() <= most
   }
 }
+
+test "a hollow vase keeps its mouth, however steeply it flares" {
+  // The mouths are 30 mm across, so 8 mm of shell leaves 14.
+  study = Study(parse("shape vase 30 100 30 40\nsurface gyroid 40\nwall 100\nhollow 8\ncell 2.5"))
+  expect study.survey.pockets.is_empty()
+  ball = study.survey.route?.ball else 0
+  expect 9.0 < F64(ball).sqrt() * 2.5 <= 15.0
+}
