@@ -11,11 +11,11 @@ largest ball that can travel through it. Then it draws the lattice cut open, wit
 The first of these prints:
 
     Grid     142 x 142 x 235 cells of 0.6 mm
-    Solid    108.65 cm³ in 503,017 cells
-    Open     4,235,523 empty cells
+    Solid    108.80 cm³ in 503,695 cells
+    Open     4,234,845 empty cells
     Sealed   no pockets
     Loose    no pieces
-    Chamber  the largest holds a ball of 59.98 mm, at (0.30, -0.30, 37.60)
+    Chamber  the largest holds a ball of 59.91 mm, at (0.30, -0.30, 37.60)
     Route    a ball of 4.60 mm passes from left to right, by way of 264 cells
              the narrowest doorway is at (-27.90, -20.70, 46.60)
 
@@ -52,7 +52,7 @@ Lengths are in millimeters. The shape stands on the origin, with x to the right,
 A ramp's values are spread evenly along `x`, `y`, `z` or `radius`, and joined smoothly.
 
 So that it can't just go around, the ball has to stay inside the outer shape, except in the first
-and last tenth of its way. Cells count as whole cubes, so expect the ball to come out a cell or two
+and last tenth of its way. Cells count as whole cubes, so expect the ball to come out up to three cells
 smaller than the smooth surface would allow. The examples take a few seconds. 65 million cells take
 a minute or two on four cores, and 1.3 GB.
 

@@ -5,7 +5,7 @@ import ./design { Design, DesignError }
 import ./grid { Grid, Side, Volume, max_cells, max_side }
 import ./ramp { Ramp, interpolate }
 import ./scale { Scale }
-import ./shape { Point }
+import ./shape { Point, Sides }
 
 // The number of cells along the longest side, if the design doesn't give their size.
 const default_cell_count = 160.0
@@ -24,9 +24,10 @@ pub fn Sample.new(design: Design) -> Sample {
   grid = grid_for(extent, width) else fail too_fine()
   span = vec3(F64(grid.width - 1), F64(grid.depth - 1), F64(grid.height - 1)) * width
   scale = Scale { cell: width, origin: vec3(0.0, 0.0, extent.z / 2.0) - span / 2.0 }
+  sides = Sides(design.shape)
   field = Volume.filled_by(
     grid,
-    cell => F32(solid_distance(design, scale.middle_of(cell), width) / width),
+    cell => F32(solid_distance(design, sides, scale.middle_of(cell), width) / width),
   )
   if field.count(distance => distance < 0.0) == 0 {
     fail DesignError {
@@ -64,12 +65,10 @@ fn too_fine() -> DesignError {
 }
 
 // About how far a point is from the solid's surface. It's negative inside the solid.
-fn solid_distance(design: Design, point: Point, cell: F64) -> F64 {
+fn solid_distance(design: Design, sides: Sides, point: Point, cell: F64) -> F64 {
   outer = design.shape.distance(point)
   var shell = outer
-  if design.hollow is some(depth) {
-    shell = max(outer, -design.shape.distance_from_sides(point) - depth)
-  }
+  if design.hollow is some(depth) { shell = max(outer, sides.depth_of(point) - depth) }
 
   // The formulas are the slow part, and well away from the shell they can't matter.
   var distance = if shell > 4.0 * cell { shell } else { max(shell, wall_distance(design, point)) }

@@ -135,8 +135,9 @@ test "a hollow vase keeps its mouth, however steeply it flares" {
   // The mouths are 30 mm across, so 8 mm of shell leaves 14.
   study = Study(parse("shape vase 30 100 30 40\nsurface gyroid 40\nwall 100\nhollow 8\ncell 2.5"))
   expect study.survey.pockets.is_empty()
-  ball = study.survey.route?.ball else 0
-  expect 9.0 < F64(ball).sqrt() * 2.5 <= 15.0
+
+  // From a cell next to the axis, the nearest cube of the mouth is 1.5 cells along and 0.5 across.
+  expect study.survey.route?.ball == 3 * 3 + 1
 }
 
 type Length = Int where 20 <= it <= 120
@@ -170,6 +171,7 @@ test "a hollow shape keeps what's within its depth of the sides, and no more" (
   point = vec3(F64(out * a) / 200.0, 0.0, (F64(up) + 0.5) * F64(height) / 100.0)
   if design.shape.distance(point) >= 0.0 { return }
   depth = slow_depth(design.shape, point.x, point.z)
-  expect solid_distance(Design { ..design, hollow: depth + 0.1 }, point, 1.0) < 0.0
-  expect solid_distance(Design { ..design, hollow: depth - 0.1 }, point, 1.0) > 0.0
+  sides = Sides(design.shape)
+  expect solid_distance(Design { ..design, hollow: depth + 0.1 }, sides, point, 1.0) < 0.0
+  expect solid_distance(Design { ..design, hollow: depth - 0.1 }, sides, point, 1.0) > 0.0
 }

@@ -1,5 +1,6 @@
 // The outer shapes. Lengths are in millimeters, and each shape stands on the origin, with z up.
-import vectors { Vec3, vec3 }
+import math { tau }
+import vectors { Vec2, Vec3, vec2, vec3 }
 import ./ramp { Direction, Stops, interpolate }
 
 pub type Point = Vec3<F64>
@@ -34,8 +35,8 @@ pub fn Shape.distance(self, point: Point) -> F64 {
   max(@distance_from_sides(point), max(-point.z, point.z - @extent().z))
 }
 
-// The same, but ignoring a flat top or bottom, so that hollowing the shape leaves those open.
-pub fn Shape.distance_from_sides(self, point: Point) -> F64 {
+// The same, but ignoring a flat top or bottom. Deep in a dome or a vase, it may be far out.
+fn Shape.distance_from_sides(self, point: Point) -> F64 {
   match self {
     :box(width, depth, _) => max(point.x.abs() - width / 2.0, point.y.abs() - depth / 2.0)
     :sphere(diameter) => (point - vec3(0.0, 0.0, diameter / 2.0)).length() - diameter / 2.0
@@ -51,6 +52,45 @@ pub fn Shape.distance_from_sides(self, point: Point) -> F64 {
       (point.xy().length() - radius) / (1.0 + flare * flare).sqrt()
     }
   }
+}
+
+// A shape without its flat top or bottom, so that hollowing it leaves those open. For a dome or a
+// vase, `outline` has the radius and the height of places that are close together on its side.
+pub type Sides { shape: Shape, outline: List<Vec2<F64>> }
+
+pub fn Sides.new(shape: Shape) -> Sides {
+  outline: List<Vec2<F64>> = match shape {
+    :box(_, _, _) | :sphere(_) => []
+    :dome(diameter, height) => List.filled_by(65, step => {
+      angle = F64(step) / 64.0 * tau / 4.0
+      vec2(angle.cos() * diameter / 2.0, angle.sin() * height)
+    })
+    :vase(diameters, height) => {
+      steps = max(32 * (diameters.size - 1), 1)
+      List.filled_by(steps + 1, step => {
+        fraction = F64(step) / F64(steps)
+        vec2(interpolate(diameters, fraction) / 2.0, fraction * height)
+      })
+    }
+  }
+
+  Sides { shape, outline }
+}
+
+// How far a point is from the nearest of the sides. It's negative, and only roughly so, outside.
+pub fn Sides.depth_of(self, point: Point) -> F64 {
+  rough = -@shape.distance_from_sides(point)
+  if rough <= 0.0 or @outline.is_empty() { return rough }
+  place = vec2(point.xy().length(), point.z)
+  var least_squared = F64.infinity()
+  for at in 1..@outline.size {
+    along = @outline[at] - @outline[at - 1]
+    offset = place - @outline[at - 1]
+    share = (offset.dot(along) / along.length_squared()).clamp(0.0, 1.0)
+    least_squared = min(least_squared, (offset - along * share).length_squared())
+  }
+
+  least_squared.sqrt()
 }
 
 // How far along the shape a point is, from 0 to 1.
