@@ -1,0 +1,24 @@
+#!/bin/sh
+# Compares the built program's processor time on jobs that ought to take about as long as each other.
+set -eu
+
+python3 - <<'END'
+import os, resource, subprocess
+
+def seconds(design, *options):
+    with open("design.sponge", "w") as file:
+        file.write(design)
+    before = resource.getrusage(resource.RUSAGE_CHILDREN).ru_utime
+    command = [os.environ["PROGRAM"], "design.sponge", *options]
+    subprocess.run(command, check=True, stdout=subprocess.DEVNULL)
+    return resource.getrusage(resource.RUSAGE_CHILDREN).ru_utime - before
+
+def compare(name, taken, usual):
+    print(f"{name}: {taken:.1f} s, against {usual:.1f} s")
+    assert taken < 4 * usual, name
+
+# Each of these has about a million cells.
+lattice = "\nsurface primitive 20\nwall 2\ncell 1\n"
+cube = seconds("shape box 100 100 100" + lattice)
+compare("a bar along x", seconds("shape box 7000 10 10" + lattice), cube)
+END
