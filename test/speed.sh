@@ -3,7 +3,7 @@
 set -eu
 
 python3 - <<'END'
-import os, resource, subprocess
+import itertools, os, resource, subprocess
 
 def seconds(design, *options):
     with open("design.sponge", "w") as file:
@@ -20,5 +20,8 @@ def compare(name, taken, usual):
 # Each of these has about a million cells.
 lattice = "\nsurface primitive 20\nwall 2\ncell 1\n"
 cube = seconds("shape box 100 100 100" + lattice)
-compare("a bar along x", seconds("shape box 7000 10 10" + lattice), cube)
+for sides in ([7000, 10, 10], [500, 500, 2], [2500, 70, 4]):
+    for order in sorted(set(itertools.permutations(sides))):
+        box = "shape box {} {} {}".format(*order)
+        compare(box, seconds(box + lattice), cube)
 END
