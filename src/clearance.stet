@@ -1,7 +1,7 @@
 // Measures how big a ball fits at every cell: an exact Euclidean distance transform.
 part proofs/clearance
 
-import ./grid { Axis, Cell, Volume }
+import ./grid { Axis, Cell, Grid, Volume }
 
 // The size of a ball: the square of its diameter, in cells. That's always a whole number for a ball
 // that's centered on one cell and just touches another, so sizes compare exactly.
@@ -50,13 +50,26 @@ pub fn measure(blocked: Volume<Bool>) -> Volume<BallSize> {
 
   // A squared distance is a sum over the axes, so its least value can be found an axis at a time.
   in_cell = Volume.filled_by(blocked.grid, cell => if blocked.at(cell) { 0 } else { unbounded })
-  in_row = spread(in_cell, :x)
-  in_layer = spread(in_row, :y)
-  sizes = spread(in_layer, :z)
-  proof widens(blocked, in_cell, in_row, :x)
-  proof widens(blocked, in_row, in_layer, :y)
-  proof widens(blocked, in_layer, sizes, :z)
+  (first, second, third) = shortest_first(blocked.grid)
+  in_row = spread(in_cell, first)
+  in_layer = spread(in_row, second)
+  sizes = spread(in_layer, third)
+  proof widens(blocked, in_cell, in_row, Passes {}, first)
+  proof widens(blocked, in_row, in_layer, Passes {}.and_then(first), second)
+  proof widens(blocked, in_layer, sizes, Passes {}.and_then(first).and_then(second), third)
   sizes
+}
+
+// A line with nothing blocked near it is searched from end to end for each of its cells. Those are
+// common in the first pass and rare in the last, so the longest side goes last.
+fn shortest_first(grid: Grid) -> (Axis, Axis, Axis) {
+  claim result.0 != result.1 and result.1 != result.2 and result.0 != result.2
+
+  var first = Axis.x, second = Axis.y, third = Axis.z
+  if grid.side(second) < grid.side(first) { swap(edit first, edit second) }
+  if grid.side(third) < grid.side(second) { swap(edit second, edit third) }
+  if grid.side(second) < grid.side(first) { swap(edit first, edit second) }
+  (first, second, third)
 }
 
 // The size that `cell` gets by way of the cell at `position` on its line.

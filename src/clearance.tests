@@ -1,4 +1,4 @@
-import ./grid { Grid, max_side }
+import ./grid { max_side }
 import ./helpers { Noise, all_cells }
 
 // The distance from the middle of a cell to the nearest point of a cube, by plain geometry.
