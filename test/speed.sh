@@ -24,4 +24,10 @@ for sides in ([7000, 10, 10], [500, 500, 2], [2500, 70, 4]):
     for order in sorted(set(itertools.permutations(sides))):
         box = "shape box {} {} {}".format(*order)
         compare(box, seconds(box + lattice), cube)
+
+# Walls this thin leave thousands of crumbs, each with a ring around it.
+picture = ["--ppm", "view.ppm", "--size", "300"]
+sound = seconds("shape box 100 100 100" + lattice, *picture)
+crumbs = "shape box 100 100 100\nsurface gyroid 7.3\nwall 0.08\ncell 1\n"
+compare("a picture of crumbs", seconds(crumbs, *picture), sound)
 END
