@@ -25,9 +25,10 @@ for sides in ([7000, 10, 10], [500, 500, 2], [2500, 70, 4]):
         box = "shape box {} {} {}".format(*order)
         compare(box, seconds(box + lattice), cube)
 
-# Walls this thin leave thousands of crumbs, each with a ring around it.
+# Thin walls leave thousands of crumbs, and thick ones pockets, each with a ring around it.
 picture = ["--ppm", "view.ppm", "--size", "300"]
 sound = seconds("shape box 100 100 100" + lattice, *picture)
-crumbs = "shape box 100 100 100\nsurface gyroid 7.3\nwall 0.08\ncell 1\n"
-compare("a picture of crumbs", seconds(crumbs, *picture), sound)
+for flaws, lines in (("crumbs", "gyroid 7.3\nwall 0.08"), ("pockets", "gyroid 3.3\nwall 1.4")):
+    design = f"shape box 100 100 100\ncell 1\nsurface {lines}\n"
+    compare(f"a picture of {flaws}", seconds(design, *picture), sound)
 END
