@@ -77,9 +77,13 @@ pub fn smoothed(cells: [Cell]) -> List<Vec3> {
   points
 }
 
-// Whether the mark may touch the row of pixels at this height in the picture.
-pub fn Mark.is_near_row(self, camera: Camera, y: F32, pixel: F32) -> Bool {
-  (@center.y - y).abs() <= @radius + ring_width * camera.span + pixel
+// The marks that may touch a place in the picture that's from `low` to `high`, in the same order.
+// A ring goes one width past its radius, and the other is to spare.
+pub fn marks_within(camera: Camera, all_marks: [Mark], low: Vec2, high: Vec2) -> List<Mark> {
+  all_marks.filter(mark => {
+    center = mark.center.xy()
+    (center - center.max(low).min(high)).length() <= mark.radius + 2.0 * ring_width * camera.span
+  })
 }
 
 // The direction in which a round mark's surface faces at this place, if it covers the place.

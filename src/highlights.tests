@@ -62,3 +62,12 @@ test "the cord runs unbroken from one end of the route to the other" {
     expect (points[at] - points[at - 1]).length() < cord[0].radius
   }
 }
+
+test "leaving out the marks that aren't near a place doesn't change its color" (x: i8, y: i8) {
+  camera = camera_spanning(250.0)
+  all_marks = marks(camera, slab_survey())
+  place = vec2(F32(x), F32(y)) / 10.0
+  near = marks_within(camera, all_marks, place, place)
+  expect paint_marks(camera, near, place, 0.0, white)
+    == paint_marks(camera, all_marks, place, 0.0, white)
+}

@@ -2,7 +2,7 @@
 import shading { Rgb, Vec2, Vec3, black, mix, rgb, smoothstep, vec2, vec3 }
 import ./air { Kind }
 import ./grid { Cell, Volume }
-import ./highlights { Mark, XRay, paint_marks }
+import ./highlights { Mark, XRay, marks_within, paint_marks }
 import ./image { Image }
 import ./palette { Paint }
 import ./survey { Survey }
@@ -30,19 +30,33 @@ pub fn render(field: Volume<F32>, survey: Survey, view: View, pixels: Size) -> I
     XRay(camera, field.grid, :loose, cell => survey.is_loose.at(cell)),
   ]
 
-  pixel = camera.span / F32(pixels)
-  Image.from_rows(pixels, pixels, y => {
-    row_marks =
-      marks.filter(mark => mark.is_near_row(camera, camera.span / 2.0 - F32(y) * pixel, pixel))
-    List.filled_by(pixels, x => {
-      var total = black
-      for offset in ray_offsets {
-        place = vec2(F32(x) + offset.x, -F32(y) - offset.y) * pixel + vec2(-0.5, 0.5) * camera.span
-        total += color_at(scene, survey, x_rays, row_marks, place)
-      }
+  Image.from_rows(pixels, pixels, y => paint_row(scene, survey, x_rays, marks, pixels, y))
+}
 
-      total / F32(ray_offsets.size)
-    })
+// There may be thousands of marks, so each pixel is tried against just those that are near it.
+fn paint_row(
+  scene: Scene,
+  survey: Survey,
+  x_rays: [XRay],
+  marks: [Mark],
+  pixels: Size,
+  y: Int,
+) -> List<Rgb> {
+  camera = scene.camera
+  pixel = camera.span / F32(pixels)
+  top_left = vec2(-0.5, 0.5) * camera.span
+  bottom_left = top_left - vec2(0.0, F32(y + 1) * pixel)
+  row_marks = marks_within(camera, marks, bottom_left, bottom_left + vec2(camera.span, pixel))
+  List.filled_by(pixels, x => {
+    low = bottom_left + vec2(F32(x) * pixel, 0.0)
+    pixel_marks = marks_within(camera, row_marks, low, low + vec2(pixel, pixel))
+    var total = black
+    for offset in ray_offsets {
+      place = vec2(F32(x) + offset.x, -F32(y) - offset.y) * pixel + top_left
+      total += color_at(scene, survey, x_rays, pixel_marks, place)
+    }
+
+    total / F32(ray_offsets.size)
   })
 }
 
