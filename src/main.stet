@@ -38,6 +38,17 @@ Options is cli.Cli {
 }
 
 fn run(options: Options) {
+  // No option comes between the design's text and its study.
+  claim before design.parse(text) {
+    any io.read_text(_) returned found { found == text }
+  }
+
+  claim before publish(plan, _) {
+    any design.parse(_) returned parsed { identical(parsed, plan) }
+  }
+
+  claim if succeeds { publish returned _ }
+
   source = options.design.path()
   protect(source, [options.svg, options.ppm, options.route].filter_map(file => file?.path()))
 
@@ -48,6 +59,8 @@ fn publish(plan: Design, options: Options) {
   // Whatever the view, the report is that of the design alone, and the pictures show the same
   // study.
   claim before io.write_stdout(printed) { printed == report.text(report.lines(Study(plan))) }
+  claim if succeeds { io.write_stdout returned _ }
+  claim never uses Stdout except [io.write_stdout, save]
   claim before sheet(shown, _, _) { identical(shown, Study(plan)) }
   claim before report.route_table(listed) { identical(listed, Study(plan)) }
   claim before render(_, shown, _, _) { identical(shown, Study(plan).survey) }

@@ -248,3 +248,9 @@ test "a suggested cell is accepted, and draws no caution" (
     }
   }
 }
+
+test "every line is printed, in order, with its text in one column" (count: u8) {
+  report = List.filled_by(count, at => Line { label: "L{at}", text: "line {at}" })
+  printed = text(report).lines()
+  expect printed.map(line => Line { label: line[..9].trim(), text: line[9..] }) == report
+}
