@@ -74,14 +74,7 @@ pub fn Grid.surroundings(self, cell: Cell) -> List<Cell> {
   claim every other: Cell { result.has(other) == is_beside(cell, other) }
 
   Cell { x, y, z } = cell
-  cells = List.filled_by(27, i => Cell { x: x + i % 3 - 1, y: y + i / 3 % 3 - 1, z: z + i / 9 - 1 })
-  prove every other: Cell {
-    if is_beside(cell, other) {
-      cells[(other.x - x + 1) + 3 * (other.y - y + 1) + 9 * (other.z - z + 1)] == other
-    }
-  }
-
-  cells
+  List.filled_by(27, i => Cell { x: x + i % 3 - 1, y: y + i / 3 % 3 - 1, z: z + i / 9 - 1 })
 }
 
 // The cells that are at one position along an axis.

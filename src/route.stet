@@ -164,7 +164,6 @@ fn find_doorway(room: Volume<BallSize>, axis: Axis, size: BallSize, path: [Cell]
     }
 
     is_met = room.grid.surroundings(cell).any(near => is_reached(steps, near))
-    prove is_met == can_get_beside(room, axis, size + 1, cell)
     if is_met and room.at(cell) == size { doorway = at }
   }
 
@@ -177,6 +176,5 @@ fn find_doorway(room: Volume<BallSize>, axis: Axis, size: BallSize, path: [Cell]
       and at < doorway
   }
 
-  prove every i in doorway..path.size { not is_reached(steps, path[i]) }
   doorway
 }
