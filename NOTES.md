@@ -4,6 +4,19 @@
 - **What is a route "through"?** The widest way past any object is around it, and the spec doesn't
   say what rules that out. Here a route crosses the whole grid along an axis that the design picks.
   The ball may be outside the outer shape only in the first and last tenth of the way.
+- **Should a solid floor or lid block the route?** Here the ball may go around one that's within
+  that tenth, but its middle can't leave the grid, which is only a cell wider than the shape. So a
+  40 mm gyroid box with `base 2` passes a ball of 0.35 mm around the base, or of 0.70 mm with
+  `cell 0.5`, and the report says that the grid's edge is the limit. It could say that no ball
+  passes, or else let the ball come in from the side.
+- **Is a wall all that's within half its thickness of the surface?** Here that distance is estimated
+  from the formula's value and slope. It's close for thin walls, but thick ones come out thicker:
+  `surface primitive 20` with `wall 8` is reported as sealed, where the true distance would leave
+  necks of about 1.4 mm. A blend can also get bubbles of a few cells inside a wall, as both pockets
+  of examples/shelter.sponge are. The true distance would be slower, would change every result, and
+  would end the rule below that a wall of half a period fills the space.
+- **Should a wall that fades to 0 get a caution?** Here it doesn't, since no cell is fine enough for
+  it. But its thin edge sheds crumbs: `wall 2 0 along z` gives a 40 mm gyroid box 117 loose pieces.
 - **Which cells touch?** The spec doesn't say. Here air and the ball pass only between cells that
   share a face, and solid cells hold together if they share even a corner. So a crack along an edge
   doesn't open a pocket, and a piece that hangs by a hair isn't called loose.
@@ -18,7 +31,8 @@
 6. Every piece that isn't joined to the body of the print is reported as loose, and nothing else is.
 
 ## Other rules
-- The body is the solid piece with the most cells. If several tie, it's the one that reaches lowest.
+- The body is the solid piece with the most cells. If several tie, it's the one that reaches lowest,
+  and then the one whose lowest layer reaches farthest to the front, and then to the left.
 - Of the widest routes, a shortest is reported. If several doorways are as narrow, the one named is
   the last that a larger ball can get up to, by a cell that shares at least a corner with it.
 - If the outer shape or the edge of the grid limits the ball at the doorway, and not the walls alone,
@@ -27,7 +41,7 @@
 - The report lists the three largest pockets and loose pieces, and counts the rest.
 - The report adds a caution if a wall that the design names or a hollow shell is under two cells
   thick, a base or a rim is under one, or a wave is under eight cells long where the twist shortens
-  it most. A wall that fades to 0 gets none, though its thin edge may shed crumbs.
+  it most.
   The caution suggests a cell that would do, unless a design with that cell would be refused.
 - A `wall … near` has its own thickness out to half its radius, and later ones go over earlier ones.
 - Only the ratios of the weights matter. Where they're all 0, there's no lattice.

@@ -44,7 +44,7 @@ Lengths are in millimeters. The shape stands on the origin, with x to the right,
 | `wall 2` or `wall 3 1.5 2 along radius` | The wall's thickness, as one number or a ramp |
 | `wall 5 near 0 -30 80 within 25` | Another thickness around a point. 0 opens a window |
 | `hollow 10` | Keep only this depth of lattice. A flat top or bottom is left open |
-| `base 4`, `rim 3` | A solid floor, and a solid band around the top |
+| `base 4`, `rim 3` | A solid floor, and a solid band around the top. Without `hollow`, the band is a lid |
 | `twist 50` | Turn the lattice by this many degrees as it rises |
 | `cell 0.5` | The size of a cell. By default the longest side has 160 |
 | `through x` | The axis that the ball travels along, `z` by default |
@@ -52,16 +52,19 @@ Lengths are in millimeters. The shape stands on the origin, with x to the right,
 A ramp's values are spread evenly along `x`, `y`, `z` or `radius`, and joined smoothly.
 
 So that it can't just go around, the ball has to stay inside the outer shape, except in the first
-and last tenth of its way. Cells count as whole cubes, so expect the ball to come out up to three cells
-smaller than the smooth surface would allow. The examples take a few seconds. 65 million cells take
-a minute or two on four cores, and 1.3 GB.
+and last tenth of its way. Its middle always stays on the grid, which is a cell wider than the shape.
+The report says when either of those limits the ball. Cells count as whole cubes, so expect the ball
+to come out up to three cells smaller than the smooth surface would allow. A wall's thickness is
+estimated, and one that's over about a fifth of the period comes out thicker than it's asked to be.
+
+The examples take a few seconds. 65 million cells take a minute or two on four cores, and 1.3 GB.
 
 ## What's proved, and what's only tested
 Proved of the sampled cells, for any run that finishes:
 - Each cell's clearance is exactly the largest ball there that overlaps no solid cell.
 - The route goes from the first layer of cells to the last, face to face, and its ball fits at every
-  cell. No larger ball can cross by any route that keeps inside the outer shape as above, and if
-  none is reported, there is none. No route for that ball has fewer cells.
+  cell. No larger ball can cross by any route over the grid's cells that keeps inside the outer
+  shape as above, and if none is reported, there is none. No route for that ball has fewer cells.
 - At the doorway, nothing larger fits. It's the route's last such cell that a larger ball can get
   next to, or its first cell if there's none, and from there on a larger ball can't join the route.
 - Every empty cell is open if a path of empty cells leads to it from the grid's border, and is
@@ -77,16 +80,18 @@ Proved of the sampled cells, for any run that finishes:
 - The report has lines for the numbers of solid and open cells, for the number and total size of
   the pockets and of the loose pieces, for the three largest of each and how many more there are,
   and for the route's ball, length and doorway. Each is made from that measurement.
-- The printed report depends on the design alone, and the pictures and the CSV are made from those
-  same measurements, whatever the cut or the camera.
+- A run that succeeds prints the report, which depends on the design's text alone. The pictures and
+  the CSV are made from those same measurements, whatever the cut or the camera.
 
 The proofs begin at the sampled cells, and end at numbers of cells. What's on either side is only
 tested:
 - Reading a design, and sampling it into the cells that are solid or outside the outer shape.
 - Writing a size or a place in millimeters, and finding the middle of a pocket or a piece.
-- The rest of the report: its layout, that it has no other lines, the words for the grid and the
-  chamber, the remark about the outer shape, and the caution. The CSV's rows are only tested too.
-  Both are compared whole on small designs, with counts and groups from a slow search.
+- The rest of the report: joining its lines into text, that it has no other lines, the words for the
+  grid and the chamber, the remark about what limits the ball, and the caution. The CSV's rows are
+  only tested too. Both are compared whole on small designs, with counts and groups from a slow
+  search.
+- That each output is saved in its own file, and none over the design.
 - Which route is taken, of those that are as wide and as short.
 - The pictures. Tests read the pixels to see that the green ball is in the doorway at its true size,
   that loose pieces are red where they are, and that small flaws are ringed. They check the sheet's

@@ -103,8 +103,8 @@ fn wall_distance(design: Design, point: Point) -> F64 {
     ).map(nudged => nudged - value) / nudge
   ).length()
 
-  // This is the exact distance to a zero of a sine wave, and close to that of any smooth formula.
-  // So a wall is as thick as it's meant to be, however steep the blend is there.
+  // This is the exact distance to a zero of a sine wave, and close for any smooth formula that's
+  // near a zero, however steep it is. It's rough far from the surface, and where a blend is level.
   (value.abs() * rate).atan2(slope) / rate - thickness(design, point) / 2.0
 }
 
