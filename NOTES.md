@@ -35,14 +35,13 @@
   and then the one whose lowest layer reaches farthest to the front, and then to the left.
 - Of the widest routes, a shortest is reported. If several doorways are as narrow, the one named is
   the last that a larger ball can get up to, by a cell that shares at least a corner with it.
-- If the outer shape or the edge of the grid limits the ball at the doorway, and not the walls alone,
-  the report says so. That's when it keeps a larger ball from a cell next to the doorway.
+- If the outer shape or the grid's edge limits the ball at the doorway, and not the walls alone, the
+  report says so. That's when it keeps a larger ball from a cell next to the doorway.
 - A ball's diameter is rounded down. The largest chamber is wholly inside the outer shape.
 - The report lists the three largest pockets and loose pieces, and counts the rest.
 - The report adds a caution if a wall that the design names or a hollow shell is under two cells
   thick, a base or a rim is under one, or a wave is under eight cells long where the twist shortens
-  it most.
-  The caution suggests a cell that would do, unless a design with that cell would be refused.
+  it most. The caution suggests a cell that would do, unless a design with that cell is refused.
 - A `wall … near` has its own thickness out to half its radius, and later ones go over earlier ones.
 - Only the ratios of the weights matter. Where they're all 0, there's no lattice.
 - A wall of half a period or more fills the space.

@@ -52,10 +52,10 @@ Lengths are in millimeters. The shape stands on the origin, with x to the right,
 A ramp's values are spread evenly along `x`, `y`, `z` or `radius`, and joined smoothly.
 
 So that it can't just go around, the ball has to stay inside the outer shape, except in the first
-and last tenth of its way. Its middle always stays on the grid, which is a cell wider than the shape.
+and last tenth of its way. Its middle always stays on the grid, which goes a cell beyond the shape.
 The report says when either of those limits the ball. Cells count as whole cubes, so expect the ball
 to come out up to three cells smaller than the smooth surface would allow. A wall's thickness is
-estimated, and one that's over about a fifth of the period comes out thicker than it's asked to be.
+estimated, and one that's a large share of the period can come out thicker than it's asked to be.
 
 The examples take a few seconds. 65 million cells take a minute or two on four cores, and 1.3 GB.
 
