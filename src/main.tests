@@ -46,6 +46,89 @@ test "the report on blocked routes, pockets, loose pieces and coarse cells" with
   })
 }
 
+fn expect_report(text: Str, expected: Str) {
+  with_tool(() => {
+    write_file("design", text)
+    expect run_command("design") == CommandResult { stdout: expected }
+  })
+}
+
+test "a floor blocks the way from bottom to top, and the report says what to try" with scenarios {
+  expected = """
+    Grid     42 x 42 x 42 cells of 1 mm
+    Solid    22.82 cm³ in 22,816 cells
+    Open     51,272 empty cells
+    Sealed   no pockets
+    Loose    1 piece, 1.00 mm³ in 1 cell
+             - 1.00 mm³ in 1 cell, around (19.50, 19.50, 39.50)
+    Chamber  the largest holds a ball of 5.91 mm, at (-12.50, -10.50, 5.50)
+    Route    no ball can pass from bottom to top
+             it can't go around a base or a rim, so try `through x`
+
+    """
+  expect_report(
+    "shape box 40 40 40\nsurface gyroid 20\nwall 2\nbase 2\ncell 1\nthrough z",
+    expected,
+  )
+}
+
+test "so does a lid" with scenarios {
+  expected = """
+    Grid     32 x 32 x 42 cells of 1 mm
+    Solid    10.23 cm³ in 10,235 cells
+    Open     32,773 empty cells
+    Sealed   no pockets
+    Loose    no pieces
+    Chamber  the largest holds a ball of 5.91 mm, at (-2.50, -10.50, 4.50)
+    Route    no ball can pass from bottom to top
+             it can't go around a base or a rim, so try `through x`
+
+    """
+  expect_report(
+    "shape cylinder 30 40\nsurface gyroid 20\nwall 2\nrim 2\ncell 1\nthrough z",
+    expected,
+  )
+}
+
+test "an open rim is passed only through its mouth" with scenarios {
+  expected = """
+    Grid     33 x 33 x 62 cells of 1 mm
+    Solid    9.95 cm³ in 9,954 cells
+    Open     57,564 empty cells
+    Sealed   no pockets
+    Loose    no pieces
+    Chamber  the largest holds a ball of 9.94 mm, at (4.00, 2.00, 5.50)
+    Route    a ball of 3.00 mm passes from bottom to top, by way of 62 cells
+             the narrowest doorway is at (0.00, 0.00, 58.50)
+
+    """
+  expect_report(
+    "shape cylinder 31 60\nsurface gyroid 30\nwall 2\nhollow 14\nrim 1\ncell 1\nthrough z",
+    expected,
+  )
+}
+
+test "a base that holds no layer's middle stops nothing" with scenarios {
+  expected = """
+    Grid     23 x 23 x 22 cells of 1 mm
+    Solid    1.94 cm³ in 1,940 cells
+    Open     9,698 empty cells
+    Sealed   no pockets
+    Loose    1 piece, 1.00 mm³ in 1 cell
+             - 1.00 mm³ in 1 cell, around (5.00, -9.00, 0.50)
+    Chamber  the largest holds a ball of 10.29 mm, at (0.00, 0.00, 7.50)
+    Route    a ball of 9.89 mm passes from bottom to top, by way of 22 cells
+             the narrowest doorway is at (0.00, 0.00, 2.50)
+    Caution  these cells are coarse for this design, and may show false holes or pieces
+             try `cell 0.20`
+
+    """
+  expect_report(
+    "shape cylinder 21 20\nsurface gyroid 16\nwall 2\nhollow 5\nbase 0.2\ncell 1\nthrough z",
+    expected,
+  )
+}
+
 test "the route is saved a cell to a line" with scenarios {
   with_tool(() => {
     expect run_command("tube --route way.csv").exit_code == 0
