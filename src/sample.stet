@@ -2,7 +2,7 @@
 import math { tau }
 import vectors { Vec3, vec2, vec3 }
 import ./design { Design, DesignError }
-import ./grid { Grid, Side, Volume, max_cells, max_side }
+import ./grid { Cell, Grid, Side, Volume, max_cells, max_side }
 import ./ramp { Ramp, interpolate }
 import ./scale { Scale }
 import ./shape { Point, Sides }
@@ -12,7 +12,8 @@ const default_cell_count = 160.0
 
 // `field` is about how many cells each cell is from the solid's surface, and is negative inside it.
 // `outside` marks the cells beyond the outer shape, which include all those on the border.
-pub data Sample { scale: Scale, field: Volume<F32>, outside: Volume<Bool> }
+// `bands` has the z of each layer whose middle is within the height of the base or of the rim.
+pub data Sample { scale: Scale, field: Volume<F32>, outside: Volume<Bool>, bands: Set<Int> }
 
 pub fn Sample.solid(self) -> Volume<Bool> {
   Volume.filled_by(@field.grid, cell => @field.at(cell) < 0.0)
@@ -37,7 +38,20 @@ pub fn Sample.new(design: Design) -> Sample {
   }
 
   outside = Volume.filled_by(grid, cell => design.shape.distance(scale.middle_of(cell)) >= 0.0)
-  Sample { scale, field, outside }
+  var bands = Set<Int>()
+  for z in 0..grid.height {
+    if is_in_band(design, scale.middle_of(Cell { x: 0, y: 0, z }).z) { bands.add(z) }
+  }
+
+  Sample { scale, field, outside, bands }
+}
+
+// Whether a level is within the base's height or the rim's. Neither goes beyond the shape, and as
+// with any solid, what's just on its face isn't in it.
+fn is_in_band(design: Design, z: F64) -> Bool {
+  top = design.shape.extent().z
+  0.0 < z < top
+    and ((design.base is some(base) and z < base) or (design.rim is some(rim) and z > top - rim))
 }
 
 // The grid of cells of this width that holds a shape, unless that's too large.

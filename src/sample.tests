@@ -114,6 +114,18 @@ test "sound cells catch a base, a rim and a shell, however thin" (thin: Hundredt
   expect (survey.pockets.size, survey.loose_pieces.size) == (pockets, pieces)
 }
 
+test "the bands are just the layers that a base and a rim fill, even where a middle is on a face" (
+  height: Length,
+  base: Length,
+  rim: Length,
+) {
+  plates = each("base {base}\nrim {rim}", "base {base}\nrim 0.001", "base 0.001\nrim {rim}")
+  cell = each("2", "2.4", "7")
+  sample = Sample(parse("shape box 1 1 {height}\nsurface iwp 9\nwall 0\n{plates}\ncell {cell}"))
+  solid = sample.solid()
+  expect sample.bands == Set.of(all_cells(solid.grid).filter(at => solid.at(at)).map(at => at.z))
+}
+
 test "a wave changes little from one sound cell to the next, however it's twisted" (
   twist: i16,
   x: i8,
