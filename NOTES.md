@@ -4,11 +4,6 @@
 - **What is a route "through"?** The widest way past any object is around it, and the spec doesn't
   say what rules that out. Here a route crosses the whole grid along an axis that the design picks.
   The ball may be outside the outer shape only in the first and last tenth of the way.
-- **Should a solid floor or lid block the route?** Here the ball may go around one that's within
-  that tenth, but its middle can't leave the grid, which is only a cell wider than the shape. So a
-  40 mm gyroid box with `base 2` passes a ball of 0.35 mm around the base, or of 0.70 mm with
-  `cell 0.5`, and the report says that the grid's edge is the limit. It could say that no ball
-  passes, or else let the ball come in from the side.
 - **Is a wall all that's within half its thickness of the surface?** Here that distance is estimated
   from the formula's value and slope. It's close for thin walls, but thick ones come out thicker:
   `surface primitive 20` with `wall 8` is reported as sealed, where the true distance would leave
@@ -24,17 +19,23 @@
 ## Rules that must always hold
 1. The route is connected: it leads from one side to the other a cell at a time, and the reported
    ball fits at every cell of it.
-2. No route on the sampled grid lets a bigger ball through. If none is reported, there is none.
+2. No route that's allowed on the sampled grid lets a bigger ball through, or the same ball in fewer
+   cells. If none is reported, there is none.
 3. Every empty cell is either open or sealed, and it's open just when air can reach it from outside.
 4. A cell's clearance is its true distance to the nearest solid cell, no more and no less.
 5. Cutting the view open, or turning it, never changes the measurements.
 6. Every piece that isn't joined to the body of the print is reported as loose, and nothing else is.
+7. No route from bottom to top goes around a base or a rim.
 
 ## Other rules
 - The body is the solid piece with the most cells. If several tie, it's the one that reaches lowest,
   and then the one whose lowest layer reaches farthest to the front, and then to the left.
-- Of the widest routes, a shortest is reported. If several doorways are as narrow, the one named is
-  the last that a larger ball can get up to, by a cell that shares at least a corner with it.
+- A layer whose middle is exactly at the top of the base, or at the bottom of the rim, is in
+  neither, so the ball isn't held inside there. Nor is a layer above or below the shape.
+- If no ball passes along z, any design with a `base` or a `rim` is told to try `through x`, even if
+  that isn't what stops the ball.
+- If several doorways are as narrow, the one named is the last that a larger ball can get up to, by
+  a cell that shares at least a corner with it.
 - If the outer shape or the grid's edge limits the ball at the doorway, and not the walls alone, the
   report says so. That's when it keeps a larger ball from a cell next to the doorway.
 - A ball's diameter is rounded down. The largest chamber is wholly inside the outer shape.

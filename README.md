@@ -52,10 +52,14 @@ Lengths are in millimeters. The shape stands on the origin, with x to the right,
 A ramp's values are spread evenly along `x`, `y`, `z` or `radius`, and joined smoothly.
 
 So that it can't just go around, the ball has to stay inside the outer shape, except in the first
-and last tenth of its way. Its middle always stays on the grid, which goes a cell beyond the shape.
-The report says when either of those limits the ball. Cells count as whole cubes, so expect the ball
-to come out up to three cells smaller than the smooth surface would allow. A wall's thickness is
-estimated, and one that's a large share of the period can come out thicker than it's asked to be.
+and last tenth of its way. Along z, it also has to stay inside in each layer of cells whose middle
+is within the height of the base or the rim. So a floor or a lid stops it, and it passes an open rim
+only through the mouth. Its middle always stays on the grid, which goes a cell beyond the shape. The
+report says when the outer shape or the grid's edge limits the ball. Cells count as whole cubes, so
+expect the ball to come out up to three cells smaller than the smooth surface would allow.
+
+A wall's thickness is estimated, and one that's a large share of the period can come out thicker
+than it's asked to be.
 
 The examples take a few seconds. 65 million cells take a minute or two on four cores, and 1.3 GB.
 
@@ -65,6 +69,8 @@ Proved of the sampled cells, for any run that finishes:
 - The route goes from the first layer of cells to the last, face to face, and its ball fits at every
   cell. No larger ball can cross by any route over the grid's cells that keeps inside the outer
   shape as above, and if none is reported, there is none. No route for that ball has fewer cells.
+- A route from bottom to top is inside the outer shape in every layer of the base and the rim, and
+  there's no route if one of those layers is solid right across.
 - At the doorway, nothing larger fits. It's the route's last such cell that a larger ball can get
   next to, or its first cell if there's none, and from there on a larger ball can't join the route.
 - Every empty cell is open if a path of empty cells leads to it from the grid's border, and is
@@ -79,13 +85,15 @@ Proved of the sampled cells, for any run that finishes:
   that one does fit.
 - The report has lines for the numbers of solid and open cells, for the number and total size of
   the pockets and of the loose pieces, for the three largest of each and how many more there are,
-  and for the route's ball, length and doorway. Each is made from that measurement.
+  and for the route's ball, length and doorway. Each is made from that measurement. With no route,
+  it suggests `through x` just when the way is along z and the design has a base or a rim.
 - A run that succeeds prints the report, which depends on the design's text alone. The pictures and
   the CSV are made from those same measurements, whatever the cut or the camera.
 
 The proofs begin at the sampled cells, and end at numbers of cells. What's on either side is only
 tested:
-- Reading a design, and sampling it into the cells that are solid or outside the outer shape.
+- Reading a design, sampling it into the cells that are solid or outside the outer shape, and
+  finding the layers of its base and its rim.
 - Writing a size or a place in millimeters, and finding the middle of a pocket or a piece.
 - The rest of the report: joining its lines into text, that it has no other lines, the words for the
   grid and the chamber, the remark about what limits the ball, and the caution. The CSV's rows are

@@ -171,7 +171,8 @@ test "the sheet has three pictures and the report, with a route or without" with
     expect printed == run_command("design")
     svg = read_file("sheet.svg") else panic("it was saved")
     expect svg.starts_with("<svg ") and svg.count("data:image/png;base64,") == 3
-    expect printed.stdout.lines().all(line => svg.contains(">{line[9..]}</text>"))
+    escaped = printed.stdout.replace("'", "&#39;")
+    expect escaped.lines().all(line => svg.contains(">{line[9..]}</text>"))
     expect svg.contains("Clearance along the route") == floor.is_empty()
     expect not svg.contains("'NaN") and not svg.contains(",NaN")
   })

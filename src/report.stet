@@ -45,11 +45,7 @@ pub fn lines(study: Study) -> List<Line> {
     "Loose",
     describe_groups(study.sample.scale, study.survey.loose_pieces, "piece"),
   )
-  claim has_entry(
-    result,
-    "Route",
-    describe_route(study.sample.scale, study.survey, study.design.through),
-  )
+  claim has_entry(result, "Route", describe_route(study.sample.scale, study.survey, study.design))
 
   claim if study.survey.chamber is some(chamber) {
     has_entry(result, "Chamber", [describe_chamber(study.sample.scale, chamber)])
@@ -70,7 +66,7 @@ pub fn lines(study: Study) -> List<Line> {
     add(edit report, "Chamber", [describe_chamber(scale, chamber)])
   }
 
-  add(edit report, "Route", describe_route(scale, survey, study.design.through))
+  add(edit report, "Route", describe_route(scale, survey, study.design))
   if is_coarse(study.design, scale.cell) { add(edit report, "Caution", describe_caution(study)) }
 
   report
@@ -140,19 +136,28 @@ pub table crossing(axis: Axis) -> Str {
   :z => "from bottom to top"
 }
 
-fn describe_route(scale: Scale, survey: Survey, axis: Axis) -> List<Text> {
+const sideways_advice = "it can't go around a base or a rim, so try `through x`"
+
+fn describe_route(scale: Scale, survey: Survey, design: Design) -> List<Text> {
   claim match survey.route {
     some(route) => result.size >= 2
       and result[0]
-        == "a ball of {scale.diameter(route.ball)} mm passes {crossing(axis)}, by way of {route.cells.size.with_noun("cell")}"
+        == "a ball of {scale.diameter(route.ball)} mm passes {crossing(design.through)}, by way of {route.cells.size.with_noun("cell")}"
       and result[1]
         == "the narrowest doorway is at {scale.place(scale.middle_of(route.cells[route.doorway]))}"
-    none => result == ["no ball can pass {crossing(axis)}"]
+    none if design.through == :z and (design.base is not none or design.rim is not none) =>
+      result == ["no ball can pass from bottom to top", sideways_advice]
+    none => result == ["no ball can pass {crossing(design.through)}"]
   }
 
-  route = survey.route else return ["no ball can pass {crossing(axis)}"]
+  route = survey.route else {
+    blocked = "no ball can pass {crossing(design.through)}"
+    has_band = design.base is not none or design.rim is not none
+    return if design.through == :z and has_band { [blocked, sideways_advice] } else { [blocked] }
+  }
+
   var texts: List<Text> = [
-    "a ball of {scale.diameter(route.ball)} mm passes {crossing(axis)}, by way of {route.cells.size.with_noun("cell")}",
+    "a ball of {scale.diameter(route.ball)} mm passes {crossing(design.through)}, by way of {route.cells.size.with_noun("cell")}",
     "the narrowest doorway is at {scale.place(scale.middle_of(route.doorway_cell()))}",
   ]
 

@@ -84,6 +84,9 @@ fn expect_true_report(study: Study) {
     }
   } else {
     expected.add("Route    no ball can pass {way}\n")
+    if study.design.through == :z {
+      expected.add("         it can't go around a base or a rim, so try `through x`\n")
+    }
   }
 
   expect text(lines(study)).cut_text("Caution").0 == expected
@@ -162,7 +165,7 @@ test "a cell that's too small to ask for isn't suggested" {
 fn remark_for(design: Str) -> Text {
   study = Study(parse("{design}\ncell 1"))
   expect study.survey.route is not none
-  describe_route(study.sample.scale, study.survey, study.design.through).get(2) else ""
+  describe_route(study.sample.scale, study.survey, study.design).get(2) else ""
 }
 
 test "a ball between a wall and the outer shape isn't said to be stopped by the wall alone" {
@@ -170,8 +173,8 @@ test "a ball between a wall and the outer shape isn't said to be stopped by the 
     .contains("the outer shape")
 }
 
-test "a ball that squeezes around the outside of a base isn't said to be stopped by walls" {
-  expect remark_for("shape box 12 12 40\nsurface gyroid 12\nwall 1\nbase 1")
+test "a ball that squeezes around the outside of a slab isn't said to be stopped by walls" {
+  expect remark_for("shape box 12 12 40\nsurface gyroid 12\nwall 1000{" 1".repeat(40)} along z")
     .contains("the edge of the grid")
 }
 
@@ -194,12 +197,23 @@ test "a slab along one side never stops a ball by itself" (
   expect remark_for("{box_for(axis, way, breadths)}\n{slab}") != ""
 }
 
-test "nor does a floor or a lid that the ball goes around" (
+test "nor does a slab across either end that the ball goes around" (
   way: Way,
   breadths: (Breadth, Breadth),
 ) {
-  plate = each("base 1", "rim 1")
-  expect remark_for("{box_for(:z, max(way, 19), breadths)}\nwall 0\n{plate}") != ""
+  // The wall fills the end layer, and has faded to 0 by the next.
+  height = max(way, 19)
+  gap = " 0".repeat(height)
+  slab = "wall {each("1000{gap}", "{gap} 1000")} along z"
+  expect remark_for("{box_for(:z, height, breadths)}\n{slab}") != ""
+}
+
+test "`through x` is suggested for any base or rim, and only where the way up is blocked" {
+  band = each("", "base 1", "rim 1", "base 0.1", "rim 0.1")
+  axis = each(Axis.all)
+  study = Study(parse("{box_for(axis, 4, (4, 4))}\nwall 9\ncell 1\n{band}"))
+  expect study.survey.route is none
+  expect text(lines(study)).contains("so try `through x`") == (axis == :z and band != "")
 }
 
 test "a tube does, however thin its wall" (way: Way, breadths: (Breadth, Breadth)) {
@@ -233,7 +247,8 @@ test "a suggested cell is accepted, and draws no caution" (
     else panic("there are three")
   plan = "shape box {width} {width} {width}\nbase {width}\nsurface iwp {length}\nwall {thickness}\n"
   printed = text(lines(Study(parse(plan + "cell {width}"))))
-  match printed.split('`').get(1) {
+  caution = printed.cut_text("Caution").1 else ""
+  match caution.split('`').get(1) {
     some(suggestion) => {
       followed = parse(plan + suggestion)
       cell = followed.cell else panic("it's a cell that's suggested")

@@ -40,6 +40,17 @@ pub spec fn is_crossing(room: Volume<BallSize>, axis: Axis, size: Int, path: [Ce
     and is_way_in(room, axis, size, path, end)
 }
 
+// A path that goes a cell at a time can't skip a layer.
+pub proof fn meets_layer(path: [Cell], axis: Axis, position: Int) {
+  require path.size > 0, path[0].along(axis) <= position <= path[path.size - 1].along(axis)
+  require every i in 1..path.size { touches(path[i - 1], path[i]) }
+  claim any i in 0..path.size { path[i].along(axis) == position }
+
+  if path[path.size - 1].along(axis) > position {
+    meets_layer(path[..path.size - 1], axis, position)
+  }
+}
+
 pub spec fn can_cross(room: Volume<BallSize>, axis: Axis, size: Int) -> Bool {
   any trail: Trail { is_crossing(room, axis, size, trail.cells) }
 }

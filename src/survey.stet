@@ -26,13 +26,16 @@ pub data Survey {
 }
 
 // The widest way past anything is around it. So except in the first and last tenth of its way, the
-// ball has to keep inside the outer shape, as though all that's outside were a fence.
-pub fn is_fenced_layer(grid: Grid, axis: Axis, position: Int) -> Bool {
+// ball has to keep inside the outer shape, as though all that's outside were a fence. On its way
+// up, it has to in the layers of a base or a rim too, which are `bands`.
+pub fn is_fenced_layer(grid: Grid, axis: Axis, bands: Set<Int>, position: Int) -> Bool {
   spec tenth = grid.side(axis).ceil_div(10)
-  claim result == (tenth <= position < grid.side(axis) - tenth)
+  claim result
+    == (tenth <= position < grid.side(axis) - tenth or (axis == :z and bands.has(position)))
 
   side = grid.side(axis)
-  10 * position >= side and 10 * (side - 1 - position) >= side
+  is_midway = 10 * position >= side and 10 * (side - 1 - position) >= side
+  is_midway or (axis == :z and bands.has(position))
 }
 
 // Whether `room` has the largest ball at each cell that overlaps neither the solid nor the fence.
@@ -40,6 +43,7 @@ pub spec fn is_room(
   solid: Volume<Bool>,
   outside: Volume<Bool>,
   axis: Axis,
+  bands: Set<Int>,
   room: Volume<BallSize>,
 ) -> Bool {
   require outside.grid == solid.grid
@@ -49,10 +53,59 @@ pub spec fn is_room(
       if solid.grid.has(cell) {
         blocked.at(cell)
             == (solid.at(cell)
-              or (outside.at(cell) and is_fenced_layer(solid.grid, axis, cell.along(axis))))
+              or (outside.at(cell) and is_fenced_layer(solid.grid, axis, bands, cell.along(axis))))
           and clearance.is_largest_ball(blocked, cell, room.at(cell))
       }
     }
+  }
+}
+
+// Whether all of a layer that's inside the outer shape is solid.
+spec fn is_closed(solid: Volume<Bool>, outside: Volume<Bool>, z: Int) -> Bool {
+  every cell: Cell {
+    if solid.grid.has(cell) and cell.z == z { is_among(solid, cell) or is_among(outside, cell) }
+  }
+}
+
+// Whether a route, if there is one, goes around no base or rim, and past no floor or lid.
+pub spec fn heeds_bands(
+  solid: Volume<Bool>,
+  outside: Volume<Bool>,
+  bands: Set<Int>,
+  found: Route?,
+) -> Bool {
+  if found is some(way) {
+    (every cell in way.cells {
+      if bands.has(cell.z) { not is_among(outside, cell) }
+    })
+      and every z in 0..solid.grid.height {
+        if bands.has(z) { not is_closed(solid, outside, z) }
+      }
+  }
+}
+
+proof fn fence_heeds_bands(
+  solid: Volume<Bool>,
+  outside: Volume<Bool>,
+  bands: Set<Int>,
+  room: Volume<BallSize>,
+  axis: Axis,
+  found: Route?,
+) {
+  require outside.grid == solid.grid
+  require is_room(solid, outside, axis, bands, room), route.is_widest(room, axis, found)
+  claim if axis == :z { heeds_bands(solid, outside, bands, found) }
+
+  way = found else return
+  if axis != :z { return }
+  prove every cell in way.cells {
+    solid.grid.has(cell) and not solid.at(cell) and if bands.has(cell.z) { not outside.at(cell) }
+  }
+
+  prove every z in 0..solid.grid.height {
+    if bands.has(z) { not is_closed(solid, outside, z) }
+  } by {
+    route.meets_layer(way.cells, :z, z)
   }
 }
 
@@ -127,7 +180,13 @@ pub spec fn is_one_piece(solid: Volume<Bool>) -> Bool {
 }
 
 // `outside` marks the cells beyond the outer shape, and `axis` is the way that the route goes.
-pub fn Survey.new(solid: Volume<Bool>, outside: Volume<Bool>, axis: Axis) -> Survey {
+// `bands` has the z of each layer of the base and the rim, if there are any.
+pub fn Survey.new(
+  solid: Volume<Bool>,
+  outside: Volume<Bool>,
+  axis: Axis,
+  bands: Set<Int> = Set(),
+) -> Survey {
   require outside.grid == solid.grid
   claim result.kinds.grid == solid.grid and result.clearance.grid == solid.grid
   claim every cell: Cell {
@@ -138,9 +197,10 @@ pub fn Survey.new(solid: Volume<Bool>, outside: Volume<Bool>, axis: Axis) -> Sur
   }
 
   claim any room: Volume<BallSize> {
-    is_room(solid, outside, axis, room) and route.is_widest(room, axis, result.route)
+    is_room(solid, outside, axis, bands, room) and route.is_widest(room, axis, result.route)
   }
 
+  claim if axis == :z { heeds_bands(solid, outside, bands, result.route) }
   claim is_largest_chamber(solid, outside, result.chamber)
   claim are_pockets(result.kinds, result.pockets)
   claim are_loose(solid, result.loose_pieces, result.is_loose)
@@ -152,7 +212,7 @@ pub fn Survey.new(solid: Volume<Bool>, outside: Volume<Bool>, axis: Axis) -> Sur
   }
 
   from_walls = clearance.measure(solid)
-  (widest, limit) = find_route(solid, outside, from_walls, axis)
+  (widest, limit) = find_route(solid, outside, from_walls, axis, bands)
   kinds = air.classify(solid)
   pockets = find_pockets(kinds)
   (loose_pieces, is_loose) = find_loose(solid)
@@ -173,14 +233,18 @@ fn find_route(
   outside: Volume<Bool>,
   from_walls: Volume<BallSize>,
   axis: Axis,
+  bands: Set<Int>,
 ) -> (Route?, Limit?) {
   require outside.grid == solid.grid
   claim any room: Volume<BallSize> {
-    is_room(solid, outside, axis, room) and route.is_widest(room, axis, result.0)
+    is_room(solid, outside, axis, bands, room) and route.is_widest(room, axis, result.0)
   }
 
-  room = room_for_route(solid, outside, axis)
+  claim if axis == :z { heeds_bands(solid, outside, bands, result.0) }
+
+  room = room_for_route(solid, outside, axis, bands)
   widest = route.widest(room, axis)
+  proof fence_heeds_bands(solid, outside, bands, room, axis, widest)
   limit = widest.map(found => limit_of(found, room, from_walls, axis))
   (widest, limit)
 }
@@ -204,12 +268,18 @@ fn limit_of(
   if is_at_edge { :edge } else { :walls }
 }
 
-fn room_for_route(solid: Volume<Bool>, outside: Volume<Bool>, axis: Axis) -> Volume<BallSize> {
+fn room_for_route(
+  solid: Volume<Bool>,
+  outside: Volume<Bool>,
+  axis: Axis,
+  bands: Set<Int>,
+) -> Volume<BallSize> {
   require outside.grid == solid.grid
-  claim is_room(solid, outside, axis, result)
+  claim is_room(solid, outside, axis, bands, result)
 
   blocked = Volume.filled_by(solid.grid, cell => {
-    solid.at(cell) or (outside.at(cell) and is_fenced_layer(solid.grid, axis, cell.along(axis)))
+    solid.at(cell)
+      or (outside.at(cell) and is_fenced_layer(solid.grid, axis, bands, cell.along(axis)))
   })
 
   clearance.measure(blocked)

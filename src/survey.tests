@@ -105,8 +105,9 @@ test "sealed cells that meet only at an edge or a corner are two pockets" {
 
 test "the fence leaves a tenth free at each end" {
   grid = Grid { width: 20, depth: 3, height: 3 }
-  expect List.filled_by(20, x => x).filter(x => not is_fenced_layer(grid, :x, x)) == [0, 1, 18, 19]
-  expect [0, 1, 2].filter(y => is_fenced_layer(grid, :y, y)) == [1]
+  expect List.filled_by(20, x => x).filter(x => not is_fenced_layer(grid, :x, Set(), x))
+    == [0, 1, 18, 19]
+  expect [0, 1, 2].filter(y => is_fenced_layer(grid, :y, Set(), y)) == [1]
 }
 
 test "the largest chamber is inside the outer shape, and a solid block has none" {
