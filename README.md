@@ -47,7 +47,7 @@ Lengths are in millimeters. The shape stands on the origin, with x to the right,
 | `base 4`, `rim 3` | A solid floor, and a solid band around the top. Without `hollow`, the band is a lid |
 | `twist 50` | Turn the lattice by this many degrees as it rises |
 | `cell 0.5` | The size of a cell. By default the longest side has 160 |
-| `through x` | The axis that the ball travels along, `z` by default |
+| `through x` | The axis that the ball travels along. By default it's `x` with a `base` or a `rim`, and `z` without |
 
 A ramp's values are spread evenly along `x`, `y`, `z` or `radius`, and joined smoothly.
 

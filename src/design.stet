@@ -64,6 +64,9 @@ pub fn parse(text: Str) -> Design {
   shape = draft.shape else fail missing("shape sphere 80")
   if draft.waves.is_empty() { fail missing("surface gyroid 20") }
   wall = draft.wall else fail missing("wall 2")
+
+  // A floor or a lid would block the way from bottom to top.
+  usual_axis: Axis = if draft.base is none and draft.rim is none { :z } else { :x }
   Design {
     shape,
     waves: draft.waves,
@@ -74,7 +77,7 @@ pub fn parse(text: Str) -> Design {
     rim: draft.rim,
     twist: draft.twist else 0.0,
     cell: draft.cell,
-    through: draft.through else :z,
+    through: draft.through else usual_axis,
   }
 }
 

@@ -40,6 +40,8 @@ test "every kind of line is read" {
 
 expect parse("\u{feff}" + least.replace("\n", "\r\n")) == parse(least)
 expect parse(least).through == :z
+expect parse(least + each("base 1", "rim 1", "base 0.001\nrim 1")).through == :x
+expect Axis.all.all(axis => parse("through {axis.name}\n{least}base 1\nrim 1").through == axis)
 expect parse_shape(["cylinder", "3", "4"]) == :vase([3.0], 4.0)
 expect parse_shape(["box", "1", "2", "3"]) == :box(1.0, 2.0, 3.0)
 expect parse_shape(["dome", "3", "4"]) == :dome(3.0, 4.0)

@@ -32,7 +32,7 @@ test "the report on a tube" with scenarios {
 
 test "the report on blocked routes, pockets, loose pieces and coarse cells" with scenarios {
   with_tool(() => {
-    expect report_of(tube + "base 1").contains("no ball can pass from bottom to top")
+    expect report_of(tube + "base 1\nthrough z").contains("no ball can pass from bottom to top")
     expect report_of(tube + "through y").contains("no ball can pass from front to back")
     expect report_of("shape sphere 7\nsurface gyroid 40\nwall 100\nhollow 3\ncell 1").contains(
       "Sealed   1 pocket, 1.00 mm³ in 1 cell\n         - 1.00 mm³ in 1 cell, around (0.00, 0.00, 3.50)"
@@ -129,6 +129,84 @@ test "a base that holds no layer's middle stops nothing" with scenarios {
   )
 }
 
+test "a design with a base is crossed from left to right" with scenarios {
+  expected = """
+    Grid     43 x 43 x 26 cells of 1 mm
+    Solid    7.64 cm³ in 7,638 cells
+    Open     40,436 empty cells
+    Sealed   no pockets
+    Loose    no pieces
+    Chamber  the largest holds a ball of 6.55 mm, at (-3.00, -12.00, 5.50)
+    Route    a ball of 3.31 mm passes from left to right, by way of 55 cells
+             the narrowest doorway is at (-17.00, 7.00, 9.50)
+             there it's the outer shape that stops a larger ball, and not the walls alone
+
+    """
+  expect_report("shape dome 41 24\nsurface gyroid 23\nwall 2\nbase 2\ncell 1", expected)
+}
+
+test "so is one with a rim" with scenarios {
+  expected = """
+    Grid     32 x 32 x 36 cells of 1 mm
+    Solid    7.37 cm³ in 7,372 cells
+    Open     29,492 empty cells
+    Sealed   no pockets
+    Loose    no pieces
+    Chamber  the largest holds a ball of 7.14 mm, at (-8.50, -0.50, 5.50)
+    Route    a ball of 5.83 mm passes from left to right, by way of 53 cells
+             the narrowest doorway is at (8.50, 8.50, 9.50)
+             there it's the outer shape that stops a larger ball, and not the walls alone
+
+    """
+  expect_report(
+    "shape cylinder 30 34\nsurface gyroid 23\nwall 2\nrim 2\ncell 1\ntwist 10",
+    expected,
+  )
+}
+
+test "any other is crossed from bottom to top" with scenarios {
+  expected = """
+    Grid     33 x 33 x 35 cells of 1 mm
+    Solid    5.64 cm³ in 5,644 cells
+    Open     32,471 empty cells
+    Sealed   no pockets
+    Loose    no pieces
+    Chamber  the largest holds a ball of 7.14 mm, at (0.00, -6.00, 8.50)
+    Route    a ball of 5.91 mm passes from bottom to top, by way of 58 cells
+             the narrowest doorway is at (-6.00, 2.00, 10.50)
+
+    """
+  expect_report("shape vase 31 27 33\nsurface gyroid 23\nwall 2\ncell 1\ntwist 10", expected)
+}
+
+test "there's nothing else to try when the way from left to right is blocked" with scenarios {
+  expected = """
+    Grid     22 x 22 x 22 cells of 1 mm
+    Solid    8.00 cm³ in 8,000 cells
+    Open     2,648 empty cells
+    Sealed   no pockets
+    Loose    no pieces
+    Route    no ball can pass from left to right
+
+    """
+  expect_report("shape box 20 20 20\nsurface primitive 20\nwall 10\ncell 1\nbase 2", expected)
+}
+
+test "a base or a rim gives the report, the CSV and the pictures of `through x`" with scenarios {
+  with_tool(() => {
+    plan = "shape box 9 8 7\nsurface gyroid 9\nwall 1\ncell 1\n{each("base 1", "rim 1")}\n"
+    var runs = List<(CommandResult, List<List<u8>?>)>()
+    for line in ["", "through x"] {
+      write_file("design", plan + line)
+      result = run_command("design --route csv --svg svg --ppm ppm --size 8")
+      expect result.exit_code == 0 and result.stdout.contains("passes from left to right")
+      runs.push((result, ["csv", "svg", "ppm"].map(name => read_file_bytes(name))))
+    }
+
+    expect runs[0] == runs[1]
+  })
+}
+
 test "the route is saved a cell to a line" with scenarios {
   with_tool(() => {
     expect run_command("tube --route way.csv").exit_code == 0
@@ -165,7 +243,7 @@ test "the view's options reach the picture" with scenarios {
 
 test "the sheet has three pictures and the report, with a route or without" with scenarios {
   with_tool(() => {
-    floor = each("", "base 1")
+    floor = each("", "base 1\nthrough z")
     write_file("design", tube + floor)
     printed = run_command("design --svg sheet.svg --size 8 --cut {each("wedge", "off")}")
     expect printed == run_command("design")

@@ -221,8 +221,9 @@ test "a tube does, however thin its wall" (way: Way, breadths: (Breadth, Breadth
 }
 
 test "a floor that falls between the cells gets a caution" {
-  report =
-    lines(Study(parse("shape box 8 8 4\ncell 1\nsurface gyroid 8\nwall 9\nhollow 2\nbase 0.4")))
+  report = lines(
+    Study(parse("shape box 8 8 4\ncell 1\nsurface gyroid 8\nwall 9\nhollow 2\nbase 0.4\nthrough z"))
+  )
   expect text(report).contains("a ball of 3.00 mm passes from bottom to top")
   expect text(report).contains("try `cell 0.40`")
 }
