@@ -1,4 +1,5 @@
 // These tests run the real main on a simulated machine.
+import file_details
 import server/scenarios { CommandResult, read_file, read_file_bytes, run_command, write_file }
 
 // A square tube, whose bore is 4 mm across.
@@ -295,5 +296,14 @@ test "every output is kept, or the command is refused before it saves any" with 
       expect result == CommandResult { exit_code: 2, stderr: "sponge: two outputs name one file\n" }
       expect read_file("out") == before
     }
+  })
+}
+
+test "a link to an output that isn't there yet doesn't replace it" with scenarios {
+  with_tool(() => {
+    file_details.make_symlink("sheet.svg", "link")
+    expect run_command("tube --svg sheet.svg --ppm link --size 2")
+      == CommandResult { exit_code: 2, stderr: "sponge: an output is a link to nothing\n" }
+    expect read_file("sheet.svg") is none
   })
 }
