@@ -307,3 +307,58 @@ test "a link to an output that isn't there yet doesn't replace it" with scenario
     expect read_file("sheet.svg") is none
   })
 }
+
+// Ways to name an output, each with the file that it leads to, and whether it's a link itself.
+table Name     | path: Str    | file: Str | is_link: Bool {
+  plain        | "a"          | "a"       | false
+  roundabout   | "sub/../a"   | "a"       | false
+  by_folder    | "alias/../a" | "a"       | false
+  link         | "to_a"       | "a"       | true
+  link_to_link | "to_to_a"    | "a"       | true
+  link_upward  | "sub/to_a"   | "a"       | true
+  second       | "sub/b"      | "sub/b"   | false
+  in_alias     | "alias/b"    | "sub/b"   | false
+  link_down    | "to_b"       | "sub/b"   | true
+  third        | "c"          | "c"       | false
+  to_design    | "to_tube"    | "tube"    | true
+}
+
+fn make_links() {
+  io.make_folders("sub")
+  file_details.make_symlink("sub", "alias")
+  file_details.make_symlink("a", "to_a")
+  file_details.make_symlink("to_a", "to_to_a")
+  file_details.make_symlink("../a", "sub/to_a")
+  file_details.make_symlink("alias/b", "to_b")
+  file_details.make_symlink("tube", "to_tube")
+}
+
+test "through any links, each output gets a file of its own, or none is saved" (
+  names: [Name?; 3],
+  are_there: Bool,
+) with scenarios {
+  with_tool(() => {
+    make_links()
+    files = ["a", "sub/b", "c"]
+    if are_there {
+      for file in files { write_file(file, "old") }
+    }
+
+    var command = "tube --size 2", taken = Set.of(["tube"]), is_safe = true
+    for at, option in ["--route", "--svg", "--ppm"] {
+      name = names[at] else continue
+      command.add(" {option} {name.path}")
+      if not taken.add(name.file) or (name.is_link and not are_there) { is_safe = false }
+    }
+
+    expect run_command(command).exit_code == if is_safe { 0 } else { 2 }
+    expect read_file("tube") == tube
+    for file in files {
+      if is_safe and names.find_where(name => name?.file == file) is some(at) {
+        expect (read_file_bytes(file) else []).starts_with(["x,y,z", "<svg", "P6"][at])
+      } else {
+        expect read_file(file) == if are_there { "old" } else { none }
+      }
+    }
+  })
+}
