@@ -26,6 +26,7 @@
 5. Cutting the view open, or turning it, never changes the measurements.
 6. Every piece that isn't joined to the body of the print is reported as loose, and nothing else is.
 7. No route from bottom to top goes around a base or a rim.
+8. No output ever replaces the design or another output of the same run.
 
 ## Other rules
 - The body is the solid piece with the most cells. If several tie, it's the one that reaches lowest,
@@ -50,5 +51,5 @@
   grid is too large for 32-bit distances and counts: 16,384 cells on a side, or 4 billion in all.
   Memory, at about 20 bytes a cell, usually runs out first.
 - An output that would overwrite the design or another output is refused, before anything is saved.
-  A link to an output that doesn't exist yet isn't noticed.
+  So is any output that's a link to nothing, even if it's the only one.
 - With no route, the CSV has only its header.

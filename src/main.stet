@@ -81,8 +81,12 @@ fn protect(source: Path, outputs: [Path]) {
   for at, output in outputs {
     if io.is_same_file(output, source) { fail error.other("an output would overwrite the design") }
 
+    // A save would follow such a link, but the comparison below wouldn't.
+    stat = io.stat(output)
+    if stat is none and io.exists(output) { fail error.other("an output is a link to nothing") }
+
     // A pipe or a device can take several, one after the other.
-    if io.stat(output) is some(found) and found.kind != :file { continue }
+    if stat is some(found) and found.kind != :file { continue }
     for earlier in outputs[..at] {
       // Unlike `is_same_file`, this works for a file that isn't there yet.
       if io.is_within(output, earlier) and io.is_within(earlier, output) {
