@@ -51,5 +51,6 @@
   grid is too large for 32-bit distances and counts: 16,384 cells on a side, or 4 billion in all.
   Memory, at about 20 bytes a cell, usually runs out first.
 - An output that would overwrite the design or another output is refused, before anything is saved.
-  So is any output that's a link to nothing, even if it's the only one.
+  So is any output that's a link to nothing, even if it's the only one. If two names for a new
+  file differ only in case, on a disk that ignores it, the first is saved and the second refused.
 - With no route, the CSV has only its header.

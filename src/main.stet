@@ -67,14 +67,24 @@ fn publish(plan: Design, options: Options) {
 
   study = Study(plan)
   io.write_stdout(report.text(report.lines(study)))
-  if options.route is some(file) { save(file.path(), report.route_table(study)) }
+  var saved = List<Path>()
+  if options.route is some(file) { save(file.path(), report.route_table(study), edit saved) }
 
   view = View { cut: options.cut, turn: options.turn, tilt: options.tilt }
-  if options.svg is some(file) { save(file.path(), sheet(study, view, options.size)) }
+  if options.svg is some(file) {
+    save(file.path(), sheet(study, view, options.size), edit saved)
+  }
+
   if options.ppm is some(file) {
-    save(file.path(), render(study.sample.field, study.survey, view, options.size).ppm())
+    save(
+      file.path(),
+      render(study.sample.field, study.survey, view, options.size).ppm(),
+      edit saved,
+    )
   }
 }
+
+const shared_file_message = "two outputs name one file"
 
 // Refuses outputs that would replace the design, or each other.
 fn protect(source: Path, outputs: [Path]) {
@@ -90,13 +100,22 @@ fn protect(source: Path, outputs: [Path]) {
     for earlier in outputs[..at] {
       // Unlike `is_same_file`, this works for a file that isn't there yet.
       if io.is_within(output, earlier) and io.is_within(earlier, output) {
-        fail error.other("two outputs name one file")
+        fail error.other(shared_file_message)
       }
     }
   }
 }
 
-fn save(path: Path, contents: [u8]) { io.save_or_print(path, add => add(contents)) }
+// Saves an output, unless it would replace one of the files that this run has `saved`. Some names,
+// as on a disk that ignores case, can only be seen to share a file once it's there.
+fn save(path: Path, contents: [u8], edit saved: List<Path>) {
+  for earlier in saved {
+    if io.is_same_file(path, earlier) { fail error.other(shared_file_message) }
+  }
+
+  io.save_or_print(path, add => add(contents))
+  if io.stat(path) is some(found) and found.kind == :file { saved.push(path) }
+}
 
 fn main() -> u8 {
   options = cli.read<Options>("sponge") catch e { return cli.report(e) }

@@ -366,12 +366,13 @@ test "through any links, each output gets a file of its own, or none is saved" (
 test "on a disk that ignores case, no output replaces another or the design" with scenarios {
   with_tool(() => {
     scenarios.main_host().edit_disk(disk => { disk.ignores_case = true })
-    if each(false, true) { write_file("out", "old") }
+    is_there = each(false, true)
+    if is_there { write_file("out", "old") }
     (first, second, start) =
       each(("--route", "--svg", "x,y,z"), ("--route", "--ppm", "x,y,z"), ("--svg", "--ppm", "<svg"))
     result = run_command("tube --size 2 {first} out {second} OUT")
     expect (result.exit_code, result.stderr) == (2, "sponge: two outputs name one file\n")
-    expect (read_file_bytes("out") else []).starts_with(start)
+    expect (read_file_bytes("out") else []).starts_with(if is_there { "old" } else { start })
     expect run_command("tube --size 2 {second} TUBE").exit_code == 2 and read_file("tube") == tube
   })
 }
