@@ -1,6 +1,7 @@
 // The command: reads a design, prints its measurements and saves what was asked for.
 import cli
 import error
+import file_details
 import io
 import system
 import ./design { Design, DesignError }
@@ -93,7 +94,8 @@ fn protect(source: Path, outputs: [Path]) {
 
     // A save would follow such a link, but the comparison below wouldn't.
     stat = io.stat(output)
-    if stat is none and io.exists(output) { fail error.other("an output is a link to nothing") }
+    is_link = file_details.metadata(output, follow: false)?.kind == :link
+    if is_link and stat is none { fail error.other("an output is a link to nothing") }
 
     // A pipe or a device can take several, one after the other.
     if stat is some(found) and found.kind != :file { continue }

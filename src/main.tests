@@ -308,6 +308,16 @@ test "a link to an output that isn't there yet doesn't replace it" with scenario
   })
 }
 
+test "a file's name with a slash after it isn't called a link" with scenarios {
+  with_tool(() => {
+    write_file("out", "old")
+    result = run_command("tube --route out/")
+    expect result.exit_code == 2
+      and not result.stderr.contains("link")
+      and read_file("out") == "old"
+  })
+}
+
 // Ways to name an output, each with the file that it leads to, and whether it's a link itself.
 table Name     | path: Str    | file: Str | is_link: Bool {
   plain        | "a"          | "a"       | false
