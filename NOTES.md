@@ -1,20 +1,7 @@
 # Notes
 
 ## Open questions about the spec
-- **What is a route "through"?** The widest way past any object is around it, and the spec doesn't
-  say what rules that out. Here a route crosses the whole grid along an axis that the design picks.
-  The ball may be outside the outer shape only in the first and last tenth of the way.
-- **Is a wall all that's within half its thickness of the surface?** Here that distance is estimated
-  from the formula's value and slope. It's close for thin walls, but thick ones come out thicker:
-  `surface primitive 20` with `wall 8` is reported as sealed, where the true distance would leave
-  necks of about 1.4 mm. A blend can also get bubbles of a few cells inside a wall, as both pockets
-  of examples/shelter.sponge are. The true distance would be slower, would change every result, and
-  would end the rule below that a wall of half a period fills the space.
-- **Should a wall that fades to 0 get a caution?** Here it doesn't, since no cell is fine enough for
-  it. But its thin edge sheds crumbs: `wall 2 0 along z` gives a 40 mm gyroid box 117 loose pieces.
-- **Which cells touch?** The spec doesn't say. Here air and the ball pass only between cells that
-  share a face, and solid cells hold together if they share even a corner. So a crack along an edge
-  doesn't open a pocket, and a piece that hangs by a hair isn't called loose.
+None.
 
 ## Rules that must always hold
 1. The route is connected: it leads from one side to the other a cell at a time, and the reported
@@ -29,6 +16,14 @@
 8. No output ever replaces the design or another output of the same run.
 
 ## Other rules
+- A route "through" crosses the whole grid along one axis. The ball may be outside the outer shape
+  only in the first and last tenth of the way, and along z not at a base or a rim.
+- Air and the ball pass only between cells that share a face, and solid cells hold together if they
+  share even a corner. So a crack along an edge doesn't open a pocket, and a piece that hangs by a
+  hair isn't called loose.
+- A wall's thickness is estimated from the formula's value and slope, and the report describes the
+  cells as they were sampled, even where the estimate seals a neck or leaves a bubble in a wall.
+- A wall that fades to 0 gets no caution. The crumbs that its thin edge sheds are reported as loose.
 - The body is the solid piece with the most cells. If several tie, it's the one that reaches lowest,
   and then the one whose lowest layer reaches farthest to the front, and then to the left.
 - A layer whose middle is exactly at the top of the base, or at the bottom of the rim, is in

@@ -30,7 +30,8 @@ The first of these prints:
 
 The route is gold, the ball in its narrowest doorway green, sealed pockets violet and loose pieces
 red. They all show faintly through whatever hides them. A mistake in the design exits with 1, and
-any other error with 2.
+any other error with 2. That includes an output that would replace the design or another output, or
+that's a link to nothing.
 
 ## Writing a design
 A design is a text file. It needs a `shape`, a `surface` and a `wall`, and `#` starts a comment.
@@ -58,8 +59,11 @@ only through the mouth. Its middle always stays on the grid, which goes a cell b
 report says when the outer shape or the grid's edge limits the ball. Cells count as whole cubes, so
 expect the ball to come out up to three cells smaller than the smooth surface would allow.
 
-A wall's thickness is estimated, and one that's a large share of the period can come out thicker
-than it's asked to be.
+A wall's thickness is estimated, and the report describes the cells as they were sampled. The error
+is small for a thin wall, and grows with its share of the period. `gyroid 20` stays within about a
+tenth up to `wall 8`. `primitive 20` is about a tenth too thick with `wall 4`, over a quarter with
+`wall 6`, and about double with `wall 8`, which seals necks that ought to be open. A blend can also
+get bubbles of a few cells inside a wall, as both pockets of examples/shelter.sponge are.
 
 The examples take a few seconds. 65 million cells take a minute or two on four cores, and 1.3 GB.
 
