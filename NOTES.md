@@ -14,6 +14,11 @@ None.
 6. Every piece that isn't joined to the body of the print is reported as loose, and nothing else is.
 7. No route from bottom to top goes around a base or a rim.
 8. No output ever replaces the design or another output of the same run.
+9. Cleaning changes only the cells of the pieces and pockets that it reports, and leaves none that
+   its lines ask to be rid of. Rules 1 to 7 hold of the cleaned print.
+10. The model is watertight, and is the print that was measured: a cell's middle is inside it just
+    when that cell is solid, and it has one closed surface for the body, one for each loose piece
+    and one for each pocket, and no others. The view never changes it.
 
 ## Other rules
 - A route "through" crosses the whole grid along one axis. The ball may be outside the outer shape
@@ -49,3 +54,11 @@ None.
   So is any output that's a link to nothing, even if it's the only one. If two names for a new
   file differ only in case, on a disk that ignores it, the first is saved and the second refused.
 - With no route, the CSV has only its header.
+- A volume is compared with the limit of a `drop` or a `fill` in exact decimals, so two cells of
+  0.3 mm aren't under 0.054. Digits past the fifteenth of a number in the design may be rounded.
+- The body that's never dropped is that of the design as sampled. If filling makes a kept piece
+  larger than it, that piece is the body in the report, and the old body is loose.
+- A piece that's dropped from a pocket which is then filled is listed as dropped, and its cells are
+  counted in the filled pocket too.
+- Along z, the ball is held inside at the height of a base or a rim even if that has been dropped.
+- A model of more triangles than an STL can count, about 4.29 billion, is refused with 2.
