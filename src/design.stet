@@ -11,6 +11,9 @@ pub data Wave { surface: Surface, period: F64, weight: Ramp }
 // A place where the wall has a thickness of its own, which fades out at `radius`.
 pub data Spot { wall: F64, center: Point, radius: F64 }
 
+// Which loose pieces a design asks to be rid of.
+pub type Cleanup = all
+
 pub data Design {
   shape: Shape,
   waves: List<Wave>,
@@ -22,6 +25,7 @@ pub data Design {
   twist: F64,    // how many degrees the lattice turns, from the bottom to the top
   cell: F64?,
   through: Axis,
+  drop: Cleanup?,
 }
 
 pub data DesignError { line_number: Int?, message: Text }
@@ -35,7 +39,7 @@ pub DesignError is Shown {
 // What's wrong with one line.
 type Mistake { message: Text }
 
-type Keyword = shape | surface | wall | hollow | base | rim | twist | cell | through
+type Keyword = shape | surface | wall | hollow | base | rim | twist | cell | through | drop
 
 // A design that's partly read.
 type Draft {
@@ -49,6 +53,7 @@ type Draft {
   twist: F64? = none,
   cell: F64? = none,
   through: Axis? = none,
+  drop: Cleanup? = none,
 }
 
 pub fn parse(text: Str) -> Design {
@@ -78,6 +83,7 @@ pub fn parse(text: Str) -> Design {
     twist: draft.twist else 0.0,
     cell: draft.cell,
     through: draft.through else usual_axis,
+    drop: draft.drop,
   }
 }
 
@@ -102,6 +108,7 @@ fn Draft.add(edit self, first: Str, words: [Str]) {
         Axis.from_name(only(words)) else fail not_one_of(words[0], Axis.all.map(each => each.name))
       set_once(edit @through, keyword, axis)
     }
+    :drop => set_once(edit @drop, keyword, parse_cleanup(keyword, "loose", words))
   }
 }
 
@@ -158,6 +165,13 @@ fn parse_spot(words: [Str]) -> Spot {
     words else fail expected("wall THICKNESS near X Y Z within RADIUS")
 
   Spot { wall: amount(wall), center: vec3(signed(x), signed(y), signed(z)), radius: length(radius) }
+}
+
+fn parse_cleanup(keyword: Keyword, flaw: Str, words: [Str]) -> Cleanup {
+  match words {
+    [word] if word == flaw => :all
+    else => fail expected("`{keyword.name} {flaw}`")
+  }
 }
 
 fn only(words: [Str]) -> Str {

@@ -20,6 +20,7 @@ test "every kind of line is read" {
     twist -45
     cell 0.5
     through x
+    drop loose
     """
   expect parse(text) == Design {
     shape: :vase([40.0, 60.0, 50.0], 120.0),
@@ -35,6 +36,7 @@ test "every kind of line is read" {
     twist: -45.0,
     cell: 0.5,
     through: :x,
+    drop: :all,
   }
 }
 

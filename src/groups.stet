@@ -133,6 +133,12 @@ pub fn find(members: Volume<Bool>, contact: Contact) -> Groups {
   Groups { labels, largest_first: groups }
 }
 
+// Marks the cells of some of the groups.
+pub fn Groups.cells_of(self, chosen: [Group]) -> Volume<Bool> {
+  labels = Set.of(chosen.map(group => group.label))
+  Volume.filled_by(@labels.grid, cell => labels.has(@labels.at(cell)))
+}
+
 // Gives the label to `start` and to all that's joined to it.
 fn gather(
   members: Volume<Bool>,

@@ -386,3 +386,32 @@ test "on a disk that ignores case, no output replaces another or the design" wit
     expect run_command("tube --size 2 {second} TUBE").exit_code == 2 and read_file("tube") == tube
   })
 }
+
+test "the crumbs of a wall that fades away are dropped" with scenarios {
+  plan = """
+    shape dome 27 20
+    base 2
+    surface gyroid 14
+    wall 2 0 along z
+    cell 1
+    drop loose
+    """
+  expected = """
+    Grid     29 x 29 x 22 cells of 1 mm
+    Dropped  5 pieces, 8.00 mm³ in 8 cells
+             - 2.00 mm³ in 2 cells, around (-7.00, 6.50, 14.00)
+             - 2.00 mm³ in 2 cells, around (-2.00, -1.00, 18.00)
+             - 2.00 mm³ in 2 cells, around (5.00, 1.00, 18.00)
+             - and 2 more
+    Solid    2.77 cm³ in 2,774 cells
+    Open     15,728 empty cells
+    Sealed   no pockets
+    Loose    no pieces
+    Chamber  the largest holds a ball of 4.35 mm, at (2.00, -9.00, 8.50)
+    Route    a ball of 3.00 mm passes from left to right, by way of 44 cells
+             the narrowest doorway is at (10.00, -4.00, 7.50)
+             there it's the outer shape that stops a larger ball, and not the walls alone
+
+    """
+  expect_report(plan, expected)
+}

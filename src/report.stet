@@ -58,6 +58,10 @@ pub fn lines(study: Study) -> List<Line> {
   add(edit report, "Grid", [
     "{grid.width} x {grid.depth} x {grid.height} cells of {scale.cell.round_to(6)} mm",
   ])
+  if study.design.drop is not none {
+    add(edit report, "Dropped", describe_groups(scale, study.dropped, "piece"))
+  }
+
   add(edit report, "Solid", [scale.amount(survey.kinds.count(kind => kind == :solid))])
   add(edit report, "Open", [survey.kinds.count(kind => kind == :open).with_noun("empty cell")])
   add(edit report, "Sealed", describe_groups(scale, survey.pockets, "pocket"))

@@ -19,6 +19,16 @@ pub fn Sample.solid(self) -> Volume<Bool> {
   Volume.filled_by(@field.grid, cell => @field.at(cell) < 0.0)
 }
 
+// Makes just these cells solid.
+pub fn Sample.reshape(edit self, solid: Volume<Bool>) {
+  require solid.grid == @field.grid
+
+  @field = Volume.filled_by(solid.grid, cell => {
+    distance = @field.at(cell)
+    if solid.at(cell) == (distance < 0.0) { distance } else if solid.at(cell) { -0.5 } else { 0.5 }
+  })
+}
+
 pub fn Sample.new(design: Design) -> Sample {
   extent = design.shape.extent()
   width = design.cell else extent.max_abs_component() / default_cell_count

@@ -1,23 +1,27 @@
 // A design, with all that's measured of it. The report and the pictures only read one of these.
+import ./clean { clean }
 import ./design { Design }
+import ./groups { Group }
 import ./sample { Sample }
 import ./survey { Survey, heeds_bands }
 
 pub type Study {
   pub readonly design: Design,
-  pub readonly sample: Sample,
+  pub readonly sample: Sample,  // of the cleaned print
+  pub readonly dropped: List<Group>,
   pub readonly survey: Survey,
 }
 
 pub fn Study.new(design: Design) -> Study {
   claim if succeeds {
     identical(result.design, design)
-      and identical(result.sample, Sample(design))
       and identical(
         result.survey,
         Survey(result.sample.solid(), result.sample.outside, design.through, result.sample.bands),
       )
   }
+
+  claim if succeeds and design.drop is none { identical(result.sample, Sample(design)) }
 
   claim if succeeds and design.through == :z {
     heeds_bands(
@@ -28,7 +32,9 @@ pub fn Study.new(design: Design) -> Study {
     )
   }
 
-  sample = Sample(design)
+  var sample = Sample(design)
+  cleaned = clean(sample.solid(), design)
+  if not cleaned.dropped.is_empty() { sample.reshape(cleaned.solid) }
   survey = Survey(sample.solid(), sample.outside, design.through, sample.bands)
-  Study { design, sample, survey }
+  Study { design, sample, dropped: cleaned.dropped, survey }
 }
