@@ -1,7 +1,7 @@
 // Cleaning, against a slow search of the same cells.
 import ./design { parse }
 import ./grid { Cell }
-import ./helpers { Noise, all_cells, share_a_corner, split_by }
+import ./helpers { Noise, all_cells, sealed_cells, share_a_corner, share_a_face, split_by }
 
 // A design with these lines, for cells of 1 mm.
 fn design_with(lines: Str) -> Design {
@@ -21,4 +21,12 @@ test "every piece but the body is dropped" (noise: Noise) {
   cleaned = clean(solid, design_with("drop loose"))
   expect is_list_of(cleaned.dropped, pieces[min(1, pieces.size)..])
   expect Set.of(cells_in(cleaned.solid)) == Set.of(pieces.first() else [])
+}
+
+test "every pocket is filled" (noise: Noise) {
+  solid = noise.solid()
+  sealed = sealed_cells(solid)
+  cleaned = clean(solid, design_with("fill sealed"))
+  expect is_list_of(cleaned.filled, split_by(sealed, share_a_face))
+  expect Set.of(cells_in(cleaned.solid)) == Set.of(cells_in(solid) + sealed)
 }

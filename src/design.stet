@@ -11,7 +11,7 @@ pub data Wave { surface: Surface, period: F64, weight: Ramp }
 // A place where the wall has a thickness of its own, which fades out at `radius`.
 pub data Spot { wall: F64, center: Point, radius: F64 }
 
-// Which loose pieces a design asks to be rid of.
+// Which loose pieces, or which sealed pockets, a design asks to be rid of.
 pub type Cleanup = all
 
 pub data Design {
@@ -26,6 +26,7 @@ pub data Design {
   cell: F64?,
   through: Axis,
   drop: Cleanup?,
+  fill: Cleanup?,
 }
 
 pub data DesignError { line_number: Int?, message: Text }
@@ -39,7 +40,7 @@ pub DesignError is Shown {
 // What's wrong with one line.
 type Mistake { message: Text }
 
-type Keyword = shape | surface | wall | hollow | base | rim | twist | cell | through | drop
+type Keyword = shape | surface | wall | hollow | base | rim | twist | cell | through | drop | fill
 
 // A design that's partly read.
 type Draft {
@@ -54,6 +55,7 @@ type Draft {
   cell: F64? = none,
   through: Axis? = none,
   drop: Cleanup? = none,
+  fill: Cleanup? = none,
 }
 
 pub fn parse(text: Str) -> Design {
@@ -84,6 +86,7 @@ pub fn parse(text: Str) -> Design {
     cell: draft.cell,
     through: draft.through else usual_axis,
     drop: draft.drop,
+    fill: draft.fill,
   }
 }
 
@@ -109,6 +112,7 @@ fn Draft.add(edit self, first: Str, words: [Str]) {
       set_once(edit @through, keyword, axis)
     }
     :drop => set_once(edit @drop, keyword, parse_cleanup(keyword, "loose", words))
+    :fill => set_once(edit @fill, keyword, parse_cleanup(keyword, "sealed", words))
   }
 }
 

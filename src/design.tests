@@ -21,6 +21,7 @@ test "every kind of line is read" {
     cell 0.5
     through x
     drop loose
+    fill sealed
     """
   expect parse(text) == Design {
     shape: :vase([40.0, 60.0, 50.0], 120.0),
@@ -37,6 +38,7 @@ test "every kind of line is read" {
     cell: 0.5,
     through: :x,
     drop: :all,
+    fill: :all,
   }
 }
 

@@ -415,3 +415,81 @@ test "the crumbs of a wall that fades away are dropped" with scenarios {
     """
   expect_report(plan, expected)
 }
+
+test "a design that doesn't ask to be cleaned keeps the piece in its pocket" with scenarios {
+  plan = """
+    shape box 17 16 15
+    surface gyroid 8
+    wall 9
+    wall 0 near 0.3 0.2 7.4 within 9
+    wall 9 near 0.3 0.2 7.4 within 2
+    cell 1
+    """
+  expected = """
+    Grid     19 x 18 x 17 cells of 1 mm
+    Solid    3.36 cm³ in 3,358 cells
+    Open     1,734 empty cells
+    Sealed   1 pocket, 722.00 mm³ in 722 cells
+             - 722.00 mm³ in 722 cells, around (0.29, 0.20, 7.42)
+    Loose    1 piece, 21.00 mm³ in 21 cells
+             - 21.00 mm³ in 21 cells, around (0.14, 0.40, 7.40)
+    Chamber  the largest holds a ball of 3.31 mm, at (2.00, 2.50, 9.50)
+    Route    no ball can pass from bottom to top
+
+    """
+  expect_report(plan, expected)
+}
+
+test "a piece that's kept in a filled pocket joins what surrounds it" with scenarios {
+  plan = """
+    shape box 17 16 15
+    surface gyroid 8
+    wall 9
+    wall 0 near 0.3 0.2 7.4 within 9
+    wall 9 near 0.3 0.2 7.4 within 2
+    cell 1
+    fill sealed
+    """
+  expected = """
+    Grid     19 x 18 x 17 cells of 1 mm
+    Filled   1 pocket, 722.00 mm³ in 722 cells
+             - 722.00 mm³ in 722 cells, around (0.29, 0.20, 7.42)
+    Solid    4.08 cm³ in 4,080 cells
+    Open     1,734 empty cells
+    Sealed   no pockets
+    Loose    no pieces
+    Route    no ball can pass from bottom to top
+
+    """
+  expect_report(plan, expected)
+}
+
+test "a bubble in a dropped piece is just part of the air around it" with scenarios {
+  plan = """
+    shape box 20 17 21
+    base 4
+    surface gyroid 8
+    wall 0
+    wall 9 near 0.3 0.2 12.9 within 5.5
+    wall 0 near 0.3 0.2 12.7 within 3
+    cell 1
+    drop loose
+    fill sealed
+    """
+  expected = """
+    Grid     22 x 19 x 23 cells of 1 mm
+    Dropped  1 piece, 442.00 mm³ in 442 cells
+             - 442.00 mm³ in 442 cells, around (0.35, 0.17, 12.97)
+    Filled   no pockets
+    Solid    1.36 cm³ in 1,360 cells
+    Open     8,254 empty cells
+    Sealed   no pockets
+    Loose    no pieces
+    Chamber  the largest holds a ball of 17.00 mm, at (-1.50, 0.00, 12.50)
+    Route    a ball of 17.00 mm passes from left to right, by way of 22 cells
+             the narrowest doorway is at (-9.50, 0.00, 12.50)
+             there it's the outer shape that stops a larger ball, and not the walls alone
+
+    """
+  expect_report(plan, expected)
+}

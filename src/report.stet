@@ -62,6 +62,10 @@ pub fn lines(study: Study) -> List<Line> {
     add(edit report, "Dropped", describe_groups(scale, study.dropped, "piece"))
   }
 
+  if study.design.fill is not none {
+    add(edit report, "Filled", describe_groups(scale, study.filled, "pocket"))
+  }
+
   add(edit report, "Solid", [scale.amount(survey.kinds.count(kind => kind == :solid))])
   add(edit report, "Open", [survey.kinds.count(kind => kind == :open).with_noun("empty cell")])
   add(edit report, "Sealed", describe_groups(scale, survey.pockets, "pocket"))

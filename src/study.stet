@@ -1,5 +1,5 @@
 // A design, with all that's measured of it. The report and the pictures only read one of these.
-import ./clean { clean }
+import ./clean { Cleaned, clean }
 import ./design { Design }
 import ./groups { Group }
 import ./sample { Sample }
@@ -9,6 +9,7 @@ pub type Study {
   pub readonly design: Design,
   pub readonly sample: Sample,  // of the cleaned print
   pub readonly dropped: List<Group>,
+  pub readonly filled: List<Group>,
   pub readonly survey: Survey,
 }
 
@@ -21,7 +22,9 @@ pub fn Study.new(design: Design) -> Study {
       )
   }
 
-  claim if succeeds and design.drop is none { identical(result.sample, Sample(design)) }
+  claim if succeeds and design.drop is none and design.fill is none {
+    identical(result.sample, Sample(design))
+  }
 
   claim if succeeds and design.through == :z {
     heeds_bands(
@@ -33,8 +36,8 @@ pub fn Study.new(design: Design) -> Study {
   }
 
   var sample = Sample(design)
-  cleaned = clean(sample.solid(), design)
-  if not cleaned.dropped.is_empty() { sample.reshape(cleaned.solid) }
+  Cleaned { solid, dropped, filled } = clean(sample.solid(), design)
+  if not (dropped.is_empty() and filled.is_empty()) { sample.reshape(solid) }
   survey = Survey(sample.solid(), sample.outside, design.through, sample.bands)
-  Study { design, sample, dropped: cleaned.dropped, survey }
+  Study { design, sample, dropped, filled, survey }
 }
