@@ -1,6 +1,6 @@
 // Cleaning, against a slow search of the same cells.
 import ./design { parse }
-import ./grid { Cell }
+import ./grid { Cell, Grid }
 import ./helpers { Noise, all_cells, sealed_cells, share_a_corner, share_a_face, split_by }
 
 // A design with these lines, for cells of 1 mm.
@@ -29,4 +29,64 @@ test "every pocket is filled" (noise: Noise) {
   cleaned = clean(solid, design_with("fill sealed"))
   expect is_list_of(cleaned.filled, split_by(sealed, share_a_face))
   expect Set.of(cells_in(cleaned.solid)) == Set.of(cells_in(solid) + sealed)
+}
+
+// A limit in mm³, or none for a line that has no limit.
+type Limit = Int where 1 <= it <= 12
+
+fn under(limit: Limit?) -> Text {
+  if limit is some(volume) { "under {volume}" } else { "" }
+}
+
+fn is_under(cells: [Cell], limit: Limit?) -> Bool { limit is none or cells.size < (limit else 0) }
+
+fn loose_under(solid: Volume<Bool>, limit: Limit?) -> List<List<Cell>> {
+  pieces = split_by(cells_in(solid), share_a_corner)
+  pieces[min(1, pieces.size)..].filter(cells => is_under(cells, limit))
+}
+
+fn sealed_under(solid: Volume<Bool>, limit: Limit?) -> List<List<Cell>> {
+  split_by(sealed_cells(solid), share_a_face).filter(cells => is_under(cells, limit))
+}
+
+fn with_cells(take solid: Volume<Bool>, groups: [List<Cell>], value: Bool) -> Volume<Bool> {
+  for cells in groups {
+    for cell in cells { solid.set(cell, value) }
+  }
+
+  solid
+}
+
+fn expect_true_cleaning(solid: Volume<Bool>, drop: Limit?, fill: Limit?) {
+  dropped = loose_under(solid, drop)
+  kept = with_cells(solid, dropped, false)
+  filled = sealed_under(kept, fill)
+  cleaned = clean(solid, design_with("fill sealed {under(fill)}\ndrop loose {under(drop)}"))
+  expect is_list_of(cleaned.dropped, dropped) and is_list_of(cleaned.filled, filled)
+  expect cells_in(cleaned.solid) == cells_in(with_cells(kept, filled, true))
+  expect loose_under(cleaned.solid, drop).is_empty()
+    and sealed_under(cleaned.solid, fill).is_empty()
+}
+
+test "just what's under the limits is cleaned, and none of that is left" (
+  noise: Noise,
+  drop: Limit?,
+  fill: Limit?,
+) {
+  expect_true_cleaning(noise.solid(), drop, fill)
+}
+
+// Noise is too small to have a piece in a pocket, and this has a bubble in that piece too.
+test "so too with a shell inside a shell" {
+  shells = Volume.filled_by(Grid { width: 7, depth: 7, height: 7 }, cell => {
+    max((cell.x - 3).abs(), max((cell.y - 3).abs(), (cell.z - 3).abs())) is 1 | 3
+  })
+
+  expect_true_cleaning(shells, each<Limit?>(none, 12), each<Limit?>(none, 1, 2))
+}
+
+test "a limit of more cells than can be counted takes every piece but the body" {
+  design = parse("shape sphere 0.001\nsurface gyroid 9\nwall 1\ndrop loose under 1000000")
+  row = Volume.filled_by(Grid { width: 4, depth: 1, height: 1 }, cell => cell.x != 1)
+  expect cells_in(clean(row, design).solid).map(cell => cell.x) == [2, 3]
 }

@@ -11,8 +11,8 @@ pub data Wave { surface: Surface, period: F64, weight: Ramp }
 // A place where the wall has a thickness of its own, which fades out at `radius`.
 pub data Spot { wall: F64, center: Point, radius: F64 }
 
-// Which loose pieces, or which sealed pockets, a design asks to be rid of.
-pub type Cleanup = all
+// Which loose pieces, or which sealed pockets, a design asks to be rid of. A volume is in mm³.
+pub type Cleanup = all | under(volume: F64)
 
 pub data Design {
   shape: Shape,
@@ -174,7 +174,8 @@ fn parse_spot(words: [Str]) -> Spot {
 fn parse_cleanup(keyword: Keyword, flaw: Str, words: [Str]) -> Cleanup {
   match words {
     [word] if word == flaw => :all
-    else => fail expected("`{keyword.name} {flaw}`")
+    [word, "under", volume] if word == flaw => :under(number(volume, 0.001))
+    else => fail expected("`{keyword.name} {flaw}`, and perhaps `under` and a volume")
   }
 }
 

@@ -21,7 +21,7 @@ test "every kind of line is read" {
     cell 0.5
     through x
     drop loose
-    fill sealed
+    fill sealed under 2.5
     """
   expect parse(text) == Design {
     shape: :vase([40.0, 60.0, 50.0], 120.0),
@@ -38,7 +38,7 @@ test "every kind of line is read" {
     cell: 0.5,
     through: :x,
     drop: :all,
-    fill: :all,
+    fill: :under(2.5),
   }
 }
 
@@ -66,6 +66,32 @@ test "a mistake is reported with its line" {
 test "a length is from 0.001 to 1,000,000 mm" {
   expect [0.001, 1e6] == ["0.001", "1000000"].map(length)
   expect length(each("0.00099", "1000000.1")) fails Mistake { .. }
+}
+
+test "a limit is from 0.001 to 1,000,000 mm³, and a line that cleans has no other form" {
+  (keyword, flaw, other) = each(("drop", "loose", "sealed"), ("fill", "sealed", "loose"))
+  line = "{keyword} {flaw}"
+  for limit in ["0.001", "1000000"] { expect complaint("{line} under {limit}\n{least}") == "none" }
+  for limit in ["0.00099", "1000000.1", "0", "-1", "nan", "5mm"] {
+    expect complaint("{line} under {limit}")
+      == "line 1: expected a number from 0.001 to 1000000, but found `{limit}`"
+  }
+
+  for rest in [
+    "",
+    other,
+    "{other} under 5",
+    "under 5",
+    "{flaw} 5",
+    "{flaw} under",
+    "{flaw} over 5",
+    "{flaw} under 5 6",
+  ] {
+    expect complaint("{keyword} {rest}")
+      == "line 1: expected `{line}`, and perhaps `under` and a volume"
+  }
+
+  expect complaint("{line}\n{line} under 5") == "line 2: `{keyword}` is already set"
 }
 
 const vocabulary: List<Text> = [

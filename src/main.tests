@@ -493,3 +493,75 @@ test "a bubble in a dropped piece is just part of the air around it" with scenar
     """
   expect_report(plan, expected)
 }
+
+test "a piece or a pocket that's exactly at its limit stays" with scenarios {
+  plan = """
+    shape box 7 7 8
+    surface primitive 5
+    surface gyroid 5 weight 0 1 along x
+    wall 2.2 0 along x
+    cell 0.3
+    drop loose under 0.054
+    fill sealed under 0.081
+    """
+  expected = """
+    Grid     25 x 25 x 29 cells of 0.3 mm
+    Dropped  3 pieces, 0.08 mm³ in 3 cells
+             - 0.03 mm³ in 1 cell, around (3.30, 3.30, 2.80)
+             - 0.03 mm³ in 1 cell, around (3.30, -1.80, 7.90)
+             - 0.03 mm³ in 1 cell, around (3.30, 3.30, 7.90)
+    Filled   1 pocket, 0.05 mm³ in 2 cells
+             - 0.05 mm³ in 2 cells, around (-2.70, -2.40, 4.75)
+    Solid    212.81 mm³ in 7,882 cells
+    Open     10,225 empty cells
+    Sealed   3 pockets, 0.49 mm³ in 18 cells
+             - 0.22 mm³ in 8 cells, around (-2.25, -0.15, 2.35)
+             - 0.19 mm³ in 7 cells, around (-2.27, -0.17, 7.34)
+             - 0.08 mm³ in 3 cells, around (-2.70, 2.60, 4.80)
+    Loose    1 piece, 0.05 mm³ in 2 cells
+             - 0.05 mm³ in 2 cells, around (3.30, 1.05, 5.80)
+    Chamber  the largest holds a ball of 2.12 mm, at (2.10, 2.10, 2.50)
+    Route    a ball of 0.94 mm passes from bottom to top, by way of 31 cells
+             the narrowest doorway is at (2.10, -2.10, 4.00)
+
+    """
+  expect_report(plan, expected)
+}
+
+test "dropping comes first, so a pocket can outgrow its limit" with scenarios {
+  plan = """
+    fill sealed under 730
+    shape box 17 16 15
+    surface gyroid 8
+    wall 9
+    wall 0 near 0.3 0.2 7.4 within 9
+    wall 9 near 0.3 0.2 7.4 within 2
+    cell 1
+    drop loose
+    """
+  expected = """
+    Grid     19 x 18 x 17 cells of 1 mm
+    Dropped  1 piece, 21.00 mm³ in 21 cells
+             - 21.00 mm³ in 21 cells, around (0.14, 0.40, 7.40)
+    Filled   no pockets
+    Solid    3.34 cm³ in 3,337 cells
+    Open     1,734 empty cells
+    Sealed   1 pocket, 743.00 mm³ in 743 cells
+             - 743.00 mm³ in 743 cells, around (0.28, 0.21, 7.42)
+    Loose    no pieces
+    Chamber  the largest holds a ball of 7.68 mm, at (0.00, 0.50, 7.50)
+    Route    no ball can pass from bottom to top
+
+    """
+  expect_report(plan, expected)
+}
+
+test "a limit of 0 is a mistake in the design" with scenarios {
+  with_tool(() => {
+    write_file("design", "shape sphere 20\nsurface gyroid 12\nwall 2\ncell 1\ndrop loose under 0\n")
+    expect run_command("design") == CommandResult {
+      exit_code: 1,
+      stderr: "sponge: line 5: expected a number from 0.001 to 1000000, but found `0`\n",
+    }
+  })
+}

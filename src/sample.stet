@@ -1,4 +1,5 @@
 // Samples a design's solid at the middle of each cell of a grid.
+import big { Integer }
 import math { tau }
 import vectors { Vec3, vec2, vec3 }
 import ./design { Design, DesignError }
@@ -8,7 +9,7 @@ import ./scale { Scale }
 import ./shape { Point, Sides }
 
 // The number of cells along the longest side, if the design doesn't give their size.
-const default_cell_count = 160.0
+const default_cell_count = 160
 
 // `field` is about how many cells each cell is from the solid's surface, and is negative inside it.
 // `outside` marks the cells beyond the outer shape, which include all those on the border.
@@ -31,7 +32,7 @@ pub fn Sample.reshape(edit self, solid: Volume<Bool>) {
 
 pub fn Sample.new(design: Design) -> Sample {
   extent = design.shape.extent()
-  width = design.cell else extent.max_abs_component() / default_cell_count
+  width = design.cell else extent.max_abs_component() / F64(default_cell_count)
   grid = grid_for(extent, width) else fail too_fine()
   span = vec3(F64(grid.width - 1), F64(grid.depth - 1), F64(grid.height - 1)) * width
   scale = Scale { cell: width, origin: vec3(0.0, 0.0, extent.z / 2.0) - span / 2.0 }
@@ -54,6 +55,31 @@ pub fn Sample.new(design: Design) -> Sample {
   }
 
   Sample { scale, field, outside, bands }
+}
+
+// The fewest cells that add up to at least this many mm³, or none if an Int can't count them. It's
+// worked out exactly, since floats would put 2 cells of 0.3 mm just under 0.054.
+pub fn cells_to_reach(design: Design, volume: F64) -> Int? {
+  (length, parts) = match design.cell {
+    some(cell) => (cell, 1)
+    none => (design.shape.extent().max_abs_component(), default_cell_count)
+  }
+
+  (length_digits, length_unit) = as_fraction(length)
+  (volume_digits, volume_unit) = as_fraction(volume)
+  count = volume_digits.mul(length_unit.mul_int(parts).pow(3))
+      .div_rounded(volume_unit.mul(length_digits.pow(3)), :ceiling)
+    else panic("a cell has a width")
+  count.to_int()
+}
+
+// A number as it's written, as its digits over a power of ten.
+fn as_fraction(number: F64) -> (Integer, Integer) {
+  written = number.without_exponent()
+  (whole, rest) = written.cut('.')
+  places = rest else ""
+  digits = Integer.parse_decimal("{whole}{places}") else panic("a design's numbers are finite")
+  (digits, Integer.from_int(10).pow(places.size))
 }
 
 // Whether a level is within the base's height or the rim's. Neither goes beyond the shape, and as
