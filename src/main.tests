@@ -565,3 +565,25 @@ test "a limit of 0 is a mistake in the design" with scenarios {
     }
   })
 }
+
+test "a cleaned print is drawn, and its route listed, as one that never had the flaw"
+    with scenarios {
+  (sound, flaw) = each(
+    ("shape box 20 20 15\nbase 3\nsurface gyroid 80 weight 0\nwall 0", "rim 2\ndrop loose"),
+    ("shape sphere 16\nsurface gyroid 8\nwall 9", "hollow 3\nfill sealed"),
+  )
+
+  with_tool(() => {
+    var pictures = List<List<u8>>(), routes = List<Text?>()
+    for lines in ["", flaw] {
+      write_file("design", "{sound}\ncell 1\n{lines}")
+      expect run_command("design --route csv --ppm ppm --size 40").exit_code == 0
+      pictures.push(read_file_bytes("ppm") else panic("it was saved"))
+      routes.push(read_file("csv"))
+    }
+
+    // The soft light is an estimate, but a dropped lid's shadow would be far darker than this.
+    expect pictures[0].size == pictures[1].size and routes[0] == routes[1]
+    for at, level in pictures[0] { expect (Int(level) - Int(pictures[1][at])).abs() <= 6 }
+  })
+}

@@ -2,6 +2,7 @@
 import big { Integer }
 import math { tau }
 import vectors { Vec3, vec2, vec3 }
+import ./clearance { BallSize, diameter_in_cells }
 import ./design { Design, DesignError }
 import ./grid { Cell, Grid, Side, Volume, max_cells, max_side }
 import ./ramp { Ramp, interpolate }
@@ -20,14 +21,29 @@ pub fn Sample.solid(self) -> Volume<Bool> {
   Volume.filled_by(@field.grid, cell => @field.at(cell) < 0.0)
 }
 
-// Makes just these cells solid.
+// Makes just these cells solid. The field forgets the surfaces that are gone, or they would still
+// cast shadows and leave marks on a cut.
 pub fn Sample.reshape(edit self, solid: Volume<Bool>) {
   require solid.grid == @field.grid
 
-  @field = Volume.filled_by(solid.grid, cell => {
-    distance = @field.at(cell)
-    if solid.at(cell) == (distance < 0.0) { distance } else if solid.at(cell) { -0.5 } else { 0.5 }
+  grid = solid.grid
+  to_surface = across_surface(solid)
+  to_change =
+    clearance.measure(Volume.filled_by(grid, cell => solid.at(cell) != (@field.at(cell) < 0.0)))
+
+  @field = Volume.filled_by(grid, cell => {
+    before = @field.at(cell)
+    if to_change.at(cell) >= to_surface.at(cell) { return before }
+    distance = F32(diameter_in_cells(to_surface.at(cell)) / 2.0)
+    if solid.at(cell) { min(before, -distance) } else { max(before, distance) }
   })
+}
+
+// The largest ball at each cell that's all in the air, or all in the solid.
+fn across_surface(solid: Volume<Bool>) -> Volume<BallSize> {
+  in_air = clearance.measure(solid)
+  in_solid = clearance.measure(Volume.filled_by(solid.grid, cell => not solid.at(cell)))
+  Volume.filled_by(solid.grid, cell => max(in_air.at(cell), in_solid.at(cell)))
 }
 
 pub fn Sample.new(design: Design) -> Sample {

@@ -1,5 +1,5 @@
 import ./design { parse }
-import ./helpers { all_cells }
+import ./helpers { Noise, all_cells }
 import ./shape { Shape }
 import ./study { Study }
 import ./surface { Surface }
@@ -200,4 +200,17 @@ test "cells that are exactly at a limit reach it, and don't reach one that's a h
   (hair, expected) = each((-1, count), (0, count), (1, count + 1))
   volume = "{count * width.pow(3) * 10 + hair}e-10".to_float() else panic("it's a number")
   expect cells_to_reach(design, volume) == expected
+}
+
+test "a sample that's reshaped has just the new cells solid" (noise: Noise) {
+  solid = noise.solid()
+  var sample = Sample {
+    scale: Scale { cell: 1.0, origin: Vec3.zero() },
+    field: Volume.filled_by(solid.grid, cell => F32(cell.x + cell.y - 4) / 3.0),
+    outside: Volume.filled(solid.grid, false),
+    bands: Set(),
+  }
+
+  sample.reshape(solid)
+  expect sample.solid() == solid
 }
