@@ -131,7 +131,7 @@ fn too_fine() -> DesignError {
 }
 
 // About how far a point is from the solid's surface. It's negative inside the solid.
-fn solid_distance(design: Design, sides: Sides, point: Point, cell: F64) -> F64 {
+pub fn solid_distance(design: Design, sides: Sides, point: Point, cell: F64) -> F64 {
   outer = design.shape.distance(point)
   var shell = outer
   if design.hollow is some(depth) { shell = max(outer, sides.depth_of(point) - depth) }
