@@ -5,9 +5,11 @@ import file_details
 import io
 import system
 import ./design { Design, DesignError }
+import ./model { Model }
 import ./render { render }
 import ./report
 import ./sheet { sheet }
+import ./stl
 import ./study { Study }
 import ./view { Cut, View }
 
@@ -21,6 +23,7 @@ data Options {
   svg: cli.File?,      // save a sheet of views, with the measurements
   ppm: cli.File?,      // save a lit cutaway view
   route: cli.File?,    // save the route's cells as CSV
+  stl: cli.File?,      // save the whole print as a binary STL, in millimeters
   cut: Cut = :wedge,   // what to cut away from the view
   turn: Turn?,         // look from this far counterclockwise from the front, and not at the doorway
   tilt: Tilt = 22.0,   // look from this far above the horizon
@@ -32,6 +35,7 @@ Options is cli.Cli {
   svg as "--svg FILE",
   ppm as "--ppm FILE",
   route as "--route FILE",
+  stl as "--stl FILE",
   cut as "--cut",
   turn as "--turn DEGREES",
   tilt as "--tilt DEGREES",
@@ -51,37 +55,44 @@ fn run(options: Options) {
   claim if succeeds { publish returned _ }
 
   source = options.design.path()
-  protect(source, [options.svg, options.ppm, options.route].filter_map(file => file?.path()))
+  outputs = [options.svg, options.ppm, options.route, options.stl]
+  protect(source, outputs.filter_map(file => file?.path()))
 
   publish(design.parse(io.read_text(source)), options)
 }
 
 fn publish(plan: Design, options: Options) {
-  // Whatever the view, the report is that of the design alone, and the pictures show the same
-  // study.
+  // Whatever the view, the report is that of the design alone, and the pictures and the model show
+  // the same study.
   claim before io.write_stdout(printed) { printed == report.text(report.lines(Study(plan))) }
   claim if succeeds { io.write_stdout returned _ }
   claim never uses Stdout except [io.write_stdout, save]
   claim before sheet(shown, _, _) { identical(shown, Study(plan)) }
   claim before report.route_table(listed) { identical(listed, Study(plan)) }
   claim before render(_, shown, _, _) { identical(shown, Study(plan).survey) }
+  claim before Model.of(modeled) { identical(modeled, Study(plan)) }
 
   study = Study(plan)
   io.write_stdout(report.text(report.lines(study)))
   var saved = List<Path>()
-  if options.route is some(file) { save(file.path(), report.route_table(study), edit saved) }
+  if options.route is some(file) {
+    save(file.path(), edit saved, add => add(report.route_table(study)))
+  }
 
   view = View { cut: options.cut, turn: options.turn, tilt: options.tilt }
   if options.svg is some(file) {
-    save(file.path(), sheet(study, view, options.size), edit saved)
+    page = sheet(study, view, options.size)
+    save(file.path(), edit saved, add => add(page))
   }
 
   if options.ppm is some(file) {
-    save(
-      file.path(),
-      render(study.sample.field, study.survey, view, options.size).ppm(),
-      edit saved,
-    )
+    picture = render(study.sample.field, study.survey, view, options.size)
+    save(file.path(), edit saved, add => add(picture.ppm()))
+  }
+
+  if options.stl is some(file) {
+    model = Model.of(study)
+    save(file.path(), edit saved, add => stl.write(model, add))
   }
 }
 
@@ -110,12 +121,16 @@ fn protect(source: Path, outputs: [Path]) {
 
 // Saves an output, unless it would replace one of the files that this run has `saved`. Some names,
 // as on a disk that ignores case, can only be seen to share a file once it's there.
-fn save(path: Path, contents: [u8], edit saved: List<Path>) {
+fn save<E>(
+  path: Path,
+  edit saved: List<Path>,
+  fill: fn(fn([u8]) fails io.Error) fails E | io.Error,
+) {
   for earlier in saved {
     if io.is_same_file(path, earlier) { fail error.other(shared_file_message) }
   }
 
-  io.save_or_print(path, add => add(contents))
+  io.save_or_print(path, fill)
   if io.stat(path) is some(found) and found.kind == :file { saved.push(path) }
 }
 

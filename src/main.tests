@@ -51,6 +51,7 @@ fn expect_report(text: Str, expected: Str) {
   with_tool(() => {
     write_file("design", text)
     expect run_command("design") == CommandResult { stdout: expected }
+    expect run_command("design --stl model") == CommandResult { stdout: expected }
   })
 }
 
@@ -267,6 +268,7 @@ test "a mistake in the design exits with 1, and any other with 2" with scenarios
     expect run_command("tube --route ./tube").exit_code == 2 and read_file("tube") == tube
     expect run_command("tube --ppm tube").exit_code == 2 and read_file("tube") == tube
     expect run_command("tube --svg tube").exit_code == 2 and read_file("tube") == tube
+    expect run_command("tube --stl tube").exit_code == 2 and read_file("tube") == tube
     expect run_command("tube --tilt 91").exit_code == 2
     expect run_command("--help").stdout.contains("usage")
   })
@@ -281,9 +283,9 @@ test "two outputs can't share a file" with scenarios {
 
 test "every output is kept, or the command is refused before it saves any" with scenarios {
   with_tool(() => {
-    outputs = [("--svg", "<svg"), ("--ppm", "P6"), ("--route", "x,y,z")]
-    at = each(0..3)
-    (first, second) = (outputs[at], outputs[(at + 1) % 3])
+    outputs = [("--svg", "<svg"), ("--ppm", "P6"), ("--route", "x,y,z"), ("--stl", "Through")]
+    at = each(0..4)
+    (first, second) = (outputs[at], outputs[(at + each(1..4)) % 4])
     before = if each(false, true) { "old" } else { none }
     if before is some(text) { write_file("out", text) }
     name = each("out", "./out", "out2")
@@ -344,7 +346,7 @@ fn make_links() {
 }
 
 test "through any links, each output gets a file of its own, or none is saved" (
-  names: [Name?; 3],
+  names: [Name?; 4],
   are_there: Bool,
 ) with scenarios {
   with_tool(() => {
@@ -355,7 +357,7 @@ test "through any links, each output gets a file of its own, or none is saved" (
     }
 
     var command = "tube --size 2", taken = Set.of(["tube"]), is_safe = true
-    for at, option in ["--route", "--svg", "--ppm"] {
+    for at, option in ["--route", "--svg", "--ppm", "--stl"] {
       name = names[at] else continue
       command.add(" {option} {name.path}")
       if not taken.add(name.file) or (name.is_link and not are_there) { is_safe = false }
@@ -365,7 +367,7 @@ test "through any links, each output gets a file of its own, or none is saved" (
     expect read_file("tube") == tube
     for file in files {
       if is_safe and names.find_where(name => name?.file == file) is some(at) {
-        expect (read_file_bytes(file) else []).starts_with(["x,y,z", "<svg", "P6"][at])
+        expect (read_file_bytes(file) else []).starts_with(["x,y,z", "<svg", "P6", "Through"][at])
       } else {
         expect read_file(file) == if are_there { "old" } else { none }
       }
@@ -378,8 +380,12 @@ test "on a disk that ignores case, no output replaces another or the design" wit
     scenarios.main_host().edit_disk(disk => { disk.ignores_case = true })
     is_there = each(false, true)
     if is_there { write_file("out", "old") }
-    (first, second, start) =
-      each(("--route", "--svg", "x,y,z"), ("--route", "--ppm", "x,y,z"), ("--svg", "--ppm", "<svg"))
+    (first, second, start) = each(
+      ("--route", "--svg", "x,y,z"),
+      ("--route", "--ppm", "x,y,z"),
+      ("--svg", "--ppm", "<svg"),
+      ("--ppm", "--stl", "P6"),
+    )
     result = run_command("tube --size 2 {first} out {second} OUT")
     expect (result.exit_code, result.stderr) == (2, "sponge: two outputs name one file\n")
     expect (read_file_bytes("out") else []).starts_with(if is_there { "old" } else { start })
@@ -559,10 +565,12 @@ test "dropping comes first, so a pocket can outgrow its limit" with scenarios {
 test "a limit of 0 is a mistake in the design" with scenarios {
   with_tool(() => {
     write_file("design", "shape sphere 20\nsurface gyroid 12\nwall 2\ncell 1\ndrop loose under 0\n")
-    expect run_command("design") == CommandResult {
+    expect run_command("design --stl model") == CommandResult {
       exit_code: 1,
       stderr: "sponge: line 5: expected a number from 0.001 to 1000000, but found `0`\n",
     }
+
+    expect read_file_bytes("model") is none
   })
 }
 
@@ -585,5 +593,21 @@ test "a cleaned print is drawn, and its route listed, as one that never had the 
     // The soft light is an estimate, but a dropped lid's shadow would be far darker than this.
     expect pictures[0].size == pictures[1].size and routes[0] == routes[1]
     for at, level in pictures[0] { expect (Int(level) - Int(pictures[1][at])).abs() <= 6 }
+  })
+}
+
+test "the model is of the whole cleaned print, whatever the view" with scenarios {
+  with_tool(() => {
+    plan =
+      "shape box 7 7 8\nsurface gyroid 5\nwall 2.2 0 0 along z\nbase 2\nrim 1\ncell 1\ndrop loose"
+    write_file("design", plan)
+    study = Study(design.parse(plan))
+    expect not study.dropped.is_empty()
+    var expected = List<u8>()
+    stl.write(Model.of(study), piece => expected.extend(piece))
+
+    view = each("", "--ppm view --cut half --size 8", "--svg view --size 3 --turn 70 --tilt -9")
+    expect run_command("design --stl model {view}".trim()) == run_command("design")
+    expect read_file_bytes("model") == expected
   })
 }
