@@ -26,16 +26,13 @@ pub fn Sample.solid(self) -> Volume<Bool> {
 pub fn Sample.reshape(edit self, solid: Volume<Bool>) {
   require solid.grid == @field.grid
 
-  grid = solid.grid
-  to_surface = across_surface(solid)
-  to_change =
-    clearance.measure(Volume.filled_by(grid, cell => solid.at(cell) != (@field.at(cell) < 0.0)))
-
-  @field = Volume.filled_by(grid, cell => {
-    before = @field.at(cell)
-    if to_change.at(cell) >= to_surface.at(cell) { return before }
-    distance = F32(diameter_in_cells(to_surface.at(cell)) / 2.0)
-    if solid.at(cell) { min(before, -distance) } else { max(before, distance) }
+  before = across_surface(@solid())
+  after = across_surface(solid)
+  @field = Volume.filled_by(solid.grid, cell => {
+    sampled = @field.at(cell)
+    if solid.at(cell) == (sampled < 0.0) and after.at(cell) <= before.at(cell) { return sampled }
+    distance = F32(diameter_in_cells(after.at(cell)) / 2.0)
+    if solid.at(cell) { min(sampled, -distance) } else { max(sampled, distance) }
   })
 }
 

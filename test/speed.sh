@@ -25,6 +25,10 @@ for sides in ([7000, 10, 10], [500, 500, 2], [2500, 70, 4]):
         box = "shape box {} {} {}".format(*order)
         compare(box, seconds(box + lattice), cube)
 
+# A few crumbs in one corner are far from most of the cells.
+crumbs = "shape box 500 500 12" + lattice + "base 1\nwall 0.05 near 250 250 0 within 40\n"
+compare("cleaning", seconds(crumbs + "drop loose\nfill sealed\n"), seconds(crumbs))
+
 # Thin walls leave thousands of crumbs, and thick ones pockets, each with a ring around it.
 picture = ["--ppm", "view.ppm", "--size", "300"]
 sound = seconds("shape box 100 100 100" + lattice, *picture)
