@@ -24,6 +24,13 @@ pub spec fn is_right_kind(solid: Volume<Bool>, cell: Cell, kind: Kind) -> Bool {
   }
 }
 
+// Whether `sealed` marks just the sealed cells.
+pub spec fn are_sealed(solid: Volume<Bool>, sealed: Volume<Bool>) -> Bool {
+  sealed.grid == solid.grid and every cell: Cell {
+    if solid.grid.has(cell) { sealed.at(cell) == is_right_kind(solid, cell, :sealed) }
+  }
+}
+
 pub fn classify(solid: Volume<Bool>) -> Volume<Kind> {
   claim result.grid == solid.grid
   claim every cell: Cell {

@@ -225,3 +225,16 @@ pub fn Volume.count(self, is_counted: pure fn(T) -> Bool) -> Size {
   prove identical(@items[..], @grid.cells().map(cell => @at(cell))[..])
   @items.count(is_counted)
 }
+
+pub proof fn is_same_volume(a: Volume<Bool>, b: Volume<Bool>) {
+  require a.grid == b.grid,
+    every cell: Cell {
+      if a.grid.has(cell) { a.at(cell) == b.at(cell) }
+    }
+
+  claim identical(a, b)
+
+  prove every i in 0..a.items.size { a.items[i] == b.items[i] } by {
+    prove a.grid.index_of(a.grid.cell_at(i)) == i
+  }
+}

@@ -133,8 +133,23 @@ pub fn find(members: Volume<Bool>, contact: Contact) -> Groups {
   Groups { labels, largest_first: groups }
 }
 
+pub spec fn is_in_any(
+  members: Volume<Bool>,
+  contact: Contact,
+  groups: [Group],
+  cell: Cell,
+) -> Bool {
+  any group in groups { are_joined(members, contact, group.lowest, cell) }
+}
+
 // Marks the cells of some of the groups.
 pub fn Groups.cells_of(self, chosen: [Group]) -> Volume<Bool> {
+  claim result.grid == @labels.grid and every cell: Cell {
+    if @labels.grid.has(cell) {
+      result.at(cell) == any group in chosen { group.label == @labels.at(cell) }
+    }
+  }
+
   labels = Set.of(chosen.map(group => group.label))
   Volume.filled_by(@labels.grid, cell => labels.has(@labels.at(cell)))
 }

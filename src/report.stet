@@ -33,6 +33,14 @@ pub spec fn count_of(survey: Survey, kind: Kind) -> Int {
 }
 
 pub fn lines(study: Study) -> List<Line> {
+  claim if study.design.drop is not none {
+    has_entry(result, "Dropped", describe_groups(study.sample.scale, study.dropped, "piece"))
+  }
+
+  claim if study.design.fill is not none {
+    has_entry(result, "Filled", describe_groups(study.sample.scale, study.filled, "pocket"))
+  }
+
   claim has_entry(result, "Solid", [study.sample.scale.amount(count_of(study.survey, :solid))])
   claim has_entry(result, "Open", [count_of(study.survey, :open).with_noun("empty cell")])
   claim has_entry(

@@ -4,7 +4,7 @@ import math { tau }
 import vectors { Vec3, vec2, vec3 }
 import ./clearance { BallSize, diameter_in_cells }
 import ./design { Design, DesignError }
-import ./grid { Cell, Grid, Side, Volume, max_cells, max_side }
+import ./grid { Cell, Grid, Side, Volume, is_same_volume, max_cells, max_side }
 import ./ramp { Ramp, interpolate }
 import ./scale { Scale }
 import ./shape { Point, Sides }
@@ -25,19 +25,36 @@ pub fn Sample.solid(self) -> Volume<Bool> {
 // cast shadows and leave marks on a cut.
 pub fn Sample.reshape(edit self, solid: Volume<Bool>) {
   require solid.grid == @field.grid
+  claim identical(self, Sample { ..old self, field: @field })
+  claim identical(@solid(), solid)
 
   before = across_surface(@solid())
   after = across_surface(solid)
   @field = Volume.filled_by(solid.grid, cell => {
     sampled = @field.at(cell)
     if solid.at(cell) == (sampled < 0.0) and after.at(cell) <= before.at(cell) { return sampled }
-    distance = F32(diameter_in_cells(after.at(cell)) / 2.0)
-    if solid.at(cell) { min(sampled, -distance) } else { max(sampled, distance) }
+    deepened(sampled, solid.at(cell), after.at(cell))
   })
+
+  proof is_same_volume(@solid(), solid)
+}
+
+// A cell's field, moved at least a ball's radius into the solid or into the air.
+fn deepened(sampled: F32, is_solid: Bool, ball: BallSize) -> F32 {
+  require ball >= 1
+  claim (result < 0.0) == is_solid
+
+  radius = F32(diameter_in_cells(ball) / 2.0)
+  prove radius >= 0.25
+  if is_solid { sampled.min_ignoring_nan(-radius) } else { sampled.max_ignoring_nan(radius) }
 }
 
 // The largest ball at each cell that's all in the air, or all in the solid.
 fn across_surface(solid: Volume<Bool>) -> Volume<BallSize> {
+  claim result.grid == solid.grid and every cell: Cell {
+    if solid.grid.has(cell) { result.at(cell) >= 1 }
+  }
+
   in_air = clearance.measure(solid)
   in_solid = clearance.measure(Volume.filled_by(solid.grid, cell => not solid.at(cell)))
   Volume.filled_by(solid.grid, cell => max(in_air.at(cell), in_solid.at(cell)))

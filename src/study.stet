@@ -1,5 +1,5 @@
 // A design, with all that's measured of it. The report and the pictures only read one of these.
-import ./clean { Cleaned, clean }
+import ./clean { Cleaned, clean, is_cleaning, least_kept }
 import ./design { Design }
 import ./groups { Group }
 import ./sample { Sample }
@@ -19,6 +19,17 @@ pub fn Study.new(design: Design) -> Study {
       and identical(
         result.survey,
         Survey(result.sample.solid(), result.sample.outside, design.through, result.sample.bands),
+      )
+  }
+
+  // Cleaning changes just the cells of the pieces and the pockets that it lists.
+  claim if succeeds {
+    identical(result.sample, Sample { ..Sample(design), field: result.sample.field })
+      and is_cleaning(
+        Sample(design).solid(),
+        least_kept(design, design.drop),
+        least_kept(design, design.fill),
+        Cleaned { solid: result.sample.solid(), dropped: result.dropped, filled: result.filled },
       )
   }
 
