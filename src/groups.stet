@@ -142,6 +142,18 @@ pub spec fn is_in_any(
   any group in groups { are_joined(members, contact, group.lowest, cell) }
 }
 
+// The number of members that are joined to `cell`.
+pub spec fn size_at(members: Volume<Bool>, contact: Contact, cell: Cell) -> Int {
+  members.grid.cells().count(other => are_joined(members, contact, cell, other))
+}
+
+// Whether every group of the members has at least this many cells.
+pub spec fn are_at_least(members: Volume<Bool>, contact: Contact, least: Int) -> Bool {
+  every cell: Cell {
+    if is_among(members, cell) { size_at(members, contact, cell) >= least }
+  }
+}
+
 // Marks the cells of some of the groups.
 pub fn Groups.cells_of(self, chosen: [Group]) -> Volume<Bool> {
   claim result.grid == @labels.grid and every cell: Cell {

@@ -1,6 +1,7 @@
 // A design, with all that's measured of it. The report and the pictures only read one of these.
-import ./clean { Cleaned, clean, is_cleaning, least_kept }
+import ./clean { Cleaned, clean, is_cleaning, least_kept, lists_no_bubbles, lists_no_crumbs }
 import ./design { Design }
+import ./grid { is_same_volume }
 import ./groups { Group }
 import ./sample { Sample }
 import ./survey { Survey, heeds_bands }
@@ -33,6 +34,19 @@ pub fn Study.new(design: Design) -> Study {
       )
   }
 
+  // Nothing is left that the design asks to be rid of.
+  claim if succeeds {
+    (every piece in result.survey.loose_pieces {
+      piece.cell_count >= least_kept(design, design.drop)
+    })
+      and every pocket in result.survey.pockets {
+        pocket.cell_count >= least_kept(design, design.fill)
+      }
+  }
+
+  claim if succeeds and design.drop is some(:all) { result.survey.loose_pieces.is_empty() }
+  claim if succeeds and design.fill is some(:all) { result.survey.pockets.is_empty() }
+
   claim if succeeds and design.drop is none and design.fill is none {
     identical(result.sample, Sample(design))
   }
@@ -47,8 +61,30 @@ pub fn Study.new(design: Design) -> Study {
   }
 
   var sample = Sample(design)
-  Cleaned { solid, dropped, filled } = clean(sample.solid(), design)
-  if not (dropped.is_empty() and filled.is_empty()) { sample.reshape(solid) }
-  survey = Survey(sample.solid(), sample.outside, design.through, sample.bands)
+  (dropped, filled) = clean_sample(edit sample, design)
+  solid = sample.solid()
+  survey = Survey(solid, sample.outside, design.through, sample.bands)
+  proof lists_no_crumbs(solid, least_kept(design, design.drop), survey)
+  proof lists_no_bubbles(solid, least_kept(design, design.fill), survey)
   Study { design, sample, dropped, filled, survey }
+}
+
+// Returns what was dropped and what was filled.
+fn clean_sample(edit sample: Sample, design: Design) -> (List<Group>, List<Group>) {
+  claim identical(sample, Sample { ..old sample, field: sample.field })
+  claim if design.drop is none and design.fill is none { identical(sample, old sample) }
+  claim identical(
+    Cleaned { solid: sample.solid(), dropped: result.0, filled: result.1 },
+    clean((old sample).solid(), design),
+  )
+
+  spec sampled = sample.solid()
+  Cleaned { solid, dropped, filled } = clean(sample.solid(), design)
+  if dropped.is_empty() and filled.is_empty() {
+    proof is_same_volume(sampled, solid)
+  } else {
+    sample.reshape(solid)
+  }
+
+  (dropped, filled)
 }

@@ -93,14 +93,14 @@ proof fn is_joined_by(members: Volume<Bool>, contact: Contact, trail: Trail, a: 
   claim are_joined(members, contact, a, b)
 }
 
-proof fn is_joined_to_itself(members: Volume<Bool>, contact: Contact, cell: Cell) {
+pub proof fn is_joined_to_itself(members: Volume<Bool>, contact: Contact, cell: Cell) {
   require is_among(members, cell)
   claim are_joined(members, contact, cell, cell)
 
   is_joined_by(members, contact, Trail { cells: [cell] }, cell, cell)
 }
 
-proof fn joins_one_more(members: Volume<Bool>, contact: Contact, a: Cell, b: Cell, next: Cell) {
+pub proof fn joins_one_more(members: Volume<Bool>, contact: Contact, a: Cell, b: Cell, next: Cell) {
   require are_joined(members, contact, a, b), is_among(members, next), contact.is_between(b, next)
   claim are_joined(members, contact, a, next)
 
@@ -112,7 +112,13 @@ proof fn joins_one_more(members: Volume<Bool>, contact: Contact, a: Cell, b: Cel
 }
 
 // Two cells that are joined to a third are joined, by induction along one of the chains.
-proof fn are_joined_through(members: Volume<Bool>, contact: Contact, a: Cell, via: Cell, b: Cell) {
+pub proof fn are_joined_through(
+  members: Volume<Bool>,
+  contact: Contact,
+  a: Cell,
+  via: Cell,
+  b: Cell,
+) {
   require are_joined(members, contact, a, via), are_joined(members, contact, b, via)
   claim are_joined(members, contact, a, b)
 
@@ -278,5 +284,100 @@ pub proof fn is_one_group(members: Volume<Bool>, contact: Contact, groups: [Grou
 
   if groups.size > 1 {
     prove not are_joined(members, contact, groups[0].lowest, groups[1].lowest)
+  }
+}
+
+pub proof fn share_a_group(members: Volume<Bool>, contact: Contact, a: Cell, b: Cell) {
+  require are_joined(members, contact, a, b)
+  claim every cell: Cell {
+    are_joined(members, contact, a, cell) == are_joined(members, contact, b, cell)
+  }
+
+  claim size_at(members, contact, a) == size_at(members, contact, b)
+
+  is_joined_to_itself(members, contact, b)
+  are_joined_through(members, contact, b, b, a)
+  prove every cell: Cell {
+    are_joined(members, contact, a, cell) == are_joined(members, contact, b, cell)
+  } by {
+    if is_among(members, cell) { is_joined_to_itself(members, contact, cell) }
+    if are_joined(members, contact, a, cell) {
+      are_joined_through(members, contact, cell, cell, a)
+      are_joined_through(members, contact, b, a, cell)
+    }
+
+    if are_joined(members, contact, b, cell) {
+      are_joined_through(members, contact, cell, cell, b)
+      are_joined_through(members, contact, a, b, cell)
+    }
+  }
+
+  count_same(
+    members.grid.cells(),
+    cell => are_joined(members, contact, a, cell),
+    cell => are_joined(members, contact, b, cell),
+  )
+}
+
+// Members that are all joined to one cell are all joined to each other.
+pub proof fn all_join(members: Volume<Bool>, contact: Contact, hub: Cell) {
+  require every cell: Cell {
+    if is_among(members, cell) { are_joined(members, contact, hub, cell) }
+  }
+
+  claim every a: Cell {
+    every b: Cell {
+      if is_among(members, a) and is_among(members, b) { are_joined(members, contact, a, b) }
+    }
+  } by {
+    share_a_group(members, contact, hub, a)
+  }
+}
+
+// A group whose cells are all still members `later` is still joined, and is no smaller.
+pub proof fn stays_joined(
+  members: Volume<Bool>,
+  later: Volume<Bool>,
+  contact: Contact,
+  start: Cell,
+) {
+  require later.grid == members.grid
+  require every cell: Cell {
+    if are_joined(members, contact, start, cell) { is_among(later, cell) }
+  }
+
+  claim every cell: Cell {
+    if are_joined(members, contact, start, cell) { are_joined(later, contact, start, cell) }
+  }
+
+  claim every cell: Cell {
+    if are_joined(later, contact, start, cell) {
+      size_at(later, contact, cell) >= size_at(members, contact, start)
+    }
+  }
+
+  prove every cell: Cell {
+    if are_joined(members, contact, start, cell) { are_joined(later, contact, start, cell) }
+  } by {
+    prove every trail: Trail {
+      if is_chain(members, contact, trail.cells, start, cell) {
+        are_joined(later, contact, start, cell)
+      }
+    } by {
+      prove every i in 0..trail.cells.size { is_among(later, trail.cells[i]) } by {
+        is_joined_by(members, contact, Trail { cells: trail.cells[..i + 1] }, start, trail.cells[i])
+      }
+
+      is_joined_by(later, contact, trail, start, cell)
+    }
+  }
+
+  prove size_at(later, contact, start) >= size_at(members, contact, start)
+  prove every cell: Cell {
+    if are_joined(later, contact, start, cell) {
+      size_at(later, contact, cell) == size_at(later, contact, start)
+    }
+  } by {
+    share_a_group(later, contact, start, cell)
   }
 }
