@@ -45,7 +45,6 @@ fn deepened(sampled: F32, is_solid: Bool, ball: BallSize) -> F32 {
   claim (result < 0.0) == is_solid
 
   radius = F32(diameter_in_cells(ball) / 2.0)
-  prove radius >= 0.25
   if is_solid { sampled.min_ignoring_nan(-radius) } else { sampled.max_ignoring_nan(radius) }
 }
 

@@ -1,7 +1,7 @@
 // Why cleaning leaves nothing that it was asked to be rid of.
 part of clean
 
-// A group that's listed holds no cell of one that isn't, so that one stays whole.
+// The groups that are `gone` hold no cell of another, so the one `at` this place stays whole.
 proof fn keeps_others(
   members: Volume<Bool>,
   contact: Contact,
@@ -36,7 +36,6 @@ proof fn keeps_others(
     } by {
       if are_joined(members, contact, census[i].lowest, cell) {
         groups.are_joined_through(members, contact, start, cell, census[i].lowest)
-        groups.are_joined_through(members, contact, census[i].lowest, cell, start)
       }
     }
   }
@@ -72,7 +71,6 @@ proof fn dropping_leaves_no_crumbs(
     }
   } by {
     if census.find_where(piece => are_joined(solid, :corner, piece.lowest, cell)) is some(at) {
-      prove at == 0 or census[at].cell_count >= least
       keeps_others(solid, :corner, census, dropped, kept, at)
     }
   }
@@ -105,10 +103,6 @@ proof fn keeps_airways(solid: Volume<Bool>, whole: Volume<Bool>, goal: Cell) {
     prove every i in 0..trail.cells.size { not whole.at(trail.cells[i]) } by {
       is_open_by(solid, Trail { cells: trail.cells[..i + 1] }, trail.cells[i])
     }
-  }
-
-  prove every trail: Trail {
-    if is_airway(whole, trail.cells, goal) { is_airway(solid, trail.cells, goal) }
   }
 }
 
@@ -200,6 +194,8 @@ proof fn joins_a_wall(
   }
 
   joins_a_wall(solid, sealed, filled, whole, left)
+
+  // The wall that's joined to the cell on the left is joined to this one too.
   prove every wall: Cell {
     if are_joined(whole, :corner, wall, left) { are_joined(whole, :corner, wall, cell) }
   } by {
@@ -277,8 +273,6 @@ pub proof fn lists_no_crumbs(solid: Volume<Bool>, least: Int, survey: Survey) {
     } by {
       prove identical(([body] + survey.loose_pieces)[i + 1], piece)
     }
-
-    prove size_at(solid, :corner, piece.lowest) == piece.cell_count
   }
 }
 
@@ -289,13 +283,5 @@ pub proof fn lists_no_bubbles(solid: Volume<Bool>, least: Int, survey: Survey) {
     if solid.grid.has(cell) { is_right_kind(solid, cell, survey.kinds.at(cell)) }
   }
 
-  claim every pocket in survey.pockets { pocket.cell_count >= least } by {
-    prove every sealed: Volume<Bool> {
-      if are_sealed(solid, sealed) and is_census(sealed, :face, survey.pockets) {
-        pocket.cell_count >= least
-      }
-    } by {
-      prove size_at(sealed, :face, pocket.lowest) == pocket.cell_count
-    }
-  }
+  claim every pocket in survey.pockets { pocket.cell_count >= least }
 }

@@ -287,6 +287,7 @@ pub proof fn is_one_group(members: Volume<Bool>, contact: Contact, groups: [Grou
   }
 }
 
+// Two cells that are joined are joined to just the same cells, since a chain can be reversed.
 pub proof fn share_a_group(members: Volume<Bool>, contact: Contact, a: Cell, b: Cell) {
   require are_joined(members, contact, a, b)
   claim every cell: Cell {
@@ -296,27 +297,13 @@ pub proof fn share_a_group(members: Volume<Bool>, contact: Contact, a: Cell, b: 
   claim size_at(members, contact, a) == size_at(members, contact, b)
 
   is_joined_to_itself(members, contact, b)
-  are_joined_through(members, contact, b, b, a)
   prove every cell: Cell {
     are_joined(members, contact, a, cell) == are_joined(members, contact, b, cell)
   } by {
-    if is_among(members, cell) { is_joined_to_itself(members, contact, cell) }
-    if are_joined(members, contact, a, cell) {
-      are_joined_through(members, contact, cell, cell, a)
-      are_joined_through(members, contact, b, a, cell)
-    }
+    if are_joined(members, contact, a, cell) { are_joined_through(members, contact, cell, cell, a) }
 
-    if are_joined(members, contact, b, cell) {
-      are_joined_through(members, contact, cell, cell, b)
-      are_joined_through(members, contact, a, b, cell)
-    }
+    if are_joined(members, contact, b, cell) { are_joined_through(members, contact, cell, cell, b) }
   }
-
-  count_same(
-    members.grid.cells(),
-    cell => are_joined(members, contact, a, cell),
-    cell => are_joined(members, contact, b, cell),
-  )
 }
 
 // Members that are all joined to one cell are all joined to each other.
@@ -372,7 +359,6 @@ pub proof fn stays_joined(
     }
   }
 
-  prove size_at(later, contact, start) >= size_at(members, contact, start)
   prove every cell: Cell {
     if are_joined(later, contact, start, cell) {
       size_at(later, contact, cell) == size_at(later, contact, start)
