@@ -2,11 +2,13 @@
 
 Samples a spongelike lattice into cells, and finds its sealed pockets, its loose pieces and the
 largest ball that can travel through it. Then it draws the lattice cut open, with those highlighted.
+It can also clean them away, and save a model to print.
 
     stet build -o tmp/sponge
     tmp/sponge examples/lamp.sponge --svg tmp/lamp.svg
     tmp/sponge examples/flawed.sponge --ppm tmp/flawed.ppm --cut half --size 1200
     tmp/sponge examples/shelter.sponge --route tmp/route.csv
+    tmp/sponge examples/lamp.sponge --stl tmp/lamp.stl
 
 The first of these prints:
 
@@ -15,7 +17,7 @@ The first of these prints:
     Open     4,234,845 empty cells
     Sealed   no pockets
     Loose    no pieces
-    Chamber  the largest holds a ball of 59.91 mm, at (0.30, -0.30, 37.60)
+    Chamber  the largest holds a ball of 59.91 mm, at (-0.30, -0.30, 37.60)
     Route    a ball of 4.60 mm passes from left to right, by way of 264 cells
              the narrowest doorway is at (-27.90, -20.70, 46.60)
 
@@ -24,6 +26,7 @@ The first of these prints:
 | `--svg FILE` | A sheet with a cutaway, the whole object, a map and a chart of clearance, and the report |
 | `--ppm FILE` | The lit view alone |
 | `--route FILE` | The route's cells as CSV, with the diameter of the ball that clears the walls at each |
+| `--stl FILE` | The whole print as a binary STL, in millimeters, at the design's own coordinates |
 | `--cut wedge`, `half`, `top` or `off` | What's cut away. The cut passes through the doorway |
 | `--turn DEGREES`, `--tilt DEGREES` | Look from elsewhere. A wedge or a half turns with the camera |
 | `--size PIXELS` | The view's width and height, 800 by default |
@@ -49,6 +52,8 @@ Lengths are in millimeters. The shape stands on the origin, with x to the right,
 | `twist 50` | Turn the lattice by this many degrees as it rises |
 | `cell 0.5` | The size of a cell. By default the longest side has 160 |
 | `through x` | The axis that the ball travels along. By default it's `x` with a `base` or a `rim`, and `z` without |
+| `drop loose` or `drop loose under 5` | Remove every loose piece, or those of less than 5 mm³. The body is never dropped |
+| `fill sealed` or `fill sealed under 5` | Make every sealed pocket solid, or those of less than 5 mm³ |
 
 A ramp's values are spread evenly along `x`, `y`, `z` or `radius`, and joined smoothly.
 
@@ -66,6 +71,19 @@ tenth up to `wall 8`. `primitive 20` is about a tenth too thick with `wall 4`, o
 get bubbles of a few cells inside a wall, as both pockets of examples/shelter.sponge are.
 
 The examples take a few seconds. 65 million cells take a minute or two on four cores, and 1.3 GB.
+Cleaning about doubles the time, and so does saving a model.
+
+## Cleaning and printing
+Dropping comes first, whatever the order of the lines, and filling sees the pockets as they then
+are. A limit is from 0.001 to 1,000,000 mm³, and what's exactly at it stays. After Grid, the report
+lists what was Dropped and what was Filled, if the design has those lines. Everything else is of the
+cleaned print: the other measurements, the route, the CSV, the pictures and the model.
+
+The model is watertight. It holds the middles of just the solid cells, and has one closed surface
+for the body, one for each loose piece and one for each pocket. Its corners are on the design's
+smooth surface, to within 1/64 of a cell, and the shape's flat faces are flat. A sharp edge is
+beveled by up to a cell, and where two cells share only a corner, the neck between them can be far
+too thin to print. The lamp's model is 45 MB, and cells of half the size make it four times that.
 
 ## What's proved, and what's only tested
 Proved of the sampled cells, for any run that finishes:
@@ -91,23 +109,32 @@ Proved of the sampled cells, for any run that finishes:
   the pockets and of the loose pieces, for the three largest of each and how many more there are,
   and for the route's ball, length and doorway. Each is made from that measurement. With no route,
   it suggests `through x` just when the way is along z and the design has a base or a rim.
-- A run that succeeds prints the report, which depends on the design's text alone. The pictures and
-  the CSV are made from those same measurements, whatever the cut or the camera.
+- Cleaning drops just the loose pieces of fewer cells than its limit, and never the body. Then it
+  fills just the pockets that are under theirs. It changes no other cell, and the report has entries
+  for both lists. All the measurements above are of the cleaned cells.
+- No loose piece or pocket under its limit is left, and none at all by a line that has no limit.
+- A run that succeeds prints the report, which depends on the design's text alone. The pictures, the
+  CSV and the model are made from those same measurements, whatever the cut or the camera.
 
 The proofs begin at the sampled cells, and end at numbers of cells. What's on either side is only
 tested:
 - Reading a design, sampling it into the cells that are solid or outside the outer shape, and
   finding the layers of its base and its rim.
+- Turning a limit in mm³ into a number of cells.
 - Writing a size or a place in millimeters, and finding the middle of a pocket or a piece.
-- The rest of the report: joining its lines into text, that it has no other lines, the words for the
-  grid and the chamber, the remark about what limits the ball, and the caution. The CSV's rows are
-  only tested too. Both are compared whole on small designs, with counts and groups from a slow
-  search.
+- The rest of the report: joining its lines into text, their order, that it has no other lines, the
+  words for the grid and the chamber, the remark about what limits the ball, and the caution. The
+  CSV's rows are only tested too. Both are compared whole on small designs, with counts and groups
+  from a slow search.
 - That each output is saved in its own file, and none over the design.
 - Which route is taken, of those that are as wide and as short.
 - The pictures. Tests read the pixels to see that the green ball is in the doorway at its true size,
   that loose pieces are red where they are, and that small flaws are ringed. They check the sheet's
-  marks for the doorway too, but not the lighting.
+  marks for the doorway too, but not the lighting, except that a dropped lid leaves no shadow.
+- The model and its file. The triangles between eight cells are tried for all 256 ways that those
+  can be solid, against every neighbor that they can have. Whole models, of random cells and of
+  designs, are checked for their edges, their surfaces and the middles that they hold. Tests also
+  measure the sphere and the lamp's underside, and another program reads the saved files back.
 
 It isn't proved that a run finishes. Indexes and sums that the compiler can't prove safe are checked
 as the program runs, which stops if one is wrong.
