@@ -1,7 +1,6 @@
 // The print as closed surfaces of triangles, in millimeters. The cells alone decide which triangles
 // there are. The design only says where each corner is, between a solid cell's middle and an empty
 // neighbor's.
-import arrays
 import vectors { Vec3, vec3 }
 import ./grid { Axis, Cell, Grid, Volume }
 import ./patch { Crossing, facets_in }
@@ -40,18 +39,18 @@ fn Model.new(
   extent: Point,
   is_inside: pure fn(Point) -> Bool,
 ) -> Model {
-  steps = Volume.filled_by(solid.grid, cell => arrays.map([Axis.x, Axis.y, Axis.z], axis => {
-    next = cell.moved_to(axis, cell.along(axis) + 1)
-    if not solid.grid.has(next) or solid.at(next) == solid.at(cell) { return u8(0) }
-    u8(
-      if solid.at(cell) {
-        first_outside(step => is_inside(point_at(scale, cell, axis, step)))
-      } else {
-        step_count
-          - first_outside(step => is_inside(point_at(scale, cell, axis, step_count - step)))
-      }
-    )
-  }))
+  steps = Volume.filled_by(solid.grid, cell => {
+    var found: [u8; 3] = [0; 3]
+    for axis in Axis.all {
+      next = cell.moved_to(axis, cell.along(axis) + 1)
+      if not solid.grid.has(next) or solid.at(next) == solid.at(cell) { continue }
+      (start, heading) = if solid.at(cell) { (0, 1) } else { (step_count, -1) }
+      out = first_outside(step => is_inside(point_at(scale, cell, axis, start + heading * step)))
+      found[Int(axis)] = u8(start + heading * out)
+    }
+
+    found
+  })
 
   Model { solid, steps, scale, extent }
 }
@@ -106,8 +105,8 @@ pub fn Model.triangle_count(self) -> Int {
 // A large print has too many triangles to keep, so they're made as they're needed.
 pub fn Model.each_triangle<E>(self, visit: fn(Triangle) fails E) {
   each_cube(@solid.grid, low => {
-    for facet in facets_in(@solid.block(low)) {
-      visit(arrays.map(facet, crossing => @corner(low, crossing)))
+    for [a, b, c] in facets_in(@solid.block(low)) {
+      visit([@corner(low, a), @corner(low, b), @corner(low, c)])
     }
   })
 }

@@ -7,7 +7,7 @@ type Face = [Point; 3]
 
 fn Model.faces(self) -> List<Face> {
   var faces = List<Face>()
-  @each_triangle(triangle => faces.push(arrays.map(triangle, corner => corner.to_f64())))
+  @each_triangle(([a, b, c]) => faces.push([a.to_f64(), b.to_f64(), c.to_f64()]))
   expect faces.size == @triangle_count()
   faces
 }
@@ -19,7 +19,7 @@ fn middle_of(face: Face) -> Point { (face[0] + face[1] + face[2]) / 3.0 }
 fn winding(faces: [Face], point: Point) -> F64 {
   var angle = 0.0
   for face in faces {
-    [a, b, c] = arrays.map(face, corner => corner - point)
+    [a, b, c] = [face[0] - point, face[1] - point, face[2] - point]
     [p, q, r] = [a.length(), b.length(), c.length()]
     angle += a.dot(b.cross(c)).atan2(p * q * r + a.dot(b) * r + b.dot(c) * p + c.dot(a) * q)
   }
@@ -28,7 +28,7 @@ fn winding(faces: [Face], point: Point) -> F64 {
 }
 
 fn edge_key(from: Point, to: Point) -> [u64; 6] {
-  arrays.map([from.x, from.y, from.z, to.x, to.y, to.z], number => (number + 0.0).bits())
+  [from.x.bits(), from.y.bits(), from.z.bits(), to.x.bits(), to.y.bits(), to.z.bits()]
 }
 
 // Checks that the faces are watertight, and counts their separate surfaces.

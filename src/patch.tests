@@ -1,12 +1,12 @@
 // There are only 256 patches, so these try them all.
-import arrays
 import vectors { Vec3, vec3 }
 
 // A side of a triangle, from one crossing to another.
 type Stroke = (Crossing, Crossing)
 
 fn strokes_of(solid: [Bool]) -> List<Stroke> {
-  facets = facets_in(arrays.map([0, 1, 2, 3, 4, 5, 6, 7], corner => solid[corner]))
+  facets =
+    facets_in([solid[0], solid[1], solid[2], solid[3], solid[4], solid[5], solid[6], solid[7]])
   facets.flat_map(facet => List.filled_by(3, at => (facet[at], facet[(at + 1) % 3])))
 }
 
@@ -70,6 +70,6 @@ fn place_of(corner: Corner) -> Vec3<F64> {
 test "a lone solid corner's triangle faces away from it" {
   corner = each(0..8)
   [facet] = patches[1 << corner] else panic("it has one triangle")
-  [a, b, c] = arrays.map(facet, crossing => place_of(crossing.air))
+  [a, b, c] = [place_of(facet[0].air), place_of(facet[1].air), place_of(facet[2].air)]
   expect (b - a).cross(c - a).dot(a - place_of(corner)) > 0.0
 }

@@ -1,5 +1,4 @@
 // Writes a model as a binary STL.
-import arrays
 import error
 import vectors { Vec3 }
 import ./model { Model, Triangle }
@@ -31,7 +30,7 @@ fn header(triangle_count: Int) -> List<u8> {
 
 fn put_triangle(edit bytes: List<u8>, triangle: Triangle) {
   // The normal is that of the corners as they're saved, so the two always agree.
-  [a, b, c] = arrays.map(triangle, corner => corner.to_f64())
+  (a, b, c) = (triangle[0].to_f64(), triangle[1].to_f64(), triangle[2].to_f64())
   normal = (b - a).cross(c - a).normalize() else panic("a model has no flat triangle")
   put_vector(edit bytes, normal.to_f32())
   for corner in triangle { put_vector(edit bytes, corner) }

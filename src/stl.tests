@@ -2,12 +2,12 @@ import vectors { vec3 }
 import ./design { parse }
 import ./study { Study }
 
-fn vector_at(bytes: [u8], at: Int) -> Vec3<F32> {
-  [x, y, z] = arrays.map([0, 4, 8], offset => {
-    F32.from_bits(bytes.le32(at + offset) else panic("the file is long enough"))
-  })
+fn float_at(bytes: [u8], at: Int) -> F32 {
+  F32.from_bits(bytes.le32(at) else panic("the file is long enough"))
+}
 
-  vec3(x, y, z)
+fn vector_at(bytes: [u8], at: Int) -> Vec3<F32> {
+  vec3(float_at(bytes, at), float_at(bytes, at + 4), float_at(bytes, at + 8))
 }
 
 test "the file has each of the model's triangles, with its normal, and nothing else" {
@@ -20,7 +20,8 @@ test "the file has each of the model's triangles, with its normal, and nothing e
   expect not bytes.starts_with("solid") and bytes.le32(80) == u32(triangles.size)
   expect bytes.size == 84 + 50 * triangles.size
   for at, record in bytes[84..].chunks(50).list() {
-    [normal, a, b, c] = arrays.map([0, 12, 24, 36], offset => vector_at(record, offset))
+    normal = vector_at(record, 0)
+    [a, b, c] = [vector_at(record, 12), vector_at(record, 24), vector_at(record, 36)]
     expect [a, b, c] == triangles[at] and record.le16(48) == 0
     by_order = (b.to_f64() - a.to_f64()).cross(c.to_f64() - b.to_f64()).normalize_or_zero()
     expect (normal.to_f64() - by_order).length() < 1e-6
