@@ -76,6 +76,10 @@ pub fn lines(study: Study) -> List<Line> {
 
   add(edit report, "Solid", [scale.amount(survey.kinds.count(kind => kind == :solid))])
   add(edit report, "Open", [survey.kinds.count(kind => kind == :open).with_noun("empty cell")])
+
+  // The prover is slow to match these counts with those of the claims, once more lines follow.
+  prove has_entry(report, "Solid", [scale.amount(count_of(survey, :solid))])
+  prove has_entry(report, "Open", [count_of(survey, :open).with_noun("empty cell")])
   add(edit report, "Sealed", describe_groups(scale, survey.pockets, "pocket"))
   add(edit report, "Loose", describe_groups(scale, survey.loose_pieces, "piece"))
   if survey.chamber is some(chamber) {
