@@ -1,7 +1,11 @@
 # Notes
 
 ## Open questions about the spec
-None.
+- Should `drop loose` also take what trimming leaves loose? The ticket puts trimming after dropping,
+  but trimming a small whisker can cut a larger one off, or shrink a kept piece to under the limit
+  of `drop loose under`. Rule 9 says that no such piece is left, so for now it's dropped after the
+  trimming and before the filling. It's listed under Dropped at the size that it then has, in order
+  among the others, and the whiskers that it had already lost are listed under Trimmed.
 
 ## Rules that must always hold
 1. The route is connected: it leads from one side to the other a cell at a time, and the reported
@@ -14,8 +18,8 @@ None.
 6. Every piece that isn't joined to the body of the print is reported as loose, and nothing else is.
 7. No route from bottom to top goes around a base or a rim.
 8. No output ever replaces the design or another output of the same run.
-9. Cleaning changes only the cells of the pieces and pockets that it reports, and leaves none that
-   its lines ask to be rid of. Rules 1 to 7 hold of the cleaned print.
+9. Cleaning changes only the cells of the pieces, whiskers and pockets that it reports, and leaves
+   none that its lines ask to be rid of. Rules 1 to 7 hold of the cleaned print.
 10. The model is watertight, and is the print that was measured: a cell's middle is inside it just
     when that cell is solid, and it has one closed surface for the body, one for each loose piece
     and one for each pocket, and no others. The view never changes it.
@@ -31,6 +35,9 @@ None.
 - A wall that fades to 0 gets no caution. The crumbs that its thin edge sheds are reported as loose.
 - The body is the solid piece with the most cells. If several tie, it's the one that reaches lowest,
   and then the one whose lowest layer reaches farthest to the front, and then to the left.
+- A part is a set of solid cells that are joined face to face, and a whisker is any part but the
+  largest of its piece, even of a loose one. If several tie, the largest is chosen as the body is.
+- A whisker that's too large to trim, and hung only by one that was trimmed, is a loose piece.
 - A layer whose middle is exactly at the top of the base, or at the bottom of the rim, is in
   neither, so the ball isn't held inside there. Nor is a layer above or below the shape.
 - If no ball passes along z, any design with a `base` or a `rim` is told to try `through x`, even if
@@ -54,11 +61,12 @@ None.
   So is any output that's a link to nothing, even if it's the only one. If two names for a new
   file differ only in case, on a disk that ignores it, the first is saved and the second refused.
 - With no route, the CSV has only its header.
-- A volume is compared with the limit of a `drop` or a `fill` in exact decimals, so two cells of
-  0.3 mm aren't under 0.054. Digits past the fifteenth of a number in the design may be rounded.
-- The body that's never dropped is that of the design as sampled. If filling makes a kept piece
-  larger than it, that piece is the body in the report, and the old body is loose.
-- A piece that's dropped from a pocket which is then filled is listed as dropped, and its cells are
-  counted in the filled pocket too.
+- A volume is compared with the limit of a `drop`, a `trim` or a `fill` in exact decimals, so two
+  cells of 0.3 mm aren't under 0.054. Digits past a number's fifteenth may be rounded.
+- The body that's never dropped is that of the design as sampled, and after trimming, the largest
+  piece that's then left. If filling makes a kept piece larger than it, that piece is the body in
+  the report, and the old body is loose.
+- A piece or a whisker that's taken from a pocket which is then filled is listed as dropped or
+  trimmed, and its cells are counted in the filled pocket too.
 - Along z, the ball is held inside at the height of a base or a rim even if that has been dropped.
 - A model of more triangles than an STL can count, about 4.29 billion, is refused with 2.
