@@ -1,4 +1,4 @@
-// Rids a sampled solid of its loose pieces and sealed pockets, as its design asks.
+// Rids a sampled solid of its loose pieces, whiskers and sealed pockets, as its design asks.
 part proofs/clean
 
 import ./air { are_sealed, is_airway, is_right_kind }
@@ -11,8 +11,13 @@ import ./groups {
 import ./sample { cells_to_reach }
 import ./survey { Survey, are_loose, are_pockets, is_one_piece }
 
-// The cells that are solid after cleaning, and what was dropped and filled, largest first.
-pub data Cleaned { solid: Volume<Bool>, dropped: List<Group>, filled: List<Group> }
+// The cells that are solid after cleaning, and what was dropped, trimmed and filled, largest first.
+pub data Cleaned {
+  solid: Volume<Bool>,
+  dropped: List<Group>,
+  trimmed: List<Group>,
+  filled: List<Group>,
+}
 
 // A list of groups of any length at all.
 pub spec data Census { groups: List<Group> }
@@ -45,6 +50,42 @@ pub spec fn is_dropping(
     }
 }
 
+// A part is joined face to face. In a census of them, a piece's largest comes before its whiskers.
+pub spec fn is_whisker(solid: Volume<Bool>, parts: [Group], at: Int) -> Bool {
+  0 <= at < parts.size and any i in 0..at {
+    are_joined(solid, :corner, parts[i].lowest, parts[at].lowest)
+  }
+}
+
+// The whiskers of fewer than `least` cells, among the first `count` parts.
+pub spec fn whiskers_under(solid: Volume<Bool>, least: Int, parts: [Group], count: Int) -> [Group] {
+  if count <= 0 { return [] }
+  earlier = whiskers_under(solid, least, parts, count - 1)
+  is_trimmed = is_whisker(solid, parts, count - 1) and parts[count - 1].cell_count < least
+  if is_trimmed { earlier + [parts[count - 1]] } else { earlier }
+}
+
+// Whether `trimmed` lists the whiskers of fewer than `least` cells, and `kept` lacks just them.
+pub spec fn is_trimming(
+  solid: Volume<Bool>,
+  least: Int,
+  trimmed: [Group],
+  kept: Volume<Bool>,
+) -> Bool {
+  kept.grid == solid.grid
+    and (every cell: Cell {
+      is_among(kept, cell) == (is_among(solid, cell) and not is_in_any(solid, :face, trimmed, cell))
+    })
+    and if least <= 0 {
+      trimmed.is_empty()
+    } else {
+      any parts: Census {
+        is_census(solid, :face, parts.groups)
+          and identical(trimmed, whiskers_under(solid, least, parts.groups, parts.groups.size))
+      }
+    }
+}
+
 // Whether `filled` lists the pockets of fewer than `least` cells, and `whole` gains just them.
 pub spec fn is_filling(
   solid: Volume<Bool>,
@@ -69,16 +110,19 @@ pub spec fn is_filling(
   }
 }
 
-// Whether `cleaned` comes of dropping what the design asks to, and then filling.
+// Whether `cleaned` comes of dropping what the design asks to, then trimming, and then filling.
 pub spec fn is_cleaning(
   solid: Volume<Bool>,
   least_piece: Int,
+  least_whisker: Int,
   least_pocket: Int,
   cleaned: Cleaned,
 ) -> Bool {
   any kept: Volume<Bool> {
-    is_dropping(solid, least_piece, cleaned.dropped, kept)
-      and is_filling(kept, least_pocket, cleaned.filled, cleaned.solid)
+    is_dropping(solid, least_piece, cleaned.dropped, kept) and any shorn: Volume<Bool> {
+      is_trimming(kept, least_whisker, cleaned.trimmed, shorn)
+        and is_filling(shorn, least_pocket, cleaned.filled, cleaned.solid)
+    }
   }
 }
 
@@ -94,7 +138,8 @@ pub spec fn has_no_bubbles(solid: Volume<Bool>, least: Int) -> Bool {
   }
 }
 
-// The fewest cells that a piece or a pocket needs in order to stay. With no line, that's 0.
+// The fewest cells that a piece, a whisker or a pocket needs in order to stay. With no line,
+// it's 0.
 pub fn least_kept(design: Design, cleanup: Cleanup?) -> Int {
   match cleanup {
     none => 0
@@ -105,15 +150,23 @@ pub fn least_kept(design: Design, cleanup: Cleanup?) -> Int {
 
 const more_than_any = Int.max_value()
 
-// Dropping comes first, so filling sees the pockets as they are without those pieces.
+// Dropping comes first, so a piece's whiskers go with it. Filling comes last, so it sees the
+// pockets as they are without those pieces and whiskers.
 pub fn clean(solid: Volume<Bool>, design: Design) -> Cleaned {
-  claim is_cleaning(solid, least_kept(design, design.drop), least_kept(design, design.fill), result)
+  claim is_cleaning(
+    solid,
+    least_kept(design, design.drop),
+    least_kept(design, design.trim),
+    least_kept(design, design.fill),
+    result,
+  )
   claim has_no_crumbs(result.solid, least_kept(design, design.drop))
   claim has_no_bubbles(result.solid, least_kept(design, design.fill))
 
   (kept, dropped) = drop_loose(solid, least_kept(design, design.drop))
-  (whole, filled) = fill_sealed(kept, least_kept(design, design.fill))
-  Cleaned { solid: whole, dropped, filled }
+  (shorn, trimmed) = trim_whiskers(kept, least_kept(design, design.trim))
+  (whole, filled) = fill_sealed(shorn, least_kept(design, design.fill))
+  Cleaned { solid: whole, dropped, trimmed, filled }
 }
 
 // Returns what's left of the solid, and the pieces that were dropped.
@@ -129,6 +182,30 @@ fn drop_loose(solid: Volume<Bool>, least: Int) -> (Volume<Bool>, List<Group>) {
   kept = Volume.filled_by(solid.grid, cell => solid.at(cell) and not is_dropped.at(cell))
   proof dropping_leaves_no_crumbs(solid, least, pieces.largest_first, dropped, kept)
   (kept, dropped)
+}
+
+// Returns what's left of the solid, and the whiskers that were trimmed.
+fn trim_whiskers(solid: Volume<Bool>, least: Int) -> (Volume<Bool>, List<Group>) {
+  claim is_trimming(solid, least, result.1, result.0)
+
+  if least <= 0 { return (solid, []) }
+  parts = groups.find(solid, :face)
+  trimmed = find_whiskers(solid, least, parts.largest_first)
+  is_trimmed = parts.cells_of(trimmed)
+  kept = Volume.filled_by(solid.grid, cell => solid.at(cell) and not is_trimmed.at(cell))
+  (kept, trimmed)
+}
+
+// The parts come largest first, so a whisker is one whose piece has been seen before.
+fn find_whiskers(solid: Volume<Bool>, least: Int, parts: [Group]) -> List<Group> {
+  pieces = groups.find(solid, :corner)
+  var seen = Set<u32>(), whiskers = List<Group>()
+  for part in parts {
+    is_largest = seen.add(pieces.labels.at(part.lowest))
+    if not is_largest and part.cell_count < least { whiskers.push(part) }
+  }
+
+  whiskers
 }
 
 // Returns what's solid afterward, and the pockets that were filled.

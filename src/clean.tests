@@ -49,6 +49,16 @@ fn sealed_under(solid: Volume<Bool>, limit: Limit?) -> List<List<Cell>> {
   split_by(sealed_cells(solid), share_a_face).filter(cells => is_under(cells, limit))
 }
 
+// The parts of the solid that aren't the largest of their piece.
+fn whiskers_of(solid: Volume<Bool>, limit: Limit?) -> List<List<Cell>> {
+  largest = split_by(cells_in(solid), share_a_corner).map(piece => {
+    split_by(cells_in(solid).filter(cell => piece.has(cell)), share_a_face)[0][0]
+  })
+
+  split_by(cells_in(solid), share_a_face)
+    .filter(cells => not largest.has(cells[0]) and is_under(cells, limit))
+}
+
 fn with_cells(take solid: Volume<Bool>, groups: [List<Cell>], value: Bool) -> Volume<Bool> {
   for cells in groups {
     for cell in cells { solid.set(cell, value) }
@@ -89,4 +99,54 @@ test "a limit of more cells than can be counted takes every piece but the body" 
   design = parse("shape sphere 0.001\nsurface gyroid 9\nwall 1\ndrop loose under 1000000")
   row = Volume.filled_by(Grid { width: 4, depth: 1, height: 1 }, cell => cell.x != 1)
   expect cells_in(clean(row, design).solid).map(cell => cell.x) == [2, 3]
+}
+
+test "just the whiskers under the limit are trimmed, and none of those is left" (
+  noise: Noise,
+  trim: Limit?,
+) {
+  solid = noise.solid()
+  whiskers = whiskers_of(solid, trim)
+  cleaned = clean(solid, design_with("trim whiskers {under(trim)}"))
+  expect is_list_of(cleaned.trimmed, whiskers)
+  expect cleaned.solid == with_cells(solid, whiskers, false)
+  expect whiskers_of(cleaned.solid, trim).is_empty()
+}
+
+// One layer of cells, drawn a row at a time from the front.
+fn layer(rows: [Str]) -> Volume<Bool> {
+  grid = Grid { width: rows[0].size, depth: rows.size, height: 1 }
+  Volume.filled_by(grid, cell => rows[cell.y][cell.x] == '#')
+}
+
+test "a whisker that's exactly at the limit stays, and so does the largest part of a loose piece" {
+  solid = layer([
+    "..###...#.",
+    "##...#...#",
+  ])
+  expect clean(solid, design_with("trim whiskers under 2")).solid == layer([
+    "..###...#.",
+    "##........",
+  ])
+}
+
+test "of parts that tie, the lowest stays, and of those the one in front" {
+  (first, second) = each(
+    (Cell { x: 1, y: 1, z: 0 }, Cell { x: 0, y: 0, z: 1 }),
+    (Cell { x: 1, y: 0, z: 0 }, Cell { x: 0, y: 1, z: 0 }),
+  )
+  pair = Volume.filled_by(Grid { width: 2, depth: 2, height: 2 }, at => at == first or at == second)
+  expect cells_in(clean(pair, design_with("trim whiskers")).solid) == [first]
+}
+
+test "and of those the one on the left" {
+  expect clean(layer(["#.#", ".#."]), design_with("trim whiskers")).solid == layer(["#..", "..."])
+}
+
+test "a whisker that hung by a smaller one is left loose" {
+  solid = layer([
+    "###.##",
+    "...#..",
+  ])
+  expect clean(solid, design_with("trim whiskers under 2")).solid == layer(["###.##", "......"])
 }

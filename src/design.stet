@@ -11,7 +11,7 @@ pub data Wave { surface: Surface, period: F64, weight: Ramp }
 // A place where the wall has a thickness of its own, which fades out at `radius`.
 pub data Spot { wall: F64, center: Point, radius: F64 }
 
-// Which loose pieces, or which sealed pockets, a design asks to be rid of. A volume is in mm³.
+// Which loose pieces, whiskers or sealed pockets a design asks to be rid of. A volume is in mm³.
 pub type Cleanup = all | under(volume: F64)
 
 pub data Design {
@@ -26,6 +26,7 @@ pub data Design {
   cell: F64?,
   through: Axis,
   drop: Cleanup?,
+  trim: Cleanup?,
   fill: Cleanup?,
 }
 
@@ -40,7 +41,19 @@ pub DesignError is Shown {
 // What's wrong with one line.
 type Mistake { message: Text }
 
-type Keyword = shape | surface | wall | hollow | base | rim | twist | cell | through | drop | fill
+type Keyword =
+  | shape
+  | surface
+  | wall
+  | hollow
+  | base
+  | rim
+  | twist
+  | cell
+  | through
+  | drop
+  | trim
+  | fill
 
 // A design that's partly read.
 type Draft {
@@ -55,6 +68,7 @@ type Draft {
   cell: F64? = none,
   through: Axis? = none,
   drop: Cleanup? = none,
+  trim: Cleanup? = none,
   fill: Cleanup? = none,
 }
 
@@ -86,6 +100,7 @@ pub fn parse(text: Str) -> Design {
     cell: draft.cell,
     through: draft.through else usual_axis,
     drop: draft.drop,
+    trim: draft.trim,
     fill: draft.fill,
   }
 }
@@ -112,6 +127,7 @@ fn Draft.add(edit self, first: Str, words: [Str]) {
       set_once(edit @through, keyword, axis)
     }
     :drop => set_once(edit @drop, keyword, parse_cleanup(keyword, "loose", words))
+    :trim => set_once(edit @trim, keyword, parse_cleanup(keyword, "whiskers", words))
     :fill => set_once(edit @fill, keyword, parse_cleanup(keyword, "sealed", words))
   }
 }

@@ -21,6 +21,7 @@ test "every kind of line is read" {
     cell 0.5
     through x
     drop loose
+    trim whiskers under 2
     fill sealed under 2.5
     """
   expect parse(text) == Design {
@@ -38,6 +39,7 @@ test "every kind of line is read" {
     cell: 0.5,
     through: :x,
     drop: :all,
+    trim: :under(2.0),
     fill: :under(2.5),
   }
 }
@@ -69,7 +71,8 @@ test "a length is from 0.001 to 1,000,000 mm" {
 }
 
 test "a limit is from 0.001 to 1,000,000 mm³, and a line that cleans has no other form" {
-  (keyword, flaw, other) = each(("drop", "loose", "sealed"), ("fill", "sealed", "loose"))
+  (keyword, flaw, other) =
+    each(("drop", "loose", "sealed"), ("trim", "whiskers", "loose"), ("fill", "sealed", "loose"))
   line = "{keyword} {flaw}"
   for limit in ["0.001", "1000000"] { expect complaint("{line} under {limit}\n{least}") == "none" }
   for limit in ["0.00099", "1000000.1", "0", "-1", "nan", "5mm"] {

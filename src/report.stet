@@ -11,7 +11,7 @@ import ./survey { Chamber, Survey }
 // A line of the report. One with no label adds to the line above it.
 pub data Line { label: Text, text: Text }
 
-// How many pockets or loose pieces get a line each.
+// How many pockets, pieces or whiskers get a line each.
 const listed_count = 3
 
 // Whether `texts` are the report's lines from `start` on, and the first of them has the label.
@@ -35,6 +35,10 @@ pub spec fn count_of(survey: Survey, kind: Kind) -> Int {
 pub fn lines(study: Study) -> List<Line> {
   claim if study.design.drop is not none {
     has_entry(result, "Dropped", describe_groups(study.sample.scale, study.dropped, "piece"))
+  }
+
+  claim if study.design.trim is not none {
+    has_entry(result, "Trimmed", describe_groups(study.sample.scale, study.trimmed, "whisker"))
   }
 
   claim if study.design.fill is not none {
@@ -68,6 +72,10 @@ pub fn lines(study: Study) -> List<Line> {
   ])
   if study.design.drop is not none {
     add(edit report, "Dropped", describe_groups(scale, study.dropped, "piece"))
+  }
+
+  if study.design.trim is not none {
+    add(edit report, "Trimmed", describe_groups(scale, study.trimmed, "whisker"))
   }
 
   if study.design.fill is not none {

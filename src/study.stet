@@ -10,6 +10,7 @@ pub type Study {
   pub readonly design: Design,
   pub readonly sample: Sample,  // of the cleaned print
   pub readonly dropped: List<Group>,
+  pub readonly trimmed: List<Group>,
   pub readonly filled: List<Group>,
   pub readonly survey: Survey,
 }
@@ -23,14 +24,20 @@ pub fn Study.new(design: Design) -> Study {
       )
   }
 
-  // Cleaning changes just the cells of the pieces and the pockets that it lists.
+  // Cleaning changes just the cells of the pieces, the whiskers and the pockets that it lists.
   claim if succeeds {
     identical(result.sample, Sample { ..Sample(design), field: result.sample.field })
       and is_cleaning(
         Sample(design).solid(),
         least_kept(design, design.drop),
+        least_kept(design, design.trim),
         least_kept(design, design.fill),
-        Cleaned { solid: result.sample.solid(), dropped: result.dropped, filled: result.filled },
+        Cleaned {
+          solid: result.sample.solid(),
+          dropped: result.dropped,
+          trimmed: result.trimmed,
+          filled: result.filled,
+        },
       )
   }
 
@@ -47,7 +54,7 @@ pub fn Study.new(design: Design) -> Study {
   claim if succeeds and design.drop is some(:all) { result.survey.loose_pieces.is_empty() }
   claim if succeeds and design.fill is some(:all) { result.survey.pockets.is_empty() }
 
-  claim if succeeds and design.drop is none and design.fill is none {
+  claim if succeeds and design.drop is none and design.trim is none and design.fill is none {
     identical(result.sample, Sample(design))
   }
 
@@ -61,30 +68,33 @@ pub fn Study.new(design: Design) -> Study {
   }
 
   var sample = Sample(design)
-  (dropped, filled) = clean_sample(edit sample, design)
+  (dropped, trimmed, filled) = clean_sample(edit sample, design)
   solid = sample.solid()
   survey = Survey(solid, sample.outside, design.through, sample.bands)
   proof lists_no_crumbs(solid, least_kept(design, design.drop), survey)
   proof lists_no_bubbles(solid, least_kept(design, design.fill), survey)
-  Study { design, sample, dropped, filled, survey }
+  Study { design, sample, dropped, trimmed, filled, survey }
 }
 
-// Returns what was dropped and what was filled.
-fn clean_sample(edit sample: Sample, design: Design) -> (List<Group>, List<Group>) {
+// Returns what was dropped, what was trimmed and what was filled.
+fn clean_sample(edit sample: Sample, design: Design) -> (List<Group>, List<Group>, List<Group>) {
   claim identical(sample, Sample { ..old sample, field: sample.field })
-  claim if design.drop is none and design.fill is none { identical(sample, old sample) }
+  claim if design.drop is none and design.trim is none and design.fill is none {
+    identical(sample, old sample)
+  }
+
   claim identical(
-    Cleaned { solid: sample.solid(), dropped: result.0, filled: result.1 },
+    Cleaned { solid: sample.solid(), dropped: result.0, trimmed: result.1, filled: result.2 },
     clean((old sample).solid(), design),
   )
 
   spec sampled = sample.solid()
-  Cleaned { solid, dropped, filled } = clean(sample.solid(), design)
-  if dropped.is_empty() and filled.is_empty() {
+  Cleaned { solid, dropped, trimmed, filled } = clean(sample.solid(), design)
+  if dropped.is_empty() and trimmed.is_empty() and filled.is_empty() {
     proof is_same_volume(sampled, solid)
   } else {
     sample.reshape(solid)
   }
 
-  (dropped, filled)
+  (dropped, trimmed, filled)
 }
