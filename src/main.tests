@@ -611,3 +611,186 @@ test "the model is of the whole cleaned print, whatever the view" with scenarios
     expect read_file_bytes("model") == expected
   })
 }
+
+test "the three largest whiskers are listed, and the rest are counted" with scenarios {
+  plan = """
+    shape dome 27 20
+    surface gyroid 17
+    wall 2 0.5 along z
+    cell 1
+    trim whiskers under 3
+    """
+  expected = """
+    Grid     29 x 29 x 22 cells of 1 mm
+    Trimmed  9 whiskers, 10.00 mm³ in 10 cells
+             - 2.00 mm³ in 2 cells, around (1.50, 7.00, 16.50)
+             - 1.00 mm³ in 1 cell, around (9.00, 9.00, 6.50)
+             - 1.00 mm³ in 1 cell, around (9.00, -2.00, 14.50)
+             - and 6 more
+    Solid    1.98 cm³ in 1,975 cells
+    Open     16,527 empty cells
+    Sealed   no pockets
+    Loose    no pieces
+    Chamber  the largest holds a ball of 5.19 mm, at (0.00, -4.00, 6.50)
+    Route    a ball of 4.24 mm passes from bottom to top, by way of 37 cells
+             the narrowest doorway is at (-6.00, -2.00, 0.50)
+    Caution  these cells are coarse for this design, and may show false holes or pieces
+             try `cell 0.25`
+
+    """
+  expect_report(plan, expected)
+}
+
+test "a design with nothing to trim says so" with scenarios {
+  plan = """
+    shape sphere 21
+    surface primitive 14
+    wall 2.2
+    cell 1
+    trim whiskers under 3
+    """
+  expected = """
+    Grid     23 x 23 x 23 cells of 1 mm
+    Trimmed  no whiskers
+    Solid    1.96 cm³ in 1,960 cells
+    Open     10,207 empty cells
+    Sealed   no pockets
+    Loose    no pieces
+    Chamber  the largest holds a ball of 7.68 mm, at (0.00, 0.00, 13.50)
+    Route    a ball of 4.24 mm passes from bottom to top, by way of 23 cells
+             the narrowest doorway is at (0.00, 0.00, 5.50)
+
+    """
+  expect_report(plan, expected)
+}
+
+test "a loose piece is trimmed too, down to its largest part" with scenarios {
+  plan = """
+    shape cylinder 19 16
+    surface gyroid 15
+    wall 2.2
+    cell 1
+    trim whiskers
+    base 1
+    through z
+    """
+  expected = """
+    Grid     21 x 21 x 18 cells of 1 mm
+    Trimmed  3 whiskers, 3.00 mm³ in 3 cells
+             - 1.00 mm³ in 1 cell, around (-7.00, 6.00, 15.50)
+             - 1.00 mm³ in 1 cell, around (-6.00, 7.00, 15.50)
+             - 1.00 mm³ in 1 cell, around (-5.00, 8.00, 15.50)
+    Solid    2.16 cm³ in 2,161 cells
+    Open     5,777 empty cells
+    Sealed   no pockets
+    Loose    1 piece, 1.00 mm³ in 1 cell
+             - 1.00 mm³ in 1 cell, around (-8.00, 5.00, 15.50)
+    Chamber  the largest holds a ball of 3.31 mm, at (2.00, 0.00, 3.50)
+    Route    no ball can pass from bottom to top
+             it can't go around a base or a rim, so try `through x`
+
+    """
+  expect_report(plan, expected)
+}
+
+test "the whiskers of a dropped piece go with it, and aren't listed" with scenarios {
+  plan = """
+    trim whiskers
+    shape cylinder 19 16
+    surface gyroid 15
+    wall 2.2
+    cell 1
+    drop loose
+    base 1
+    through z
+    """
+  expected = """
+    Grid     21 x 21 x 18 cells of 1 mm
+    Dropped  1 piece, 4.00 mm³ in 4 cells
+             - 4.00 mm³ in 4 cells, around (-6.50, 6.50, 15.50)
+    Trimmed  no whiskers
+    Solid    2.16 cm³ in 2,160 cells
+    Open     5,778 empty cells
+    Sealed   no pockets
+    Loose    no pieces
+    Chamber  the largest holds a ball of 3.31 mm, at (2.00, 0.00, 3.50)
+    Route    no ball can pass from bottom to top
+             it can't go around a base or a rim, so try `through x`
+
+    """
+  expect_report(plan, expected)
+}
+
+test "trimming comes before filling, whatever the order of the lines" with scenarios {
+  plan = """
+    fill sealed
+    shape cylinder 19 16
+    surface diamond 12
+    wall 4 0 along x
+    cell 1
+    trim whiskers under 3
+    """
+  expected = """
+    Grid     21 x 21 x 18 cells of 1 mm
+    Trimmed  1 whisker, 1.00 mm³ in 1 cell
+             - 1.00 mm³ in 1 cell, around (3.00, 9.00, 0.50)
+    Filled   14 pockets, 28.00 mm³ in 28 cells
+             - 2.00 mm³ in 2 cells, around (-6.00, -6.00, 3.00)
+             - 2.00 mm³ in 2 cells, around (-6.00, 0.00, 3.00)
+             - 2.00 mm³ in 2 cells, around (-6.00, 6.00, 3.00)
+             - and 11 more
+    Solid    2.83 cm³ in 2,832 cells
+    Open     5,106 empty cells
+    Sealed   no pockets
+    Loose    no pieces
+    Chamber  the largest holds a ball of 3.00 mm, at (8.00, 1.00, 1.50)
+    Route    a ball of 1.41 mm passes from bottom to top, by way of 23 cells
+             the narrowest doorway is at (8.00, -1.00, 3.50)
+             there it's the outer shape that stops a larger ball, and not the walls alone
+
+    """
+  expect_report(plan, expected)
+}
+
+test "Trimmed is after Dropped and before Filled" with scenarios {
+  plan = """
+    shape cylinder 19 16
+    surface gyroid 13
+    wall 2.2
+    cell 1
+    fill sealed
+    trim whiskers under 2
+    drop loose
+    base 1
+    through z
+    """
+  expected = """
+    Grid     21 x 21 x 18 cells of 1 mm
+    Dropped  1 piece, 1.00 mm³ in 1 cell
+             - 1.00 mm³ in 1 cell, around (9.00, -3.00, 15.50)
+    Trimmed  1 whisker, 1.00 mm³ in 1 cell
+             - 1.00 mm³ in 1 cell, around (-3.00, -9.00, 15.50)
+    Filled   no pockets
+    Solid    2.51 cm³ in 2,510 cells
+    Open     5,428 empty cells
+    Sealed   no pockets
+    Loose    no pieces
+    Chamber  the largest holds a ball of 3.16 mm, at (5.00, 6.00, 3.50)
+    Route    no ball can pass from bottom to top
+             it can't go around a base or a rim, so try `through x`
+
+    """
+  expect_report(plan, expected)
+}
+
+test "a limit of 0 for whiskers is a mistake, and so is a second line" with scenarios {
+  (lines, complaint) = each(
+    ("trim whiskers under 0", "line 5: expected a number from 0.001 to 1000000, but found `0`"),
+    ("trim whiskers\ntrim whiskers under 2", "line 6: `trim` is already set"),
+  )
+
+  with_tool(() => {
+    write_file("design", "shape sphere 20\nsurface gyroid 12\nwall 2\ncell 1\n{lines}\n")
+    expect run_command("design") == CommandResult { exit_code: 1, stderr: "sponge: {complaint}\n" }
+  })
+}
