@@ -6,7 +6,8 @@ import ./design { Cleanup, Design }
 import ./flood { Trail }
 import ./grid { Cell, Volume }
 import ./groups {
-  Contact, Group, are_at_least, are_joined, is_among, is_census, is_in_any, size_at,
+  Contact, Group, are_at_least, are_joined, is_among, is_census, is_in_any, may_come_before,
+  size_at,
 }
 import ./sample { cells_to_reach }
 import ./survey { Survey, are_loose, are_pockets, is_one_piece }
@@ -110,7 +111,49 @@ pub spec fn is_filling(
   }
 }
 
-// Whether `cleaned` comes of dropping what the design asks to, then trimming, and then filling.
+// Whether `kept` comes of dropping again, and `dropped` lists those pieces among the `earlier`
+// ones.
+pub spec fn is_dropping_again(
+  solid: Volume<Bool>,
+  least: Int,
+  earlier: [Group],
+  dropped: [Group],
+  kept: Volume<Bool>,
+) -> Bool {
+  (any later: Census {
+    is_dropping(solid, least, later.groups, kept)
+      and is_permutation(dropped, earlier + later.groups)
+  })
+    and every j in 0..dropped.size {
+      every i in 0..j { may_come_before(dropped[i], dropped[j]) }
+    }
+}
+
+// Whether `pared` comes of dropping, then trimming, and then dropping again if any was trimmed.
+pub spec fn is_paring(
+  solid: Volume<Bool>,
+  least_piece: Int,
+  least_whisker: Int,
+  dropped: [Group],
+  trimmed: [Group],
+  pared: Volume<Bool>,
+) -> Bool {
+  if trimmed.is_empty() {
+    is_dropping(solid, least_piece, dropped, pared)
+      and is_trimming(pared, least_whisker, trimmed, pared)
+  } else {
+    any first: Census {
+      any kept: Volume<Bool> {
+        is_dropping(solid, least_piece, first.groups, kept) and any shorn: Volume<Bool> {
+          is_trimming(kept, least_whisker, trimmed, shorn)
+            and is_dropping_again(shorn, least_piece, first.groups, dropped, pared)
+        }
+      }
+    }
+  }
+}
+
+// Whether `cleaned` comes of dropping and trimming what the design asks to, and then filling.
 pub spec fn is_cleaning(
   solid: Volume<Bool>,
   least_piece: Int,
@@ -118,11 +161,9 @@ pub spec fn is_cleaning(
   least_pocket: Int,
   cleaned: Cleaned,
 ) -> Bool {
-  any kept: Volume<Bool> {
-    is_dropping(solid, least_piece, cleaned.dropped, kept) and any shorn: Volume<Bool> {
-      is_trimming(kept, least_whisker, cleaned.trimmed, shorn)
-        and is_filling(shorn, least_pocket, cleaned.filled, cleaned.solid)
-    }
+  any pared: Volume<Bool> {
+    is_paring(solid, least_piece, least_whisker, cleaned.dropped, cleaned.trimmed, pared)
+      and is_filling(pared, least_pocket, cleaned.filled, cleaned.solid)
   }
 }
 
@@ -150,8 +191,7 @@ pub fn least_kept(design: Design, cleanup: Cleanup?) -> Int {
 
 const more_than_any = Int.max_value()
 
-// Dropping comes first, so a piece's whiskers go with it. Filling comes last, so it sees the
-// pockets as they are without those pieces and whiskers.
+// Filling comes last, so it sees the pockets as they are without what's dropped or trimmed.
 pub fn clean(solid: Volume<Bool>, design: Design) -> Cleaned {
   claim is_cleaning(
     solid,
@@ -163,10 +203,33 @@ pub fn clean(solid: Volume<Bool>, design: Design) -> Cleaned {
   claim has_no_crumbs(result.solid, least_kept(design, design.drop))
   claim has_no_bubbles(result.solid, least_kept(design, design.fill))
 
-  (kept, dropped) = drop_loose(solid, least_kept(design, design.drop))
-  (shorn, trimmed) = trim_whiskers(kept, least_kept(design, design.trim))
-  (whole, filled) = fill_sealed(shorn, least_kept(design, design.fill))
+  (pared, dropped, trimmed) =
+    pare(solid, least_kept(design, design.drop), least_kept(design, design.trim))
+  (whole, filled) = fill_sealed(pared, least_kept(design, design.fill))
   Cleaned { solid: whole, dropped, trimmed, filled }
+}
+
+// Returns what's left of the solid, the pieces that were dropped and the whiskers that were
+// trimmed. Dropping comes first, so a piece's whiskers go with it.
+fn pare(
+  solid: Volume<Bool>,
+  least_piece: Int,
+  least_whisker: Int,
+) -> (Volume<Bool>, List<Group>, List<Group>) {
+  claim is_paring(solid, least_piece, least_whisker, result.1, result.2, result.0)
+  claim has_no_crumbs(result.0, least_piece)
+
+  (kept, first) = drop_loose(solid, least_piece)
+  (shorn, trimmed) = trim_whiskers(kept, least_whisker)
+  if trimmed.is_empty() { return (kept, first, trimmed) }
+
+  // Trimming can cut a larger whisker loose, or shrink a piece to under its limit.
+  (pared, later) = drop_loose(shorn, least_piece)
+  dropped = (first + later).sorted_by(piece => {
+    (-piece.cell_count, piece.lowest.z, piece.lowest.y, piece.lowest.x)
+  })
+
+  (pared, dropped, trimmed)
 }
 
 // Returns what's left of the solid, and the pieces that were dropped.

@@ -150,3 +150,71 @@ test "a whisker that hung by a smaller one is left loose" {
   ])
   expect clean(solid, design_with("trim whiskers under 2")).solid == layer(["###.##", "......"])
 }
+
+test "and then it's dropped, if the design asks for that" {
+  solid = layer([
+    "###.##..#",
+    "...#.....",
+  ])
+  cleaned = clean(solid, design_with("drop loose\ntrim whiskers under 2"))
+  expect cleaned.solid == layer(["###......", "........."])
+  expect cleaned.dropped.map(piece => piece.lowest.x) == [4, 8]
+  expect cleaned.trimmed.map(whisker => whisker.lowest.x) == [3]
+}
+
+test "so is a piece that trimming shrinks to under its limit, even if it was the body" {
+  solid = layer([
+    "##.#..###",
+    "..#......",
+  ])
+  cleaned = clean(solid, design_with("drop loose under 3\ntrim whiskers"))
+  expect cleaned.solid == layer(["......###", "........."])
+  expect cleaned.dropped.map(piece => Int(piece.cell_count)) == [2] and cleaned.trimmed.size == 2
+}
+
+fn expect_true_trimming(solid: Volume<Bool>, drop: Limit?, trim: Limit?, fill: Limit?) {
+  first = loose_under(solid, drop)
+  kept = with_cells(solid, first, false)
+  trimmed = whiskers_of(kept, trim)
+  shorn = with_cells(kept, trimmed, false)
+  later = loose_under(shorn, drop)
+  pared = with_cells(shorn, later, false)
+  filled = sealed_under(pared, fill)
+  dropped = (first + later).sorted_by(
+    cells => (-cells.size, all_cells(solid.grid).find(cells[0]) else panic("it's on the grid"))
+  )
+
+  lines = "fill sealed {under(fill)}\ntrim whiskers {under(trim)}\ndrop loose {under(drop)}"
+  cleaned = clean(solid, design_with(lines))
+  expect is_list_of(cleaned.dropped, dropped) and is_list_of(cleaned.trimmed, trimmed)
+  expect is_list_of(cleaned.filled, filled) and cleaned.solid == with_cells(pared, filled, true)
+  expect loose_under(cleaned.solid, drop).is_empty()
+  expect whiskers_of(cleaned.solid, trim).is_empty()
+  expect sealed_under(cleaned.solid, fill).is_empty()
+}
+
+test "with all three lines, nothing is left that any of them asks to be rid of" (
+  noise: Noise,
+  drop: Limit?,
+  trim: Limit?,
+  fill: Limit?,
+) {
+  expect_true_trimming(noise.solid(), drop, trim, fill)
+}
+
+// At about this density there are many parts, and chains of them.
+test "so too where whiskers hang by whiskers" (seed: u32, drop: Limit?, trim: Limit?) {
+  solid = Noise { width: 7, depth: 6, height: 5, filled: 18, seed }.solid()
+  expect_true_trimming(solid, drop, trim, none)
+}
+
+test "a whisker in a pocket is trimmed, and then filled with the rest of the pocket" {
+  // A cell juts from a corner of the shell, and the one in the middle hangs by its corner.
+  solid = Volume.filled_by(Grid { width: 5, depth: 5, height: 5 }, cell => {
+    [cell.x, cell.y, cell.z].any(at => at is 0 | 4) or (cell.x == cell.y == cell.z and cell.x < 3)
+  })
+
+  cleaned = clean(solid, design_with("trim whiskers\nfill sealed"))
+  expect cleaned.trimmed.size == 1 and cleaned.filled.map(pocket => Int(pocket.cell_count)) == [26]
+  expect_true_trimming(solid, none, none, each<Limit?>(none, 12))
+}

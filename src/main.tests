@@ -794,3 +794,15 @@ test "a limit of 0 for whiskers is a mistake, and so is a second line" with scen
     expect run_command("design") == CommandResult { exit_code: 1, stderr: "sponge: {complaint}\n" }
   })
 }
+
+test "`drop loose` leaves nothing loose, not even what trimming cuts off" with scenarios {
+  plan = "shape dome 13 9\nsurface gyroid 13\nwall 2 0 along z\ncell 1\ntrim whiskers under 2\n"
+  piece =
+    "1 piece, 2.00 mm³ in 2 cells\n         - 2.00 mm³ in 2 cells, around (-1.50, -2.00, 7.50)"
+  with_tool(() => {
+    expect report_of(plan).contains("Loose    {piece}\n")
+    printed = report_of(plan + "drop loose")
+    expect printed.contains("Dropped  {piece}\nTrimmed  6 whiskers, 6.00 mm³ in 6 cells\n")
+    expect printed.contains("Solid    227.00 mm³") and printed.contains("Loose    no pieces")
+  })
+}
