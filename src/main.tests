@@ -806,3 +806,39 @@ test "`drop loose` leaves nothing loose, not even what trimming cuts off" with s
     expect printed.contains("Solid    227.00 mm³") and printed.contains("Loose    no pieces")
   })
 }
+
+test "a trimmed whisker is air in the CSV, the picture and the model" with scenarios {
+  // A stud of one cell stands on the base, and the whisker hangs by its corner.
+  sound = "shape box 8 8 6\nbase 3\nsurface gyroid 80\nwall 0\nwall 99 near 0.5 0.5 3.5 within 0.9"
+  whisker = "wall 99 near 1.5 -0.5 4.5 within 0.9"
+  with_tool(() => {
+    var runs = List<List<List<u8>>>()
+    for lines in ["", "{whisker}\ntrim whiskers", whisker] {
+      write_file("design", "{sound}\ncell 1\n{lines}")
+      expect run_command("design --route csv --stl stl --ppm ppm --size 40 --cut off").exit_code
+        == 0
+      runs.push(["csv", "stl", "ppm"].map(name => read_file_bytes(name) else panic("it was saved")))
+    }
+
+    [plain, trimmed, untrimmed] = runs else panic("there are three")
+    expect trimmed[..2] == plain[..2] and untrimmed[0] != plain[0] and untrimmed[1] != plain[1]
+
+    // The soft light is an estimate, and one ray only just grazes the far edge of the base.
+    expect plain[2].size == trimmed[2].size == untrimmed[2].size
+    expect pixels_that_differ(trimmed[2], plain[2]).all(place => place == (16, 14))
+    expect pixels_that_differ(untrimmed[2], plain[2]).size > 20
+  })
+}
+
+// The places where two PPMs of 40 by 40 pixels visibly differ.
+fn pixels_that_differ(a: [u8], b: [u8]) -> List<(Int, Int)> {
+  start = a.size - 40 * 40 * 3
+  var places = List<(Int, Int)>()
+  for at in 0..40 * 40 * 3 {
+    if (Int(a[start + at]) - Int(b[start + at])).abs() > 6 {
+      places.push_unique((at / 3 % 40, at / 120))
+    }
+  }
+
+  places
+}

@@ -131,11 +131,13 @@ test "a design's model has the cells, the pieces and the pockets of its report" 
   period: Tenths,
   wall: WallPercent,
   drops: Bool,
+  trims: Bool,
   fills: Bool,
 ) {
   var text = "shape box 3.1 2.9 2.6\ncell 0.5\nbase 0.5\n"
   text.add("surface gyroid {F64(period) / 10.0}\nwall {F64(period * wall) / 1000.0}\n")
   if drops { text.add("drop loose under 0.3\n") }
+  if trims { text.add("trim whiskers under 0.3\n") }
   if fills { text.add("fill sealed under 0.3\n") }
   expect_model_of_report(text)
 }

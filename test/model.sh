@@ -65,8 +65,11 @@ after = check(flawed + "drop loose\nfill sealed\n")
 assert count(after, "Dropped") == count(before, "Loose") > 0 == count(after, "Loose")
 assert count(after, "Filled") == count(before, "Sealed") > 0 == count(after, "Sealed")
 
-# The lamp stands on a disk 56 mm across, and has nothing below that.
-_, lamp = save("""shape vase 56 84 72 54 66 140
+# Trimming cuts some of this one's larger whiskers loose.
+frayed = "shape box 9 8 7\nsurface gyroid 8\nwall 2 0 along z\ncell 1\ntrim whiskers under 2\n"
+assert count(check(frayed), "Loose") == count(check(frayed + "drop loose\n"), "Dropped") == 3
+
+lamp_design = """shape vase 56 84 72 54 66 140
 hollow 11
 base 4
 rim 2.5
@@ -74,7 +77,12 @@ twist 50
 surface gyroid 19
 wall 2.8 1.4 along z
 cell 0.6
-""")
+"""
+report, _ = save(lamp_design + "trim whiskers\n")
+assert count(report, "Trimmed") == 153 and count(report, "Loose") == 0
+
+# The lamp stands on a disk 56 mm across, and has nothing below that.
+_, lamp = save(lamp_design)
 assert min(z for _, *corners in lamp for _, _, z in corners) == 0
 flat = sum(-cross(*corners)[2] / 2 for _, *corners in lamp if all(z == 0 for _, _, z in corners))
 assert math.pi * 27.4**2 < flat < math.pi * 28.01**2
