@@ -4,7 +4,7 @@ part proofs/clean
 import ./air { are_sealed, is_airway, is_right_kind }
 import ./design { Cleanup, Design }
 import ./flood { Trail }
-import ./grid { Cell, Volume }
+import ./grid { Cell, Volume, is_same_volume }
 import ./groups {
   Contact, Group, are_at_least, are_joined, is_among, is_census, is_in_any, may_come_before,
   size_at,
@@ -60,6 +60,12 @@ pub spec fn is_whisker(solid: Volume<Bool>, parts: [Group], at: Int) -> Bool {
 
 // The whiskers of fewer than `least` cells, among the first `count` parts.
 pub spec fn whiskers_under(solid: Volume<Bool>, least: Int, parts: [Group], count: Int) -> [Group] {
+  claim every whisker in result {
+    any at in 0..count {
+      is_whisker(solid, parts, at) and identical(parts[at], whisker) and whisker.cell_count < least
+    }
+  }
+
   if count <= 0 { return [] }
   earlier = whiskers_under(solid, least, parts, count - 1)
   is_trimmed = is_whisker(solid, parts, count - 1) and parts[count - 1].cell_count < least
@@ -221,10 +227,15 @@ fn pare(
 
   (kept, first) = drop_loose(solid, least_piece)
   (shorn, trimmed) = trim_whiskers(kept, least_whisker)
-  if trimmed.is_empty() { return (kept, first, trimmed) }
+  if trimmed.is_empty() {
+    proof is_same_volume(kept, shorn)
+    return (kept, first, trimmed)
+  }
 
   // Trimming can cut a larger whisker loose, or shrink a piece to under its limit.
   (pared, later) = drop_loose(shorn, least_piece)
+  prove is_dropping(solid, least_piece, Census { groups: first }.groups, kept)
+  prove is_dropping(shorn, least_piece, Census { groups: later }.groups, pared)
   dropped = (first + later).sorted_by(piece => {
     (-piece.cell_count, piece.lowest.z, piece.lowest.y, piece.lowest.x)
   })
@@ -254,6 +265,7 @@ fn trim_whiskers(solid: Volume<Bool>, least: Int) -> (Volume<Bool>, List<Group>)
   if least <= 0 { return (solid, []) }
   parts = groups.find(solid, :face)
   trimmed = find_whiskers(solid, least, parts.largest_first)
+  prove is_census(solid, :face, Census { groups: parts.largest_first }.groups)
   is_trimmed = parts.cells_of(trimmed)
   kept = Volume.filled_by(solid.grid, cell => solid.at(cell) and not is_trimmed.at(cell))
   (kept, trimmed)
@@ -261,9 +273,24 @@ fn trim_whiskers(solid: Volume<Bool>, least: Int) -> (Volume<Bool>, List<Group>)
 
 // The parts come largest first, so a whisker is one whose piece has been seen before.
 fn find_whiskers(solid: Volume<Bool>, least: Int, parts: [Group]) -> List<Group> {
+  proved require every part in parts { is_among(solid, part.lowest) }
+  claim identical(result[..], whiskers_under(solid, least, parts, parts.size))
+
   pieces = groups.find(solid, :corner)
   var seen = Set<u32>(), whiskers = List<Group>()
-  for part in parts {
+  for at, part in parts {
+    invariant identical(whiskers[..], whiskers_under(solid, least, parts, at))
+    invariant every label: u32 {
+      seen.has(label) == any i in 0..at { pieces.labels.at(parts[i].lowest) == label }
+    }
+
+    prove every i in 0..at {
+      (pieces.labels.at(parts[i].lowest) == pieces.labels.at(part.lowest))
+        == are_joined(solid, :corner, parts[i].lowest, part.lowest)
+    } by {
+      groups.share_a_label(solid, :corner, pieces, parts[i].lowest, part.lowest)
+    }
+
     is_largest = seen.add(pieces.labels.at(part.lowest))
     if not is_largest and part.cell_count < least { whiskers.push(part) }
   }

@@ -367,3 +367,22 @@ pub proof fn stays_joined(
     share_a_group(later, contact, start, cell)
   }
 }
+
+// Two members have the same label just when they're joined.
+pub proof fn share_a_label(
+  members: Volume<Bool>,
+  contact: Contact,
+  found: Groups,
+  a: Cell,
+  b: Cell,
+) {
+  require is_census(members, contact, found.largest_first), found.labels.grid == members.grid
+  require every group in found.largest_first { is_labeled(members, contact, found.labels, group) }
+  require is_among(members, a), is_among(members, b)
+  claim (found.labels.at(a) == found.labels.at(b)) == are_joined(members, contact, a, b)
+
+  if found.largest_first.first_where(group => are_joined(members, contact, group.lowest, a))
+      is some(group) {
+    share_a_group(members, contact, group.lowest, a)
+  }
+}
