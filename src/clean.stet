@@ -1,10 +1,10 @@
 // Rids a sampled solid of its loose pieces, whiskers and sealed pockets, as its design asks.
-part proofs/clean
+part proofs/clean, proofs/whiskers
 
 import ./air { are_sealed, is_airway, is_right_kind }
 import ./design { Cleanup, Design }
 import ./flood { Trail }
-import ./grid { Cell, Volume, is_same_volume }
+import ./grid { Cell, Volume, is_beside, is_same_volume, touches }
 import ./groups {
   Contact, Group, are_at_least, are_joined, is_among, is_census, is_in_any, may_come_before,
   size_at,
@@ -63,6 +63,12 @@ pub spec fn whiskers_under(solid: Volume<Bool>, least: Int, parts: [Group], coun
   claim every whisker in result {
     any at in 0..count {
       is_whisker(solid, parts, at) and identical(parts[at], whisker) and whisker.cell_count < least
+    }
+  }
+
+  claim every at in 0..count {
+    if is_whisker(solid, parts, at) and parts[at].cell_count < least {
+      any whisker in result { whisker.lowest == parts[at].lowest }
     }
   }
 
@@ -178,6 +184,30 @@ pub spec fn has_no_crumbs(solid: Volume<Bool>, least: Int) -> Bool {
   is_one_piece(solid) or are_at_least(solid, :corner, least)
 }
 
+// Whether every part of fewer than `least` cells is a whole piece, so that none is a whisker.
+pub spec fn has_no_whiskers(solid: Volume<Bool>, least: Int) -> Bool {
+  every a: Cell {
+    every b: Cell {
+      if are_joined(solid, :corner, a, b) {
+        are_joined(solid, :face, a, b) or size_at(solid, :face, a) >= least
+      }
+    }
+  }
+}
+
+// Whether, for each solid cell, its piece still has a part that's as large as that cell's.
+spec fn keeps_largest_parts(solid: Volume<Bool>, kept: Volume<Bool>) -> Bool {
+  every cell: Cell {
+    if is_among(solid, cell) {
+      any other: Cell {
+        is_among(kept, other)
+          and are_joined(solid, :corner, other, cell)
+          and size_at(kept, :face, other) >= size_at(solid, :face, cell)
+      }
+    }
+  }
+}
+
 // Whether no pocket has fewer than `least` cells.
 pub spec fn has_no_bubbles(solid: Volume<Bool>, least: Int) -> Bool {
   every sealed: Volume<Bool> {
@@ -207,11 +237,13 @@ pub fn clean(solid: Volume<Bool>, design: Design) -> Cleaned {
     result,
   )
   claim has_no_crumbs(result.solid, least_kept(design, design.drop))
+  claim has_no_whiskers(result.solid, least_kept(design, design.trim))
   claim has_no_bubbles(result.solid, least_kept(design, design.fill))
 
   (pared, dropped, trimmed) =
     pare(solid, least_kept(design, design.drop), least_kept(design, design.trim))
   (whole, filled) = fill_sealed(pared, least_kept(design, design.fill))
+  proof firm_has_no_whiskers(whole, least_kept(design, design.trim))
   Cleaned { solid: whole, dropped, trimmed, filled }
 }
 
@@ -223,7 +255,7 @@ fn pare(
   least_whisker: Int,
 ) -> (Volume<Bool>, List<Group>, List<Group>) {
   claim is_paring(solid, least_piece, least_whisker, result.1, result.2, result.0)
-  claim has_no_crumbs(result.0, least_piece)
+  claim has_no_crumbs(result.0, least_piece) and is_firm(result.0, least_whisker)
 
   (kept, first) = drop_loose(solid, least_piece)
   (shorn, trimmed) = trim_whiskers(kept, least_whisker)
@@ -234,6 +266,7 @@ fn pare(
 
   // Trimming can cut a larger whisker loose, or shrink a piece to under its limit.
   (pared, later) = drop_loose(shorn, least_piece)
+  proof dropping_keeps_firm(shorn, least_whisker, later, pared)
   prove is_dropping(solid, least_piece, Census { groups: first }.groups, kept)
   prove is_dropping(shorn, least_piece, Census { groups: later }.groups, pared)
   dropped = (first + later).sorted_by(piece => {
@@ -260,14 +293,23 @@ fn drop_loose(solid: Volume<Bool>, least: Int) -> (Volume<Bool>, List<Group>) {
 
 // Returns what's left of the solid, and the whiskers that were trimmed.
 fn trim_whiskers(solid: Volume<Bool>, least: Int) -> (Volume<Bool>, List<Group>) {
-  claim is_trimming(solid, least, result.1, result.0)
+  claim is_trimming(solid, least, result.1, result.0) and is_firm(result.0, least)
 
-  if least <= 0 { return (solid, []) }
+  // No piece is trimmed away, and none keeps only parts that are smaller than one that it lost.
+  claim keeps_largest_parts(solid, result.0)
+
+  if least <= 0 {
+    prove keeps_largest_parts(solid, solid) by { all_stay(solid) }
+    return (solid, [])
+  }
+
   parts = groups.find(solid, :face)
   trimmed = find_whiskers(solid, least, parts.largest_first)
   prove is_census(solid, :face, Census { groups: parts.largest_first }.groups)
   is_trimmed = parts.cells_of(trimmed)
   kept = Volume.filled_by(solid.grid, cell => solid.at(cell) and not is_trimmed.at(cell))
+  proof trimming_leaves_firm(solid, least, parts.largest_first, trimmed, kept)
+  proof trimming_keeps_largest(solid, least, parts.largest_first, trimmed, kept)
   (kept, trimmed)
 }
 
@@ -305,6 +347,10 @@ fn fill_sealed(solid: Volume<Bool>, least: Int) -> (Volume<Bool>, List<Group>) {
     if has_no_crumbs(solid, size) { has_no_crumbs(result.0, size) }
   }
 
+  claim every size: Int {
+    if is_firm(solid, size) { is_firm(result.0, size) }
+  }
+
   if least <= 0 { return (solid, []) }
   kinds = air.classify(solid)
   sealed = Volume.filled_by(solid.grid, cell => kinds.at(cell) == :sealed)
@@ -316,5 +362,6 @@ fn fill_sealed(solid: Volume<Bool>, least: Int) -> (Volume<Bool>, List<Group>) {
   whole = Volume.filled_by(solid.grid, cell => solid.at(cell) or is_filled.at(cell))
   proof filling_leaves_no_bubbles(solid, sealed, least, pockets.largest_first, filled, whole)
   proof filling_makes_no_crumbs(solid, sealed, filled, whole)
+  proof filling_keeps_firm(solid, sealed, filled, whole)
   (whole, filled)
 }

@@ -1,8 +1,10 @@
 // A design, with all that's measured of it. The report and the pictures only read one of these.
-import ./clean { Cleaned, clean, is_cleaning, least_kept, lists_no_bubbles, lists_no_crumbs }
+import ./clean {
+  Cleaned, clean, has_no_whiskers, is_cleaning, least_kept, lists_no_bubbles, lists_no_crumbs,
+}
 import ./design { Design }
-import ./grid { is_same_volume }
-import ./groups { Group }
+import ./grid { Cell, is_same_volume }
+import ./groups { Group, are_joined }
 import ./sample { Sample }
 import ./survey { Survey, heeds_bands }
 
@@ -49,6 +51,21 @@ pub fn Study.new(design: Design) -> Study {
       and every pocket in result.survey.pockets {
         pocket.cell_count >= least_kept(design, design.fill)
       }
+  }
+
+  claim if succeeds {
+    has_no_whiskers(result.sample.solid(), least_kept(design, design.trim))
+  }
+
+  // With no limit on the whiskers, nothing hangs by an edge or a corner.
+  claim if succeeds and design.trim is some(:all) {
+    every a: Cell {
+      every b: Cell {
+        if are_joined(result.sample.solid(), :corner, a, b) {
+          are_joined(result.sample.solid(), :face, a, b)
+        }
+      }
+    }
   }
 
   claim if succeeds and design.drop is some(:all) { result.survey.loose_pieces.is_empty() }

@@ -146,16 +146,14 @@ proof fn filling_leaves_no_bubbles(
   }
 }
 
-// To the left of a sealed cell is a wall, or more of the same pocket.
-proof fn is_walled_in(solid: Volume<Bool>, sealed: Volume<Bool>, cell: Cell) {
-  require are_sealed(solid, sealed), is_among(sealed, cell)
+// Next to a sealed cell is a wall, or more of the same pocket.
+proof fn is_walled_in(solid: Volume<Bool>, sealed: Volume<Bool>, cell: Cell, next: Cell) {
+  require are_sealed(solid, sealed), is_among(sealed, cell), touches(cell, next)
+  claim is_among(solid, next) or is_among(sealed, next)
 
-  spec left = Cell { ..cell, x: cell.x - 1 }
-  claim is_among(solid, left) or is_among(sealed, left)
-
-  if cell.x == 0 { is_open_by(solid, Trail { cells: [cell] }, cell) }
-  prove every trail: Trail { not is_airway(solid, trail.cells, left) } by {
-    if is_airway(solid, trail.cells, left) {
+  if solid.grid.is_on_border(cell) { is_open_by(solid, Trail { cells: [cell] }, cell) }
+  prove every trail: Trail { not is_airway(solid, trail.cells, next) } by {
+    if is_airway(solid, trail.cells, next) {
       is_open_by(solid, Trail { cells: trail.cells + [cell] }, cell)
     }
   }
@@ -186,7 +184,7 @@ proof fn joins_a_wall(
   }
 
   spec left = Cell { ..cell, x: cell.x - 1 }
-  is_walled_in(solid, sealed, cell)
+  is_walled_in(solid, sealed, cell, left)
   if is_among(sealed, left)
       and filled.first_where(pocket => are_joined(sealed, :face, pocket.lowest, cell))
         is some(pocket) {

@@ -386,3 +386,40 @@ pub proof fn share_a_label(
     share_a_group(members, contact, group.lowest, a)
   }
 }
+
+// Cells that share a face share a corner too.
+pub proof fn faces_join_corners(members: Volume<Bool>, a: Cell, b: Cell) {
+  require are_joined(members, :face, a, b)
+  claim are_joined(members, :corner, a, b)
+
+  prove every trail: Trail {
+    if is_chain(members, :face, trail.cells, a, b) { are_joined(members, :corner, a, b) }
+  } by {
+    is_joined_by(members, :corner, trail, a, b)
+  }
+}
+
+// If nothing hangs on a group by a corner, its faces join all that its corners do.
+pub proof fn corners_add_nothing(members: Volume<Bool>, start: Cell, goal: Cell) {
+  require are_joined(members, :corner, start, goal)
+  require every cell: Cell {
+    every next: Cell {
+      if are_joined(members, :face, start, cell)
+          and is_among(members, next)
+          and Contact.corner.is_between(cell, next) {
+        are_joined(members, :face, start, next)
+      }
+    }
+  }
+
+  claim are_joined(members, :face, start, goal)
+
+  is_joined_to_itself(members, :face, start)
+  prove every trail: Trail {
+    if is_chain(members, :corner, trail.cells, start, goal) {
+      are_joined(members, :face, start, goal)
+    }
+  } by {
+    prove every i in 0..trail.cells.size { are_joined(members, :face, start, trail.cells[i]) }
+  }
+}
