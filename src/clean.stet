@@ -267,8 +267,6 @@ fn pare(
   // Trimming can cut a larger whisker loose, or shrink a piece to under its limit.
   (pared, later) = drop_loose(shorn, least_piece)
   proof dropping_keeps_firm(shorn, least_whisker, later, pared)
-  prove is_dropping(solid, least_piece, Census { groups: first }.groups, kept)
-  prove is_dropping(shorn, least_piece, Census { groups: later }.groups, pared)
   dropped = (first + later).sorted_by(piece => {
     (-piece.cell_count, piece.lowest.z, piece.lowest.y, piece.lowest.x)
   })
@@ -298,14 +296,9 @@ fn trim_whiskers(solid: Volume<Bool>, least: Int) -> (Volume<Bool>, List<Group>)
   // No piece is trimmed away, and none keeps only parts that are smaller than one that it lost.
   claim keeps_largest_parts(solid, result.0)
 
-  if least <= 0 {
-    prove keeps_largest_parts(solid, solid) by { all_stay(solid) }
-    return (solid, [])
-  }
-
+  if least <= 0 { return (solid, []) }
   parts = groups.find(solid, :face)
   trimmed = find_whiskers(solid, least, parts.largest_first)
-  prove is_census(solid, :face, Census { groups: parts.largest_first }.groups)
   is_trimmed = parts.cells_of(trimmed)
   kept = Volume.filled_by(solid.grid, cell => solid.at(cell) and not is_trimmed.at(cell))
   proof trimming_leaves_firm(solid, least, parts.largest_first, trimmed, kept)

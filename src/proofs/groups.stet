@@ -391,12 +391,6 @@ pub proof fn share_a_label(
 pub proof fn faces_join_corners(members: Volume<Bool>, a: Cell, b: Cell) {
   require are_joined(members, :face, a, b)
   claim are_joined(members, :corner, a, b)
-
-  prove every trail: Trail {
-    if is_chain(members, :face, trail.cells, a, b) { are_joined(members, :corner, a, b) }
-  } by {
-    is_joined_by(members, :corner, trail, a, b)
-  }
 }
 
 // If nothing hangs on a group by a corner, its faces join all that its corners do.

@@ -92,14 +92,6 @@ proof fn trimming_leaves_firm(
   }
 }
 
-proof fn all_stay(solid: Volume<Bool>) {
-  claim every cell: Cell {
-    if is_among(solid, cell) { are_joined(solid, :corner, cell, cell) }
-  } by {
-    groups.is_joined_to_itself(solid, :corner, cell)
-  }
-}
-
 // The first part of a piece is no whisker, and none of the others is larger.
 proof fn trimming_keeps_largest(
   solid: Volume<Bool>,
@@ -169,7 +161,6 @@ proof fn dropping_keeps_firm(
       }
     }
 
-    groups.is_joined_to_itself(solid, :face, a)
     groups.stays_joined(solid, kept, :face, a)
   }
 }
