@@ -2,7 +2,7 @@
 
 Samples a spongelike lattice into cells, and finds its sealed pockets, its loose pieces and the
 largest ball that can travel through it. Then it draws the lattice cut open, with those highlighted.
-It can also clean them away, and save a model to print.
+It can also clean them away, trim whiskers that hang by a corner, and save a model to print.
 
     stet build -o tmp/sponge
     tmp/sponge examples/lamp.sponge --svg tmp/lamp.svg
@@ -53,6 +53,7 @@ Lengths are in millimeters. The shape stands on the origin, with x to the right,
 | `cell 0.5` | The size of a cell. By default the longest side has 160 |
 | `through x` | The axis that the ball travels along. By default it's `x` with a `base` or a `rim`, and `z` without |
 | `drop loose` or `drop loose under 5` | Remove every loose piece, or those of less than 5 mm³. The body is never dropped |
+| `trim whiskers` or `trim whiskers under 2` | Remove every whisker, which hangs on only by edges or corners of cells, or those of less than 2 mm³ |
 | `fill sealed` or `fill sealed under 5` | Make every sealed pocket solid, or those of less than 5 mm³ |
 
 A ramp's values are spread evenly along `x`, `y`, `z` or `radius`, and joined smoothly.
@@ -74,16 +75,27 @@ The examples take a few seconds. 65 million cells take a minute or two on four c
 Cleaning about doubles the time, and so does saving a model.
 
 ## Cleaning and printing
-Dropping comes first, whatever the order of the lines, and filling sees the pockets as they then
-are. A limit is from 0.001 to 1,000,000 mm³, and what's exactly at it stays. After Grid, the report
-lists what was Dropped and what was Filled, if the design has those lines. Everything else is of the
-cleaned print: the other measurements, the route, the CSV, the pictures and the model.
+Dropping comes first, whatever the order of the lines, then trimming, and filling sees the pockets
+as they then are. A limit is from 0.001 to 1,000,000 mm³, and what's exactly at it stays. After
+Grid, the report lists what was Dropped, Trimmed and Filled, if the design has those lines.
+Everything else is of the cleaned print: the other measurements, the route, the CSV, the pictures
+and the model.
+
+A part is a set of solid cells that are joined face to face, and a whisker is any part but the
+largest of its piece. The whiskers of a piece that's dropped first go with it, and aren't listed.
+Trimming can cut loose a whisker that's too large to trim, or shrink a piece to under the limit of
+`drop loose under`. If the design asks to be rid of such a piece, it's dropped after the trimming,
+and is listed under Dropped at the size that it then has. Otherwise it's reported as loose.
+
+Where a wall is thinner than a cell, much of it can hang together only by edges. Then
+`trim whiskers` with no limit takes large parts too, so read the Trimmed entry before you print.
 
 The model is watertight. It holds the middles of just the solid cells, and has one closed surface
 for the body, one for each loose piece and one for each pocket. Its corners are on the design's
 smooth surface, to within 1/64 of a cell, and the shape's flat faces are flat. A sharp edge is
 beveled by up to a cell, and where two cells share only a corner, the neck between them can be far
-too thin to print. The lamp's model is 45 MB, and cells of half the size make it four times that.
+too thin to print. `trim whiskers` removes what hangs only by such necks. The lamp's model is 45 MB,
+and cells of half the size make it four times that.
 
 ## What's proved, and what's only tested
 Proved of the sampled cells, for any run that finishes:
@@ -110,9 +122,13 @@ Proved of the sampled cells, for any run that finishes:
   and for the route's ball, length and doorway. Each is made from that measurement. With no route,
   it suggests `through x` just when the way is along z and the design has a base or a rim.
 - Cleaning drops just the loose pieces of fewer cells than its limit, and never the body. Then it
-  fills just the pockets that are under theirs. It changes no other cell, and the report has entries
-  for both lists. All the measurements above are of the cleaned cells.
-- No loose piece or pocket under its limit is left, and none at all by a line that has no limit.
+  trims just the whiskers that are under theirs, and if there were any, drops again in the same way,
+  with the largest piece that's left as the body. Then it fills just the pockets that are under
+  theirs. It changes no other cell, and the report has entries for all three lists. All the
+  measurements above are of the cleaned cells.
+- The trimming itself leaves each piece a part that's as large as any that it had.
+- No loose piece, whisker or pocket under its limit is left, and none at all by a line that has no
+  limit.
 - A run that succeeds prints the report, which depends on the design's text alone. The pictures, the
   CSV and the model are made from those same measurements, whatever the cut or the camera.
 
@@ -121,7 +137,8 @@ tested:
 - Reading a design, sampling it into the cells that are solid or outside the outer shape, and
   finding the layers of its base and its rim.
 - Turning a limit in mm³ into a number of cells.
-- Writing a size or a place in millimeters, and finding the middle of a pocket or a piece.
+- Which is the body, or a piece's largest part, of several that are as large and reach as low.
+- Writing a size or a place in millimeters, and finding the middle of a pocket, a piece or a whisker.
 - The rest of the report: joining its lines into text, their order, that it has no other lines, the
   words for the grid and the chamber, the remark about what limits the ball, and the caution. The
   CSV's rows are only tested too. Both are compared whole on small designs, with counts and groups
