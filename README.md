@@ -52,7 +52,7 @@ Lengths are in millimeters. The shape stands on the origin, with x to the right,
 | `twist 50` | Turn the lattice by this many degrees as it rises |
 | `cell 0.5` | The size of a cell. By default the longest side has 160 |
 | `through x` | The axis that the ball travels along. By default it's `x` with a `base` or a `rim`, and `z` without |
-| `drop loose` or `drop loose under 5` | Remove every loose piece, or those of less than 5 mm³. The body is never dropped |
+| `drop loose` or `drop loose under 5` | Remove every loose piece, or those of less than 5 mm³. The largest piece, which is the body, stays |
 | `trim whiskers` or `trim whiskers under 2` | Remove every whisker, which hangs on only by edges or corners of cells, or those of less than 2 mm³ |
 | `fill sealed` or `fill sealed under 5` | Make every sealed pocket solid, or those of less than 5 mm³ |
 
@@ -98,47 +98,60 @@ too thin to print. `trim whiskers` removes what hangs only by such necks. The la
 and cells of half the size make it four times that.
 
 ## What's proved, and what's only tested
-Proved of the sampled cells, for any run that finishes:
+The proofs are about the sampled cells, and not the smooth design. In all of them, a ball is centered
+on the middle of a cell, so a real ball may fit where the report's doesn't.
+
+Proved of the ball:
 - Each cell's clearance is exactly the largest ball there that overlaps no solid cell.
 - The route goes from the first layer of cells to the last, face to face, and its ball fits at every
-  cell. No larger ball can cross by any route over the grid's cells that keeps inside the outer
-  shape as above, and if none is reported, there is none. No route for that ball has fewer cells.
+  cell. It keeps inside the outer shape, as "Writing a design" describes.
+- No such route lets a larger ball through, or the same ball in fewer cells. If none is reported,
+  there is none.
 - A route from bottom to top is inside the outer shape in every layer of the base and the rim, and
   there's no route if one of those layers is solid right across.
-- At the doorway, nothing larger fits. It's the route's last such cell that a larger ball can get
-  next to, or its first cell if there's none, and from there on a larger ball can't join the route.
-- Every empty cell is open if a path of empty cells leads to it from the grid's border, and is
-  sealed otherwise.
+- At the doorway, the walls or the outer shape leave no room for a larger ball. If the route has
+  several such cells, it's the last that a larger ball can get next to, or else the route's first
+  cell. From there on, a larger ball can't join the route.
+- The chamber's ball is the largest that fits among the walls and inside the outer shape.
+
+Proved of pockets and loose pieces:
+- An empty cell is open if a path of empty cells leads to it from the grid's border, and is sealed
+  otherwise.
 - Each sealed cell is in just one pocket, with all the sealed cells that it's joined to face to
   face. There are no pockets just when no cell is sealed.
 - Solid cells that share even a corner are in one piece. The body is the piece with the most cells,
   or of those, one that reaches lowest. Every other piece is loose, even a single cell, and nothing
-  else is. So there are no loose pieces just when the solid is all one piece.
-- Each pocket and loose piece is listed once, with its true number of cells, the largest first.
-- No larger ball than the chamber's fits anywhere among the walls and inside the outer shape, and
-  that one does fit.
-- The report has lines for the numbers of solid and open cells, for the number and total size of
-  the pockets and of the loose pieces, for the three largest of each and how many more there are,
-  and for the route's ball, length and doorway. Each is made from that measurement. With no route,
-  it suggests `through x` just when the way is along z and the design has a base or a rim.
-- Cleaning drops just the loose pieces of fewer cells than its limit, and never the body. Then it
-  trims just the whiskers that are under theirs, and if there were any, drops again in the same way,
-  with the largest piece that's left as the body. Then it fills just the pockets that are under
-  theirs. It changes no other cell, and the report has entries for all three lists. All the
-  measurements above are of the cleaned cells.
-- The trimming itself leaves each piece a part that's as large as any that it had.
+  else is.
+- Each pocket and loose piece is counted once, with its true number of cells, the largest first.
+
+Proved of cleaning:
+- It drops just the loose pieces that are under their limit, and then trims just the whiskers that
+  are under theirs. If it trimmed any, it drops again. Last, it fills just the pockets that are under
+  their limit. It changes no other cell, and all the measurements above are of the cleaned cells.
+- Dropping spares the piece that's largest at the time, and trimming spares each piece's largest
+  part. But with both lines, some of the first body can still be dropped, even its largest part,
+  once trimming has split or shrunk it. That can be half of the print, so read the Dropped entry.
 - No loose piece, whisker or pocket under its limit is left, and none at all by a line that has no
   limit.
-- A run that succeeds prints the report, which depends on the design's text alone. The pictures, the
-  CSV and the model are made from those same measurements, whatever the cut or the camera.
 
-The proofs begin at the sampled cells, and end at numbers of cells. What's on either side is only
-tested:
+Proved of the report:
+- A run that succeeds prints it, and it depends on the design's text alone, whatever the cut or the
+  camera.
+- Its lines are made from the measurements above: the solid and open cells, the pockets, the loose
+  pieces, what was dropped, trimmed and filled, and the route's ball, length and doorway. Each list
+  has its number and total size, its three largest and how many more there are.
+- With no route, it suggests `through x` just when the way is along z and the design has a base or a
+  rim.
+- The code that makes the pictures, the CSV and the model is given the same measurements. That they
+  show them truly is only tested.
+
+The proofs begin at the sampled cells, and end at numbers of cells. So a mistake in sampling gives a
+true report of the wrong cells. These are only tested:
 - Reading a design, sampling it into the cells that are solid or outside the outer shape, and
   finding the layers of its base and its rim.
 - Turning a limit in mm³ into a number of cells.
 - Which is the body, or a piece's largest part, of several that are as large and reach as low.
-- Writing a size or a place in millimeters, and finding the middle of a pocket, a piece or a whisker.
+- Writing out a count, a size or a place, and finding the middle of a pocket, a piece or a whisker.
 - The rest of the report: joining its lines into text, their order, that it has no other lines, the
   words for the grid and the chamber, the remark about what limits the ball, and the caution. The
   CSV's rows are only tested too. Both are compared whole on small designs, with counts and groups
