@@ -1,11 +1,7 @@
 # Notes
 
 ## Open questions about the spec
-- Should `drop loose` also take what trimming leaves loose? The ticket puts trimming after dropping,
-  but trimming a small whisker can cut a larger one off, or shrink a kept piece to under the limit
-  of `drop loose under`. Rule 9 says that no such piece is left, so for now it's dropped after the
-  trimming and before the filling. It's listed under Dropped at the size that it then has, in order
-  among the others, and the whiskers that it had already lost are listed under Trimmed.
+None.
 
 ## Rules that must always hold
 1. The route is connected: it leads from one side to the other a cell at a time, and the reported
@@ -17,7 +13,8 @@
 5. Cutting the view open, or turning it, never changes the measurements.
 6. Every piece that isn't joined to the body of the print is reported as loose, and nothing else is.
 7. No route from bottom to top goes around a base or a rim.
-8. No output ever replaces the design or another output of the same run.
+8. No output ever replaces the design or another output of the same run. The printed report isn't
+   one of those outputs.
 9. Cleaning changes only the cells of the pieces, whiskers and pockets that it reports, and leaves
    none that its lines ask to be rid of. Rules 1 to 7 hold of the cleaned print.
 10. The model is watertight, and is the print that was measured: a cell's middle is inside it just
@@ -38,6 +35,8 @@
 - A part is a set of solid cells that are joined face to face, and a whisker is any part but the
   largest of its piece, even of a loose one. If several tie, the largest is chosen as the body is.
 - A whisker that's too large to trim, and hung only by one that was trimmed, is a loose piece.
+- `drop loose` also takes what trimming leaves loose, before the filling. Such a piece is listed in
+  order among the others, and the whiskers that it had already lost are listed under Trimmed.
 - A layer whose middle is exactly at the top of the base, or at the bottom of the rim, is in
   neither, so the ball isn't held inside there. Nor is a layer above or below the shape.
 - If no ball passes along z, any design with a `base` or a `rim` is told to try `through x`, even if
