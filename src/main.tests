@@ -842,3 +842,59 @@ fn pixels_that_differ(a: [u8], b: [u8]) -> List<(Int, Int)> {
 
   places
 }
+
+test "weights that fade out at a layer's middle leave no lid" with scenarios {
+  plan = """
+    shape box 13 13 42
+    surface gyroid 17 weight 1 1 1 0 0 along z
+    wall 2
+    cell 0.6
+    """
+  expected = """
+    Grid     24 x 24 x 72 cells of 0.6 mm
+    Solid    1.99 cm³ in 9,209 cells
+    Open     32,263 empty cells
+    Sealed   no pockets
+    Loose    no pieces
+    Chamber  the largest holds a ball of 10.78 mm, at (-0.90, -0.90, 36.30)
+    Route    a ball of 3.00 mm passes from bottom to top, by way of 91 cells
+             the narrowest doorway is at (-5.10, 0.30, 4.50)
+             there it's the outer shape that stops a larger ball, and not the walls alone
+
+    """
+  expect_report(plan, expected)
+}
+
+test "nor do they along x" with scenarios {
+  plan = """
+    shape box 42 11 11
+    surface primitive 16 weight 1 1 1 0 0 along x
+    wall 2
+    cell 0.6
+    through x
+    twist 10
+    """
+  expected = """
+    Grid     72 x 20 x 20 cells of 0.6 mm
+    Solid    1.17 cm³ in 5,423 cells
+    Open     23,377 empty cells
+    Sealed   no pockets
+    Loose    1 piece, 3.24 mm³ in 15 cells
+             - 3.24 mm³ in 15 cells, around (9.74, 2.34, 10.48)
+    Chamber  the largest holds a ball of 10.20 mm, at (15.30, -0.30, 5.20)
+    Route    a ball of 2.54 mm passes from left to right, by way of 73 cells
+             the narrowest doorway is at (-9.30, -0.30, 1.60)
+             there it's the outer shape that stops a larger ball, and not the walls alone
+
+    """
+  expect_report(plan, expected)
+}
+
+test "the layer where the weights reach 0 is empty, and hides no loose piece" with scenarios {
+  with_tool(() => {
+    printed =
+      report_of("shape box 20 20 42\nsurface gyroid 20 weight 1 1 1 0 0 along z\nwall 2\ncell 0.6")
+    expect printed.contains(" in 17,190 cells\nOpen") and printed.contains("Loose    2 pieces")
+    expect printed.contains("a ball of 5.19 mm passes")
+  })
+}
