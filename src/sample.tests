@@ -1,4 +1,5 @@
 import ./design { parse }
+import ./grid { Axis }
 import ./helpers { Noise, all_cells }
 import ./shape { Shape }
 import ./study { Study }
@@ -76,6 +77,71 @@ test "a weight that fades to nothing ends the lattice, and doesn't cap it" {
   whole = "shape box 10 10 20\nsurface gyroid 10\nwall 1\ncell 0.5"
   faded = whole.replace("gyroid 10", "gyroid 10 weight 0 0 1 along z")
   expect is_near(solid_volume(faded), solid_volume(whole) / 2.0, 0.001)
+}
+
+type Weight = Int where 0 <= it <= 3
+type Tenths = Int where 1 <= it <= 12
+type Few = Int where 1 <= it <= 8
+
+// Whether some weight is above 0, at `part` over `whole` of the way along five stops.
+fn has_weight(stops: [Int], part: Int, whole: Int) -> Bool {
+  0 < part < whole and stops[4 * part / whole] + stops[(4 * part).ceil_div(whole)] > 0
+}
+
+// A blend whose weights both follow the stops, so that their ratio is the same wherever it has one.
+fn blend_lines(names: (Str, Str), stops: [Int], along: Str) -> Text {
+  [(names.0, 7), (names.1, 3)]
+    .map(((name, share)) => {
+      "surface {name} 9.7 weight {stops.map(stop => "{stop * share}e-1").join(" ")} along {along}\n"
+    })
+    .join("")
+}
+
+test "fading weights take the lattice from just where they're all 0, and change no other cell" (
+  weights: [Weight; 5],
+  cell: Tenths,
+  count: Few,
+  axis: Axis,
+) {
+  // One blend fades out at this stop, and another fades in. It's at a layer's middle, or within a
+  // hair of that. Lengths are in units of 1e-12 mm.
+  stop = each(1, 2, 3)
+  hair = each(0, 100, -100, 1_000_000, -1_000_000, 30_000_000, -30_000_000)
+  layers = (2 * count + 1) * (if stop == 2 { 1 } else { 2 })
+  width = cell * 100_000_000_000
+  length = layers * width + hair
+  sizes = Axis.all.map(side => "{if side == axis { length } else { 4 * width }}e-12").join(" ")
+  plan = "shape box {sizes}\ncell {cell}e-1\nwall 0.9\nbase {cell}e-1\n"
+  lattices = [
+    (("gyroid", "primitive"), List.filled_by(5, at => if at < stop { weights[at] } else { 0 })),
+    (("iwp", "diamond"), List.filled_by(5, at => if at > stop { weights[at] } else { 0 })),
+  ]
+
+  var expected = Sample(parse(plan + "surface iwp 9 weight 0")).solid(), faded = copy plan
+  for (names, stops) in lattices {
+    faded += blend_lines(names, stops, axis.name)
+    steady = Sample(parse(plan + blend_lines(names, [1, 1], axis.name))).solid()
+    for at in all_cells(steady.grid) {
+      if has_weight(stops, (2 * at.along(axis) - 1) * width + hair, 2 * length) {
+        expected.set(at, steady.at(at))
+      }
+    }
+  }
+
+  solid = Sample(parse(faded)).solid()
+  expect all_cells(solid.grid).filter(at => solid.at(at) != expected.at(at)) == []
+}
+
+test "so do weights that fade along the radius" (cell: Tenths, fades_out: Bool) {
+  // They reach 0 at 5 cells from the axis, where each layer has 12 middles.
+  plan = "shape cylinder {15 * cell}e-1 {9 * cell}e-1\ncell {cell}e-1\nwall 2\nbase {cell}e-1\n"
+  stops = if fades_out { [1, 1, 0, 0] } else { [0, 0, 0, 1] }
+  solid = Sample(parse(plan + blend_lines(("gyroid", "iwp"), stops, "radius"))).solid()
+  steady = Sample(parse(plan + blend_lines(("gyroid", "iwp"), [1, 1], "radius"))).solid()
+  for at in all_cells(solid.grid).filter(at => at.z > 1) {
+    squared = (at.x - 8).pow(2) + (at.y - 8).pow(2)
+    expect solid.at(at) == (steady.at(at) and if fades_out { squared < 25 } else { squared > 25 })
+  }
 }
 
 test "a twist turns the lattice counterclockwise as it rises" (x: i8, y: i8) {
