@@ -20,6 +20,7 @@ None.
 10. The model is watertight, and is the print that was measured: a cell's middle is inside it just
     when that cell is solid, and it has one closed surface for the body, one for each loose piece
     and one for each pocket, and no others. The view never changes it.
+11. No wall appears just because the weights fade.
 
 ## Other rules
 - A route "through" crosses the whole grid along one axis. The ball may be outside the outer shape
@@ -51,7 +52,8 @@ None.
   thick, a base or a rim is under one, or a wave is under eight cells long where the twist shortens
   it most. The caution suggests a cell that would do, unless a design with that cell is refused.
 - A `wall … near` has its own thickness out to half its radius, and later ones go over earlier ones.
-- Only the ratios of the weights matter. Where they're all 0, there's no lattice.
+- Only the ratios of the weights matter. Where they're all 0, there's no lattice, even if that's
+  only at the middle of one layer. A middle counts as at a ramp's 0 to within 1e-14 of its length.
 - A wall of half a period or more fills the space.
 - A design is refused if no cell is solid, if a length isn't from 0.001 to 1,000,000 mm, or if its
   grid is too large for 32-bit distances and counts: 16,384 cells on a side, or 4 billion in all.

@@ -5,7 +5,7 @@ import vectors { Vec3, vec2, vec3 }
 import ./clearance { BallSize, diameter_in_cells }
 import ./design { Design, DesignError }
 import ./grid { Cell, Grid, Side, Volume, is_same_volume, max_cells, max_side }
-import ./ramp { Ramp, interpolate }
+import ./ramp { Ramp, interpolate, interpolate_weight, reaches_zero }
 import ./scale { Scale }
 import ./shape { Point, Sides }
 
@@ -163,22 +163,25 @@ pub fn solid_distance(design: Design, sides: Sides, point: Point, cell: F64) -> 
 fn wall_distance(design: Design, point: Point) -> F64 {
   var total_weight = 0.0, total_rate = 0.0
   for wave in design.waves {
-    weight = value_at(design, wave.weight, point)
+    weight = weight_at(design, wave.weight, point)
     total_weight += weight
     total_rate += weight * wave.surface.frequency * tau / wave.period
   }
 
   // Where every weight is zero, there's no surface to put a wall on.
-  if total_rate <= 0.0 { return design.waves[0].period / 4.0 }
+  if total_rate <= 0.0 or fades_between(design, point, point) {
+    return design.waves[0].period / 4.0
+  }
+
   rate = total_rate / total_weight  // in radians per millimeter
 
   value = blend(design, point)
   nudge = 1e-6 / rate
   slope = (
     vec3(
-      blend(design, point + vec3(nudge, 0.0, 0.0)),
-      blend(design, point + vec3(0.0, nudge, 0.0)),
-      blend(design, point + vec3(0.0, 0.0, nudge)),
+      nudged_blend(design, point, vec3(nudge, 0.0, 0.0)),
+      nudged_blend(design, point, vec3(0.0, nudge, 0.0)),
+      nudged_blend(design, point, vec3(0.0, 0.0, nudge)),
     ).map(nudged => nudged - value) / nudge
   ).length()
 
@@ -187,7 +190,34 @@ fn wall_distance(design: Design, point: Point) -> F64 {
   (value.abs() * rate).atan2(slope) / rate - thickness(design, point) / 2.0
 }
 
-fn blend(design: Design, point: Point) -> F64 {
+// Whether every weight reaches 0 on the way between two points that are close together.
+fn fades_between(design: Design, from: Point, to: Point) -> Bool {
+  design.waves.all(wave => {
+    Ramp { stops, along } = wave.weight
+    stops.has(0.0)
+      and reaches_zero(
+        stops,
+        design.shape.fraction_along(along, from),
+        design.shape.fraction_along(along, to),
+      )
+  })
+}
+
+// The blend a small step from a point. It jumps where the weights run out, and so steep a slope
+// would look like a surface. So within a step of there, it keeps the point's own weights.
+fn nudged_blend(design: Design, point: Point, step: Point) -> F64 {
+  nudged = point + step
+  blend_as_at(
+    design,
+    nudged,
+    if fades_between(design, point - step, nudged) { point } else { nudged },
+  )
+}
+
+fn blend(design: Design, point: Point) -> F64 { blend_as_at(design, point, point) }
+
+// The formulas' values at a point, blended by the weights that they have at `weighed`.
+fn blend_as_at(design: Design, point: Point, weighed: Point) -> F64 {
   var turned = point
   if design.twist != 0.0 {
     angle = -design.twist.to_radians() * design.shape.fraction_along(:z, point)
@@ -196,7 +226,7 @@ fn blend(design: Design, point: Point) -> F64 {
 
   var sum = 0.0, total_weight = 0.0
   for wave in design.waves {
-    weight = value_at(design, wave.weight, point)
+    weight = weight_at(design, wave.weight, weighed)
     sum += weight * wave.surface.wave(turned * (tau / wave.period))
     total_weight += weight
   }
@@ -206,7 +236,7 @@ fn blend(design: Design, point: Point) -> F64 {
 }
 
 fn thickness(design: Design, point: Point) -> F64 {
-  var wall = value_at(design, design.wall, point)
+  var wall = interpolate(design.wall.stops, design.shape.fraction_along(design.wall.along, point))
   for spot in design.spots {
     // A spot has its own thickness out to half of its radius.
     share = interpolate([1.0, 1.0, 0.0, 0.0], (point - spot.center).length() / (1.5 * spot.radius))
@@ -216,8 +246,8 @@ fn thickness(design: Design, point: Point) -> F64 {
   wall
 }
 
-fn value_at(design: Design, ramp: Ramp, point: Point) -> F64 {
-  interpolate(ramp.stops, design.shape.fraction_along(ramp.along, point))
+fn weight_at(design: Design, ramp: Ramp, point: Point) -> F64 {
+  interpolate_weight(ramp.stops, design.shape.fraction_along(ramp.along, point))
 }
 
 // The largest cell that's sure to catch the design's walls and waves, and its other parts.
