@@ -529,6 +529,8 @@ test "a piece or a pocket that's exactly at its limit stays" with scenarios {
     Chamber  the largest holds a ball of 2.12 mm, at (2.10, 2.10, 2.50)
     Route    a ball of 0.94 mm passes from bottom to top, by way of 31 cells
              the narrowest doorway is at (2.10, -2.10, 4.00)
+    Caution  a wall is over a quarter of the shortest period
+             it may come out much too thick, and seal passages
 
     """
   expect_report(plan, expected)
@@ -747,6 +749,8 @@ test "trimming comes before filling, whatever the order of the lines" with scena
     Route    a ball of 1.41 mm passes from bottom to top, by way of 23 cells
              the narrowest doorway is at (8.00, -1.00, 3.50)
              there it's the outer shape that stops a larger ball, and not the walls alone
+    Caution  a wall is over a quarter of the shortest period
+             it may come out much too thick, and seal passages
 
     """
   expect_report(plan, expected)
@@ -897,4 +901,61 @@ test "the layer where the weights reach 0 is empty, and hides no loose piece" wi
     expect printed.contains(" in 17,190 cells\nOpen") and printed.contains("Loose    2 pieces")
     expect printed.contains("a ball of 5.19 mm passes")
   })
+}
+
+test "a wall over a quarter of the shortest period gets a caution, after that for coarse cells"
+    with scenarios {
+  plan = """
+    shape cylinder 17 15
+    surface gyroid 23
+    surface fischer_koch 7 weight 0.2
+    wall 2.5
+    cell 1
+    """
+  expected = """
+    Grid     19 x 19 x 17 cells of 1 mm
+    Solid    1.53 cm³ in 1,531 cells
+    Open     4,581 empty cells
+    Sealed   19 pockets, 25.00 mm³ in 25 cells
+             - 4.00 mm³ in 4 cells, around (-4.25, -1.50, 6.75)
+             - 2.00 mm³ in 2 cells, around (5.50, -3.00, 3.50)
+             - 2.00 mm³ in 2 cells, around (-4.00, 1.00, 4.00)
+             - and 16 more
+    Loose    3 pieces, 5.00 mm³ in 5 cells
+             - 2.00 mm³ in 2 cells, around (1.50, 8.00, 0.50)
+             - 2.00 mm³ in 2 cells, around (-7.00, 3.50, 14.50)
+             - 1.00 mm³ in 1 cell, around (-6.00, -6.00, 0.50)
+    Chamber  the largest holds a ball of 5.09 mm, at (2.00, -3.00, 8.50)
+    Route    a ball of 3.00 mm passes from bottom to top, by way of 24 cells
+             the narrowest doorway is at (6.00, -2.00, 13.50)
+             there it's the outer shape that stops a larger ball, and not the walls alone
+    Caution  these cells are coarse for this design, and may show false holes or pieces
+             try `cell 0.43`
+    Caution  a wall is over a quarter of the shortest period
+             it may come out much too thick, and seal passages
+
+    """
+  expect_report(plan, expected)
+}
+
+test "a wall of just a quarter or just half of the period gets none" with scenarios {
+  plan = """
+    shape cylinder 21 20
+    surface primitive 16
+    wall 4 2 along z
+    wall 8 near 3 2 9 within 4
+    cell 1
+    """
+  expected = """
+    Grid     23 x 23 x 22 cells of 1 mm
+    Solid    3.43 cm³ in 3,426 cells
+    Open     8,212 empty cells
+    Sealed   no pockets
+    Loose    no pieces
+    Chamber  the largest holds a ball of 7.68 mm, at (0.00, -1.00, 15.50)
+    Route    a ball of 3.00 mm passes from bottom to top, by way of 22 cells
+             the narrowest doorway is at (-1.00, 0.00, 6.50)
+
+    """
+  expect_report(plan, expected)
 }
