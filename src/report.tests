@@ -161,6 +161,33 @@ test "a cell that's too small to ask for isn't suggested" {
   expect caution_for("surface gyroid 8\nwall 0.001").size == 1
 }
 
+type Hundredths = Int where 1 <= it <= 999
+type Offset = Int where -1 <= it <= 1
+
+test "the report ends with one caution just if a wall is between a quarter and half a period" (
+  quarters: [Hundredths; 3],
+  other: Hundredths,
+  offset: Offset,
+) {
+  [least, _, most] = quarters.sorted() else panic("there are three")
+  wall = each(least, 2 * most, other) + offset
+  walls = each(
+    "wall {wall}e-2",
+    "wall 0 {wall}e-2 {wall}e-2 99 along x",
+    "wall 99\nwall {wall}e-2 near 50 0 0 within 1\nwall 0 near 0 0 0 within 1",
+  )
+
+  var plan = "shape box 1 1 1\nbase 1\ncell 1\n{walls}\n"
+  for weight, quarter in quarters { plan.add("surface iwp {4 * quarter}e-2 weight {weight}\n") }
+  (_, after) = text(lines(Study(parse(plan)))).cut_text("Caution  a wall is over ")
+  if least < wall < 2 * most {
+    expect after
+      == "a quarter of the shortest period\n         it may come out much too thick, and seal passages\n"
+  } else {
+    expect after is none
+  }
+}
+
 // What the report adds to the route's two lines, on cells of 1 mm.
 fn remark_for(design: Str) -> Text {
   study = Study(parse("{design}\ncell 1"))
