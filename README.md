@@ -71,6 +71,18 @@ tenth up to `wall 8`. `primitive 20` is about a tenth too thick with `wall 4`, o
 `wall 6`, and about double with `wall 8`, which seals necks that ought to be open. A blend can also
 get bubbles of a few cells inside a wall, as both pockets of examples/shelter.sponge are.
 
+So the report ends with a caution if any thickness that's written in a `wall` line, a ramp's or a
+`near`'s too, is more than a quarter of the shortest period and less than half of the longest. Every
+`surface` line counts, whatever its weight, since even a little of a fine surface swells the walls:
+`gyroid 40` with `fischer_koch 5 weight 0.2` and `wall 4` is 92% solid, where true walls would make
+about 45%. The rule only reads those numbers, and measures nothing, so it has limits:
+- It can warn of a wall that's sound, such as `gyroid 20` with `wall 6`, or of a surface or a `near`
+  that has no effect on the print.
+- A thinner wall can swell with no caution. `wall 5` seals the passages of `neovius 20`, and makes a
+  solid block of `fischer_koch 20`. A twist shortens the waves too, and isn't counted.
+- A wall of half the longest period or more fills the space, and is taken to be meant to. The
+  thicknesses that a ramp or a `near` only passes through aren't counted.
+
 The examples take a few seconds. 65 million cells take a minute or two on four cores, and 1.3 GB.
 Cleaning about doubles the time, and so does saving a model.
 
@@ -153,7 +165,7 @@ true report of the wrong cells. These are only tested:
 - Which is the body, or a piece's largest part, of several that are as large and reach as low.
 - Writing out a count, a size or a place, and finding the middle of a pocket, a piece or a whisker.
 - The rest of the report: joining its lines into text, their order, that it has no other lines, the
-  words for the grid and the chamber, the remark about what limits the ball, and the caution. The
+  words for the grid and the chamber, the remark about what limits the ball, and the cautions. The
   CSV's rows are only tested too. Both are compared whole on small designs, with counts and groups
   from a slow search.
 - That each output is saved in its own file, and none over the design.

@@ -3,7 +3,7 @@ import ./air { Kind }
 import ./design { Design, least_length }
 import ./grid { Axis }
 import ./groups { Group }
-import ./sample { grid_for, largest_sound_cell }
+import ./sample { grid_for, largest_sound_cell, may_swell }
 import ./scale { Scale }
 import ./study { Study }
 import ./survey { Chamber, Survey }
@@ -96,6 +96,12 @@ pub fn lines(study: Study) -> List<Line> {
 
   add(edit report, "Route", describe_route(scale, survey, study.design))
   if is_coarse(study.design, scale.cell) { add(edit report, "Caution", describe_caution(study)) }
+  if may_swell(study.design) {
+    add(edit report, "Caution", [
+      "a wall is over a quarter of the shortest period",
+      "it may come out much too thick, and seal passages",
+    ])
+  }
 
   report
 }

@@ -250,6 +250,19 @@ fn weight_at(design: Design, ramp: Ramp, point: Point) -> F64 {
   interpolate_weight(ramp.stops, design.shape.fraction_along(ramp.along, point))
 }
 
+// Every thickness that's in one of the design's `wall` lines.
+fn written_walls(design: Design) -> List<F64> {
+  design.wall.stops + design.spots.map(spot => spot.wall)
+}
+
+// Whether a wall is too thick for its estimate to be trusted, and too thin to be meant as a solid.
+pub fn may_swell(design: Design) -> Bool {
+  written_walls(design).any(wall => {
+    design.waves.any(wave => wall > wave.period / 4.0)
+      and design.waves.any(wave => wall < wave.period / 2.0)
+  })
+}
+
 // The largest cell that's sure to catch the design's walls and waves, and its other parts.
 pub fn largest_sound_cell(design: Design) -> F64 {
   var cell = F64.infinity()
@@ -257,7 +270,7 @@ pub fn largest_sound_cell(design: Design) -> F64 {
     cell = min(cell, wave.period / (8.0 * wave.surface.frequency * squeeze(design)))
   }
 
-  for wall in design.wall.stops + design.spots.map(spot => spot.wall) {
+  for wall in written_walls(design) {
     if wall > 0.0 { cell = min(cell, wall / 2.0) }
   }
 
