@@ -959,3 +959,100 @@ test "a wall of just a quarter or just half of the period gets none" with scenar
     """
   expect_report(plan, expected)
 }
+
+test "a layer whose middle is at the top of the base isn't in it" with scenarios {
+  plan = """
+    shape box 12 10 20
+    surface primitive 14
+    wall 2
+    cell 0.4
+    base 1
+    twist 10
+    """
+  expected = """
+    Grid     32 x 27 x 52 cells of 0.4 mm
+    Solid    997.12 mm³ in 15,580 cells
+    Open     29,348 empty cells
+    Sealed   no pockets
+    Loose    no pieces
+    Chamber  the largest holds a ball of 9.00 mm, at (-0.20, 0.00, 13.80)
+    Route    a ball of 4.41 mm passes from left to right, by way of 36 cells
+             the narrowest doorway is at (-5.80, -0.80, 14.20)
+
+    """
+  expect_report(plan, expected)
+}
+
+test "so a base of half a cell stops no ball" with scenarios {
+  plan = """
+    shape box 12 10 10
+    surface gyroid 15
+    wall 2
+    cell 0.4
+    base 0.2
+    through z
+    twist 10
+    """
+  expected = """
+    Grid     32 x 27 x 27 cells of 0.4 mm
+    Solid    487.62 mm³ in 7,619 cells
+    Open     15,709 empty cells
+    Sealed   no pockets
+    Loose    no pieces
+    Chamber  the largest holds a ball of 4.28 mm, at (1.80, 0.00, 3.80)
+    Route    a ball of 2.82 mm passes from bottom to top, by way of 35 cells
+             the narrowest doorway is at (4.20, -0.40, 9.80)
+             there it's the outer shape that stops a larger ball, and not the walls alone
+    Caution  these cells are coarse for this design, and may show false holes or pieces
+             try `cell 0.20`
+
+    """
+  expect_report(plan, expected)
+}
+
+test "a layer whose middle is at the bottom of the rim isn't in it" with scenarios {
+  plan = """
+    shape box 12 10 34
+    surface gyroid 15
+    wall 2
+    cell 0.4
+    rim 5
+    twist 20
+    """
+  expected = """
+    Grid     32 x 27 x 87 cells of 0.4 mm
+    Solid    2.00 cm³ in 31,285 cells
+    Open     43,883 empty cells
+    Sealed   no pockets
+    Loose    no pieces
+    Chamber  the largest holds a ball of 4.43 mm, at (-3.40, -2.40, 15.00)
+    Route    a ball of 2.33 mm passes from left to right, by way of 37 cells
+             the narrowest doorway is at (-4.20, 3.60, 15.40)
+             there it's the outer shape that stops a larger ball, and not the walls alone
+
+    """
+  expect_report(plan, expected)
+}
+
+test "a cell whose middle is at a box's `hollow` depth is hollowed out" with scenarios {
+  plan = """
+    shape box 12 12 8
+    surface gyroid 16
+    wall 2
+    hollow 1
+    cell 0.4
+    through z
+    """
+  expected = """
+    Grid     32 x 32 x 22 cells of 0.4 mm
+    Solid    121.34 mm³ in 1,896 cells
+    Open     20,632 empty cells
+    Sealed   no pockets
+    Loose    no pieces
+    Chamber  the largest holds a ball of 7.60 mm, at (-1.80, -1.40, 3.80)
+    Route    a ball of 10.07 mm passes from bottom to top, by way of 23 cells
+             the narrowest doorway is at (-0.20, 0.20, 0.20)
+
+    """
+  expect_report(plan, expected)
+}

@@ -192,6 +192,17 @@ test "the bands are just the layers that a base and a rim fill, even where a mid
   expect sample.bands == Set.of(all_cells(solid.grid).filter(at => solid.at(at)).map(at => at.z))
 }
 
+test "a base, a rim and a shell of seven cells and a half have seven layers" {
+  (lines, count) = each(
+    ("shape box 20 20 20\nwall 2\nbase 3", 49_948),
+    ("shape box 20 20 32\nwall 2\nrim 3", 72_924),
+    ("shape box 20 20 20\nwall 20\nhollow 3", 60_200),
+  )
+
+  solid = Sample(parse("{lines}\nsurface gyroid 20\ncell 0.4")).solid()
+  expect solid.count(is_solid => is_solid) == count
+}
+
 test "a wave changes little from one sound cell to the next, however it's twisted" (
   twist: i16,
   x: i8,
