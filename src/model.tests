@@ -203,3 +203,12 @@ test "a box has its own size and place" {
 
   expect low == vec3(-2.5, -2.0, 0.0) and high == vec3(2.5, 2.0, 3.0)
 }
+
+test "a face that passes through middles is modeled as one that stops just short of them" (
+  cell: Tenths,
+) {
+  plan = "shape box {7 * cell}e-1 {8 * cell}e-1 {9 * cell}e-1\ncell {cell}e-1\nsurface gyroid 11\nwall 2\n{each("base", "rim", "hollow")}"
+  tied = Model.of(Study(parse("{plan} {25 * cell}e-2")))
+  short = Model.of(Study(parse("{plan} {2_500_000 * cell - 1}e-7")))
+  expect tied.faces() == short.faces()
+}

@@ -203,6 +203,57 @@ test "a base, a rim and a shell of seven cells and a half have seven layers" {
   expect solid.count(is_solid => is_solid) == count
 }
 
+type Quarters = Int where 16 <= it <= 40
+type Layer = Int where 2 <= it <= 4
+
+test "a base, a rim and a box's shell hold just the middles that are less deep than is written" (
+  hundredths: Hundredths,
+  quarters: [Quarters; 3],
+  layer: Layer,
+  longest: Axis?,
+) {
+  // Lengths are in units of 1e-14 mm. A side of 160 cells lets the design use the default cell.
+  cell = hundredths * 1_000_000_000_000
+  sizes = Axis.all.map(axis => cell / 4 * (if axis == longest { 640 } else { quarters[Int(axis)] }))
+  var plan = "shape box {sizes.map(size => "{size}e-14").join(" ")}\nsurface gyroid 9\n"
+  if longest is none { plan.add("cell {cell}e-14\n") }
+
+  (lines, across) =
+    each(("wall 0\nbase", 2), ("wall 0\nrim", 2), ("wall 9\nhollow", 0), ("wall 9\nhollow", 1))
+  grid = Sample(parse(plan + "wall 0\nbase 999")).field.grid
+  sides = Axis.all.map(axis => grid.side(axis))
+  depth = depth_of_layer(layer, sides[across], sizes[across], cell) + each(0, -1, 1)
+  sample = Sample(parse("{plan}{lines} {depth}e-14"))
+  solid = sample.solid()
+  var bands = Set<Int>()
+  for at in all_cells(grid) {
+    [x, y, z] = [
+      depth_of_layer(at.x, sides[0], sizes[0], cell),
+      depth_of_layer(at.y, sides[1], sizes[1], cell),
+      depth_of_layer(at.z, sides[2], sizes[2], cell),
+    ]
+
+    from_sides = min(min(x, sizes[0] - x), min(y, sizes[1] - y))
+    from_face = if across < 2 {
+      from_sides
+    } else if lines.ends_with("base") {
+      z
+    } else {
+      sizes[2] - z
+    }
+
+    expect solid.at(at) == (from_sides > 0 and 0 < z < sizes[2] and from_face < depth)
+    if solid.at(at) and across == 2 { bands.add(at.z) }
+  }
+
+  expect sample.bands == bands
+}
+
+// How far a layer's middle is from the start of a length that the layers are centered on.
+fn depth_of_layer(layer: Int, layer_count: Int, length: Int, cell: Int) -> Int {
+  (length + (2 * layer + 1 - layer_count) * cell) / 2
+}
+
 test "a wave changes little from one sound cell to the next, however it's twisted" (
   twist: i16,
   x: i8,
