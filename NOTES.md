@@ -21,6 +21,7 @@ None.
     when that cell is solid, and it has one closed surface for the body, one for each loose piece
     and one for each pocket, and no others. The view never changes it.
 11. No wall appears just because the weights fade.
+12. Rounding never adds a layer to a base, a rim or a box's shell.
 
 ## Other rules
 - A route "through" crosses the whole grid along one axis. The ball may be outside the outer shape
@@ -40,6 +41,8 @@ None.
   order among the others, and the whiskers that it had already lost are listed under Trimmed.
 - A layer whose middle is exactly at the top of the base, or at the bottom of the rim, is in
   neither, so the ball isn't held inside there. Nor is a layer above or below the shape.
+- A cell whose middle is exactly the `hollow` depth from a box's nearest side is hollowed out. This
+  tie and those of the base and the rim go by the numbers as written, with the default cell too.
 - If no ball passes along z, any design with a `base` or a `rim` is told to try `through x`, even if
   that isn't what stops the ball.
 - If several doorways are as narrow, the one named is the last that a larger ball can get up to, by

@@ -4,7 +4,7 @@
 import vectors { Vec3, vec3 }
 import ./grid { Axis, Cell, Grid, Volume }
 import ./patch { Crossing, facets_in }
-import ./sample { solid_distance }
+import ./sample { settle_ties, solid_distance }
 import ./scale { Scale }
 import ./shape { Point, Sides }
 import ./study { Study }
@@ -24,8 +24,8 @@ const margin = 4
 pub type Model { solid: Volume<Bool>, steps: Volume<[u8; 3]>, scale: Scale, extent: Point }
 
 pub fn Model.of(study: Study) -> Model {
-  design = study.design
   scale = study.sample.scale
+  design = settle_ties(study.design, study.sample.field.grid, scale.cell)
   sides = Sides(design.shape)
   Model(study.sample.solid(), scale, design.shape.extent(), point => {
     solid_distance(design, sides, point, scale.cell) < 0.0

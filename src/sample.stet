@@ -4,7 +4,7 @@ import math { tau }
 import vectors { Vec3, vec2, vec3 }
 import ./clearance { BallSize, diameter_in_cells }
 import ./design { Design, DesignError }
-import ./grid { Cell, Grid, Side, Volume, is_same_volume, max_cells, max_side }
+import ./grid { Axis, Cell, Grid, Side, Volume, is_same_volume, max_cells, max_side }
 import ./ramp { Ramp, interpolate, interpolate_weight, reaches_zero }
 import ./scale { Scale }
 import ./shape { Point, Sides }
@@ -66,9 +66,10 @@ pub fn Sample.new(design: Design) -> Sample {
   span = vec3(F64(grid.width - 1), F64(grid.depth - 1), F64(grid.height - 1)) * width
   scale = Scale { cell: width, origin: vec3(0.0, 0.0, extent.z / 2.0) - span / 2.0 }
   sides = Sides(design.shape)
+  settled = settle_ties(design, grid, width)
   field = Volume.filled_by(
     grid,
-    cell => F32(solid_distance(design, sides, scale.middle_of(cell), width) / width),
+    cell => F32(solid_distance(settled, sides, scale.middle_of(cell), width) / width),
   )
   if field.count(distance => distance < 0.0) == 0 {
     fail DesignError {
@@ -80,26 +81,71 @@ pub fn Sample.new(design: Design) -> Sample {
   outside = Volume.filled_by(grid, cell => design.shape.distance(scale.middle_of(cell)) >= 0.0)
   var bands = Set<Int>()
   for z in 0..grid.height {
-    if is_in_band(design, scale.middle_of(Cell { x: 0, y: 0, z }).z) { bands.add(z) }
+    if is_in_band(settled, scale.middle_of(Cell { x: 0, y: 0, z }).z) { bands.add(z) }
   }
 
   Sample { scale, field, outside, bands }
 }
 
+// The design to sample. Where a face of its base, its rim or a box's shell is so close to a layer's
+// middle that floats could put that on the wrong side, the face is moved just clear of it.
+pub fn settle_ties(design: Design, grid: Grid, cell: F64) -> Design {
+  flat_sides: List<Axis> = if design.shape is :box(_, _, _) { [:x, :y] } else { [] }
+  Design {
+    ..design,
+    base: design.base.map(depth => clear_of_middles(design, grid, cell, depth, [:z])),
+    rim: design.rim.map(depth => clear_of_middles(design, grid, cell, depth, [:z])),
+    hollow: design.hollow.map(depth => clear_of_middles(design, grid, cell, depth, flat_sides)),
+  }
+}
+
+// A depth from either end of these axes, that's well past the last middle within the written depth,
+// and well short of the next.
+fn clear_of_middles(design: Design, grid: Grid, cell: F64, depth: F64, axes: [Axis]) -> F64 {
+  var least = 0.0, most = F64.infinity()
+  for axis in axes {
+    length = design.shape.extent().component(Int(axis))
+    layers = grid.side(axis)
+    within = layers_within(design, depth, length, layers)
+    next = (length + F64(2 * within + 1 - layers) * cell) / 2.0
+    rounding = 16.0 * F64.epsilon() * F64(layers) * cell
+    least = max(least, next - cell + rounding)
+    most = min(most, next - rounding)
+  }
+
+  min(max(depth, least), most)
+}
+
+// Of layers that are centered on a length, how many have their middles before a depth into it. It's
+// worked out exactly, and counts on past the last layer.
+fn layers_within(design: Design, depth: F64, length: F64, layers: Side) -> Int {
+  (cell_digits, cell_unit) = exact_cell(design)
+  (depth_digits, depth_unit) = as_fraction(depth)
+  (length_digits, length_unit) = as_fraction(length)
+  twice_past_center = depth_digits.mul(length_unit).mul_int(2).sub(length_digits.mul(depth_unit))
+  half_cells = twice_past_center.mul(cell_unit)
+      .div_rounded(depth_unit.mul(length_unit).mul(cell_digits), :ceiling)
+      ?.to_int()
+    else panic("a design's lengths are from a micron to a kilometer")
+  (half_cells + layers - 1).ceil_div(2)
+}
+
 // The fewest cells that add up to at least this many mm³, or none if an Int can't count them. It's
 // worked out exactly, since floats would put 2 cells of 0.3 mm just under 0.054.
 pub fn cells_to_reach(design: Design, volume: F64) -> Int? {
-  (length, parts) = match design.cell {
-    some(cell) => (cell, 1)
-    none => (design.shape.extent().max_abs_component(), default_cell_count)
-  }
-
-  (length_digits, length_unit) = as_fraction(length)
+  (cell_digits, cell_unit) = exact_cell(design)
   (volume_digits, volume_unit) = as_fraction(volume)
-  count = volume_digits.mul(length_unit.mul_int(parts).pow(3))
-      .div_rounded(volume_unit.mul(length_digits.pow(3)), :ceiling)
+  count = volume_digits.mul(cell_unit.pow(3))
+      .div_rounded(volume_unit.mul(cell_digits.pow(3)), :ceiling)
     else panic("a cell has a width")
   count.to_int()
+}
+
+// A cell's width, as one whole number over another.
+fn exact_cell(design: Design) -> (Integer, Integer) {
+  if design.cell is some(cell) { return as_fraction(cell) }
+  (digits, unit) = as_fraction(design.shape.extent().max_abs_component())
+  (digits, unit.mul_int(default_cell_count))
 }
 
 // A number as it's written, as its digits over a power of ten.
