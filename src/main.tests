@@ -1056,3 +1056,17 @@ test "a cell whose middle is at a box's `hollow` depth is hollowed out" with sce
     """
   expect_report(plan, expected)
 }
+
+fn picture_of(plan: Str, view: Str) -> List<u8> {
+  write_file("design", plan)
+  expect run_command("design --ppm ppm --size 40 --cut off {view}").exit_code == 0
+  read_file_bytes("ppm") else panic("it was saved")
+}
+
+test "a wall of 0 is drawn as a weight of 0 is" with scenarios {
+  plan = "shape box 40 40 40\ncell 2\nbase 2\nthrough z\nsurface gyroid 20"
+  with_tool(() => {
+    slab = picture_of("{plan} weight 0\nwall 2", "--tilt 60")
+    expect pixels_that_differ(picture_of("{plan}\nwall 0", "--tilt 60"), slab) == []
+  })
+}
