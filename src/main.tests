@@ -1,6 +1,7 @@
 // These tests run the real main on a simulated machine.
 import file_details
 import server/scenarios { CommandResult, read_file, read_file_bytes, run_command, write_file }
+import ./surface { Surface }
 
 // A square tube, whose bore is 4 mm across.
 const tube = "shape box 8 8 10\nsurface gyroid 40\nwall 100\nhollow 2\ncell 1\n"
@@ -1068,5 +1069,19 @@ test "a wall of 0 is drawn as a weight of 0 is" with scenarios {
   with_tool(() => {
     slab = picture_of("{plan} weight 0\nwall 2", "--tilt 60")
     expect pixels_that_differ(picture_of("{plan}\nwall 0", "--tilt 60"), slab) == []
+  })
+}
+
+type Period = Int where 1 <= it <= 30
+
+test "a bare slab has one picture, whatever lattice it lacks and however it lacks it" (
+  surface: Surface,
+  period: Period,
+) with scenarios {
+  plan = "shape box 8 7 9\ncell 1\nbase 2\nthrough z"
+  lack = each("\nwall 0", "weight 0\nwall 2", "\nwall 2\nwall 0 near 0 0 4 within 20")
+  with_tool(() => {
+    expect picture_of("{plan}\nsurface {surface.name} {period} {lack}", "--tilt 60")
+      == picture_of("{plan}\nsurface gyroid 999 weight 0\nwall 0", "--tilt 60")
   })
 }
