@@ -86,7 +86,7 @@ fn publish(plan: Design, options: Options) {
   }
 
   if options.ppm is some(file) {
-    picture = render(study.sample.field, study.survey, view, options.size)
+    picture = render(study.field_to_draw(), study.survey, view, options.size)
     save(file.path(), edit saved, add => add(picture.ppm()))
   }
 

@@ -12,7 +12,11 @@ import ./shape { Point, Sides }
 // The number of cells along the longest side, if the design doesn't give their size.
 const default_cell_count = 160
 
+// The distance to a wall where there's no lattice, in millimeters. It's beyond any shape.
+const no_wall = 1e9
+
 // `field` is about how many cells each cell is from the solid's surface, and is negative inside it.
+// Where there's no lattice, it takes no account of the walls that are elsewhere.
 // `outside` marks the cells beyond the outer shape, which include all those on the border.
 // `bands` has the z of each layer whose middle is within the height of the base or of the rim.
 pub data Sample { scale: Scale, field: Volume<F32>, outside: Volume<Bool>, bands: Set<Int> }
@@ -214,11 +218,9 @@ fn wall_distance(design: Design, point: Point) -> F64 {
     total_rate += weight * wave.surface.frequency * tau / wave.period
   }
 
-  // Where every weight is zero, there's no surface to put a wall on.
-  if total_rate <= 0.0 or fades_between(design, point, point) {
-    return design.waves[0].period / 4.0
-  }
-
+  // A wall of 0 isn't there, and where every weight is zero, there's no surface to put one on.
+  wall = thickness(design, point)
+  if wall <= 0.0 or total_rate <= 0.0 or fades_between(design, point, point) { return no_wall }
   rate = total_rate / total_weight  // in radians per millimeter
 
   value = blend(design, point)
@@ -233,7 +235,7 @@ fn wall_distance(design: Design, point: Point) -> F64 {
 
   // This is the exact distance to a zero of a sine wave, and close for any smooth formula that's
   // near a zero, however steep it is. It's rough far from the surface, and where a blend is level.
-  (value.abs() * rate).atan2(slope) / rate - thickness(design, point) / 2.0
+  (value.abs() * rate).atan2(slope) / rate - wall / 2.0
 }
 
 // Whether every weight reaches 0 on the way between two points that are close together.
@@ -299,6 +301,11 @@ fn weight_at(design: Design, ramp: Ramp, point: Point) -> F64 {
 // Every thickness that's in one of the design's `wall` lines.
 fn written_walls(design: Design) -> List<F64> {
   design.wall.stops + design.spots.map(spot => spot.wall)
+}
+
+// Whether the lattice may give out somewhere, as it does at a wall of 0 or where no weight is left.
+pub fn may_give_out(design: Design) -> Bool {
+  written_walls(design).has(0.0) or design.waves.all(wave => wave.weight.stops.has(0.0))
 }
 
 // Whether a wall is too thick for its estimate to be trusted, and too thin to be meant as a solid.

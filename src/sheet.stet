@@ -33,9 +33,10 @@ pub fn sheet(study: Study, view: View, pixels: Size) -> Text {
   survey = study.survey
   lines = report.lines(study)
   height = max(report_top + line_height * lines.size + 10, 1056)
-  main = render(sample.field, survey, view, pixels)
+  field = study.field_to_draw()
+  main = render(field, survey, view, pixels)
   other_view = View { ..view, cut: if view.cut == :off { :wedge } else { :off } }
-  other = render(sample.field, survey, other_view, pixels.ceil_div(2))
+  other = render(field, survey, other_view, pixels.ceil_div(2))
   chart: Html = if survey.route is some(route) {
     route_chart(sample.scale, survey, route)
   } else {

@@ -1,4 +1,5 @@
 import ./design { parse }
+import ./view { Cut }
 
 // Its grid is 16 x 14 x 12 cells, so that no two axes can be mistaken.
 fn lattice_study(axis: Axis) -> Study {
@@ -43,4 +44,13 @@ test "the large picture is the view that was asked for, and the small one is unc
   small = render(study.sample.field, study.survey, View { ..view, cut: :off }, 6)
   expect svg.contains(picture(large, main_panel).text())
   expect svg.contains(picture(small, other_panel).text())
+}
+
+test "neither picture shows a wall of 0" {
+  study = Study(parse("shape box 9 9 9\ncell 1\nsurface gyroid 7\nwall 3 0 0 along z"))
+  svg = sheet(study, View {}, 24)
+  (cut, pixels, panel) = each((Cut.wedge, 24, main_panel), (Cut.off, 12, other_panel))
+  expect svg.contains(
+    picture(render(study.field_to_draw(), study.survey, View { cut }, pixels), panel).text()
+  )
 }

@@ -65,7 +65,7 @@ test "where a lattice gives out, the light meets only the print's own cells" (
   )
 
   study = Study(parse("shape box 9 8 10\ncell 1\nbase 1\nsurface gyroid {period} {lack}"))
-  field = study.sample.field
+  field = study.field_to_draw()
   for cell in all_cells(field.grid) {
     to_print = F32(study.survey.clearance.at(cell)).sqrt() / 2.0
     expect if to_print == 0.0 {
