@@ -54,3 +54,28 @@ test "neither picture shows a wall of 0" {
     picture(render(study.field_to_draw(), study.survey, View { cut }, pixels), panel).text()
   )
 }
+
+// The left, top, right and bottom of what shows of the slice's green disc.
+fn disc_bounds(svg: Str) -> [F64; 4] {
+  [x, y, radius] = green_circles(svg)[0] else panic("a circle has three numbers")
+  frame: List<F64> = match svg.cut_text(" clip-path=\"url(#").1 {
+    some(rest) => {
+      clip = svg.cut_text("<clipPath id=\"{rest.cut(')').0}\">").1 else panic("it's defined")
+      clip.cut('>').0.split('"').filter_map(word => word.to_float())
+    }
+    none => [-1e9, -1e9, 2e9, 2e9]
+  }
+
+  [left, top, width, height] = frame else panic("a rectangle has four")
+  [
+    max(x - radius, left),
+    max(y - radius, top),
+    min(x + radius, left + width),
+    min(y + radius, top + height),
+  ]
+}
+
+test "the ball in a wide tube stays off the slice's key" {
+  study = Study(parse("shape cylinder 40 40\nsurface gyroid 15\nwall 20\nhollow 3\ncell 1"))
+  expect disc_bounds(sheet(study, View {}, 2))[3] < 766.0
+}
