@@ -79,3 +79,37 @@ test "the ball in a wide tube stays off the slice's key" {
   study = Study(parse("shape cylinder 40 40\nsurface gyroid 15\nwall 20\nhollow 3\ncell 1"))
   expect disc_bounds(sheet(study, View {}, 2))[3] < 766.0
 }
+
+type Length = Int where 3 <= it <= 24
+
+test "any ball shows at its true size all over the map, and touches no label or other figure" (
+  breadth: Length,
+  height: Length,
+) {
+  lattice = each(
+    "wall 9\nhollow 1",
+    "wall 0\nbase 1\nthrough x",
+    "wall 0\nrim 1\nthrough y",
+    "wall 0\nhollow 1\nrim 1\nthrough z",
+  )
+  study =
+    Study(parse("shape box {breadth} {breadth} {height}\ncell 1\nsurface gyroid 4\n{lattice}"))
+  route = study.survey.route else panic("nothing is in the way")
+  svg = sheet(study, View {}, 2)
+  [left, top, right, bottom] = disc_bounds(svg)
+  expect 800.0 < left and right <= 1200.0 and 400.0 < top and bottom < 800.0
+
+  // No letter rises more than 12 above its line, or falls more than 4 below it.
+  for tag in svg.replace("'", "\"").split_text("<text ").list()[1..] {
+    [x, y, ..] = tag.cut('>').0.split('"').filter_map(word => word.to_float())
+      else panic("a label has a place")
+    expect x < 800.0 or y + 4.0 < top or bottom < y - 12.0
+  }
+
+  [x, y, radius] = green_circles(svg)[0] else panic("a circle has three numbers")
+  zoom = min(352.0 / F64(breadth + 2), 296.0 / F64(height + 2))
+  (across, up) = (F64(breadth + 2) * zoom / 2.0, F64(height + 2) * zoom / 2.0)
+  expect is_near([radius], [F64(route.ball).sqrt() / 2.0 * zoom])
+  expect left <= max(x - radius, 1000.0 - across) and right >= min(x + radius, 1000.0 + across)
+  expect top <= max(y - radius, 600.0 - up) and bottom >= min(y + radius, 600.0 + up)
+}
