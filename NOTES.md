@@ -64,6 +64,7 @@ None.
 - An output that would overwrite the design or another output is refused, before anything is saved.
   So is any output that's a link to nothing, even if it's the only one. If two names for a new
   file differ only in case, on a disk that ignores it, the first is saved and the second refused.
+- On the sheet's map, the ball is at its true size, and is cut off just short of the title and key.
 - With no route, the CSV has only its header.
 - A volume is compared with the limit of a `drop`, a `trim` or a `fill` in exact decimals, so two
   cells of 0.3 mm aren't under 0.054. Digits past a number's fifteenth may be rounded.

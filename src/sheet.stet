@@ -27,6 +27,9 @@ const chart_panel = Panel { x: 824.0, y: 872.0, width: 352.0, height: 140.0 }
 const report_top = 880
 const line_height = 21
 
+// The room between the slice's title and its key. A ball that goes beyond it is cut off.
+const ball_panel = Panel { x: 808.0, y: 444.0, width: 384.0, height: 312.0 }
+
 // `pixels` is the width of the main view's image. The layout is the same whatever it is.
 pub fn sheet(study: Study, view: View, pixels: Size) -> Text {
   sample = study.sample
@@ -135,7 +138,8 @@ fn section_figure(sample: Sample, survey: Survey, section: Section) -> Html {
     radius = F32(diameter_in_cells(route.ball)) * zoom / 2.0
     overlay.push("""
       <polyline points="{points_text(path)}" fill="none" stroke="{Paint.route.css()}" stroke-width="2" stroke-dasharray="5 3"/>
-      <circle cx="{center.x}" cy="{center.y}" r="{radius}" fill="{Paint.doorway.css()}"/>
+      <clipPath id="slice"><rect x="{ball_panel.x}" y="{ball_panel.y}" width="{ball_panel.width}" height="{ball_panel.height}"/></clipPath>
+      <circle cx="{center.x}" cy="{center.y}" r="{radius}" fill="{Paint.doorway.css()}" clip-path="url(#slice)"/>
       """)
   }
 
