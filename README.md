@@ -56,7 +56,12 @@ Lengths are in millimeters. The shape stands on the origin, with x to the right,
 | `trim whiskers` or `trim whiskers under 2` | Remove every whisker, which hangs on only by edges or corners of cells, or those of less than 2 mm³ |
 | `fill sealed` or `fill sealed under 5` | Make every sealed pocket solid, or those of less than 5 mm³ |
 
-A ramp's values are spread evenly along `x`, `y`, `z` or `radius`, and joined smoothly.
+A ramp's values are spread evenly along `x`, `y`, `z` or `radius`, and joined smoothly. Where
+the weights are all 0, there's no lattice. A layer of cells whose middle is exactly there is empty,
+so `weight 1 0 1` can part the print in two.
+
+A cell whose middle is exactly at the top of the base, at the bottom of the rim or at a box's
+`hollow` depth isn't in that base, rim or shell. That goes by the numbers as they're written.
 
 So that it can't just go around, the ball has to stay inside the outer shape, except in the first
 and last tenth of its way. Along z, it also has to stay inside in each layer of cells whose middle
@@ -160,7 +165,8 @@ Proved of the report:
 The proofs begin at the sampled cells, and end at numbers of cells. So a mistake in sampling gives a
 true report of the wrong cells. These are only tested:
 - Reading a design, sampling it into the cells that are solid or outside the outer shape, and
-  finding the layers of its base and its rim.
+  finding the layers of its base and its rim. The cells of a base, a rim and a box's shell, and
+  those where the weights run out, are compared with exact arithmetic.
 - Turning a limit in mm³ into a number of cells.
 - Which is the body, or a piece's largest part, of several that are as large and reach as low.
 - Writing out a count, a size or a place, and finding the middle of a pocket, a piece or a whisker.
@@ -172,7 +178,8 @@ true report of the wrong cells. These are only tested:
 - Which route is taken, of those that are as wide and as short.
 - The pictures. Tests read the pixels to see that the green ball is in the doorway at its true size,
   that loose pieces are red where they are, and that small flaws are ringed. They check the sheet's
-  marks for the doorway too, but not the lighting, except that a dropped lid leaves no shadow.
+  marks for the doorway too, and that its disc is off the labels. They don't check the lighting,
+  except that a dropped lid, a wall of 0 and a weight of 0 leave no shadow.
 - The model and its file. The triangles between eight cells are tried for all 256 ways that those
   can be solid, against every neighbor that they can have. Whole models, of random cells and of
   designs, are checked for their edges, their surfaces and the middles that they hold. Tests also
