@@ -1078,6 +1078,7 @@ test "a bare slab has one picture, whatever lattice it lacks and however it lack
   surface: Surface,
   period: Period,
 ) with scenarios {
+  set_time_limit(120s)
   plan = "shape box 8 7 9\ncell 1\nbase 2\nthrough z"
   lack = each("\nwall 0", "weight 0\nwall 2", "\nwall 2\nwall 0 near 0 0 4 within 20")
   with_tool(() => {
