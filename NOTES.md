@@ -1,7 +1,10 @@
 # Notes
 
 ## Open questions about the spec
-None.
+- Does rule 11 cover a surface that fades out over a much fainter one? The blend then changes within
+  a few cells, and its walls narrow the passages there. With `shape box 20 20 42`, `wall 2`,
+  `cell 0.6` and `gyroid 20 weight 1 1 1 0 0 along z`, adding `diamond 20 weight 0.01` gives a ball
+  of 1.98 mm, against 3.54 mm with `weight 0.1`. For now, those count as the blend's own walls.
 
 ## Rules that must always hold
 1. The route is connected: it leads from one side to the other a cell at a time, and the reported
