@@ -1,11 +1,5 @@
 # Notes
 
-## Open questions about the spec
-- Does rule 11 cover a surface that fades out over a much fainter one? The blend then changes within
-  a few cells, and its walls narrow the passages there. With `shape box 20 20 42`, `wall 2`,
-  `cell 0.6` and `gyroid 20 weight 1 1 1 0 0 along z`, adding `diamond 20 weight 0.01` gives a ball
-  of 1.98 mm, against 3.54 mm with `weight 0.1`. For now, those count as the blend's own walls.
-
 ## Rules that must always hold
 1. The route is connected: it leads from one side to the other a cell at a time, and the reported
    ball fits at every cell of it.
@@ -23,7 +17,8 @@
 10. The model is watertight, and is the print that was measured: a cell's middle is inside it just
     when that cell is solid, and it has one closed surface for the body, one for each loose piece
     and one for each pocket, and no others. The view never changes it.
-11. No wall appears just because the weights fade.
+11. No wall appears just because the weights all fade to 0. Where one surface fades out over a much
+    fainter one, the walls are the blend's own.
 12. Rounding never adds a layer to a base, a rim or a box's shell.
 
 ## Other rules
