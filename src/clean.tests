@@ -87,7 +87,7 @@ test "just what's under the limits is cleaned, and none of that is left" (
 }
 
 // Noise is too small to have a piece in a pocket, and this has a bubble in that piece too.
-test "so too with a shell inside a shell" {
+test "a shell inside a shell is cleaned of just what's under the limits" {
   shells = Volume.filled_by(Grid { width: 7, depth: 7, height: 7 }, cell => {
     max((cell.x - 3).abs(), max((cell.y - 3).abs(), (cell.z - 3).abs())) is 1 | 3
   })
@@ -139,7 +139,7 @@ test "of parts that tie, the lowest stays, and of those the one in front" {
   expect cells_in(clean(pair, design_with("trim whiskers")).solid) == [first]
 }
 
-test "and of those the one on the left" {
+test "of parts that tie, and are as low and as far in front, the one on the left stays" {
   expect clean(layer(["#.#", ".#."]), design_with("trim whiskers")).solid == layer(["#..", "..."])
 }
 
@@ -151,7 +151,7 @@ test "a whisker that hung by a smaller one is left loose" {
   expect clean(solid, design_with("trim whiskers under 2")).solid == layer(["###.##", "......"])
 }
 
-test "and then it's dropped, if the design asks for that" {
+test "a whisker that trimming cuts loose is dropped, if the design asks for that" {
   solid = layer([
     "###.##..#",
     "...#.....",
@@ -162,7 +162,7 @@ test "and then it's dropped, if the design asks for that" {
   expect cleaned.trimmed.map(whisker => whisker.lowest.x) == [3]
 }
 
-test "so is a piece that trimming shrinks to under its limit, even if it was the body" {
+test "a piece that trimming shrinks to under its limit is dropped, even if it was the body" {
   solid = layer([
     "##.#..###",
     "..#......",
@@ -203,7 +203,11 @@ test "with all three lines, nothing is left that any of them asks to be rid of" 
 }
 
 // At about this density there are many parts, and chains of them.
-test "so too where whiskers hang by whiskers" (seed: u32, drop: Limit?, trim: Limit?) {
+test "where whiskers hang by whiskers, nothing under a limit is left" (
+  seed: u32,
+  drop: Limit?,
+  trim: Limit?,
+) {
   solid = Noise { width: 7, depth: 6, height: 5, filled: 18, seed }.solid()
   expect_true_trimming(solid, drop, trim, none)
 }

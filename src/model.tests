@@ -142,7 +142,7 @@ test "a design's model has the cells, the pieces and the pockets of its report" 
   expect_model_of_report(text)
 }
 
-test "so it has at the smallest and the largest sizes" {
+test "a model agrees with its report at the smallest and the largest sizes" {
   size = each(
     "box 0.001 0.001 0.001\ncell 1000",
     "sphere 0.005\ncell 0.001",

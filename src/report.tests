@@ -224,7 +224,7 @@ test "a slab along one side never stops a ball by itself" (
   expect remark_for("{box_for(axis, way, breadths)}\n{slab}") != ""
 }
 
-test "nor does a slab across either end that the ball goes around" (
+test "a ball that goes around a slab at either end isn't stopped by that alone" (
   way: Way,
   breadths: (Breadth, Breadth),
 ) {
@@ -235,16 +235,19 @@ test "nor does a slab across either end that the ball goes around" (
   expect remark_for("{box_for(:z, height, breadths)}\n{slab}") != ""
 }
 
+test "a tube stops a ball by itself, however thin its wall" (
+  way: Way,
+  breadths: (Breadth, Breadth),
+) {
+  expect remark_for("{box_for(:z, way, breadths)}\nwall 1000\nhollow 1") == ""
+}
+
 test "`through x` is suggested for any base or rim, and only where the way up is blocked" {
   band = each("", "base 1", "rim 1", "base 0.1", "rim 0.1")
   axis = each(Axis.all)
   study = Study(parse("{box_for(axis, 4, (4, 4))}\nwall 9\ncell 1\n{band}"))
   expect study.survey.route is none
   expect text(lines(study)).contains("so try `through x`") == (axis == :z and band != "")
-}
-
-test "a tube does, however thin its wall" (way: Way, breadths: (Breadth, Breadth)) {
-  expect remark_for("{box_for(:z, way, breadths)}\nwall 1000\nhollow 1") == ""
 }
 
 test "a floor that falls between the cells gets a caution" {
@@ -255,7 +258,7 @@ test "a floor that falls between the cells gets a caution" {
   expect text(report).contains("try `cell 0.40`")
 }
 
-test "so does a twist that winds the waves too tightly for the cells" {
+test "a twist that winds the waves too tightly for the cells gets a caution" {
   expect caution_for("surface gyroid 8\nwall 2\ntwist 720") != []
 }
 

@@ -132,7 +132,10 @@ test "fading weights take the lattice from just where they're all 0, and change 
   expect all_cells(solid.grid).filter(at => solid.at(at) != expected.at(at)) == []
 }
 
-test "so do weights that fade along the radius" (cell: Tenths, fades_out: Bool) {
+test "weights that fade along the radius take the lattice from just where they're all 0" (
+  cell: Tenths,
+  fades_out: Bool,
+) {
   // They reach 0 at 5 cells from the axis, where each layer has 12 middles.
   plan = "shape cylinder {15 * cell}e-1 {9 * cell}e-1\ncell {cell}e-1\nwall 2\nbase {cell}e-1\n"
   stops = if fades_out { [1, 1, 0, 0] } else { [0, 0, 0, 1] }

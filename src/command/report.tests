@@ -70,7 +70,7 @@ test "a wall over a quarter of the shortest period gets a caution, after that fo
   expect_report(plan, expected)
 }
 
-test "a wall of just a quarter or just half of the period gets none" with scenarios {
+test "a wall of just a quarter or just half of the period gets no caution" with scenarios {
   plan = """
     shape cylinder 21 20
     surface primitive 16

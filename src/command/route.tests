@@ -18,7 +18,7 @@ test "a design with a base is crossed from left to right" with scenarios {
   expect_report("shape dome 41 24\nsurface gyroid 23\nwall 2\nbase 2\ncell 1", expected)
 }
 
-test "so is one with a rim" with scenarios {
+test "a design with a rim is crossed from left to right" with scenarios {
   expected = """
     Grid     32 x 32 x 36 cells of 1 mm
     Solid    7.37 cm³ in 7,372 cells
@@ -37,7 +37,7 @@ test "so is one with a rim" with scenarios {
   )
 }
 
-test "any other is crossed from bottom to top" with scenarios {
+test "a design with no base or rim is crossed from bottom to top" with scenarios {
   expected = """
     Grid     33 x 33 x 35 cells of 1 mm
     Solid    5.64 cm³ in 5,644 cells
@@ -86,7 +86,7 @@ test "a floor blocks the way from bottom to top, and the report says what to try
   )
 }
 
-test "so does a lid" with scenarios {
+test "a lid blocks the way from bottom to top" with scenarios {
   expected = """
     Grid     32 x 32 x 42 cells of 1 mm
     Solid    10.23 cm³ in 10,235 cells

@@ -24,7 +24,7 @@ test "weights that fade out at a layer's middle leave no lid" with scenarios {
   expect_report(plan, expected)
 }
 
-test "nor do they along x" with scenarios {
+test "weights that fade out along x leave no wall across the way" with scenarios {
   plan = """
     shape box 42 11 11
     surface primitive 16 weight 1 1 1 0 0 along x
@@ -81,7 +81,7 @@ test "a layer whose middle is at the top of the base isn't in it" with scenarios
   expect_report(plan, expected)
 }
 
-test "so a base of half a cell stops no ball" with scenarios {
+test "a base of half a cell stops no ball" with scenarios {
   plan = """
     shape box 12 10 10
     surface gyroid 15
