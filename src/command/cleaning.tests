@@ -357,3 +357,37 @@ test "`drop loose` leaves nothing loose, not even what trimming cuts off" with s
     expect printed.contains("Solid    227.00 mm³") and printed.contains("Loose    no pieces")
   })
 }
+
+test "pieces that are dropped before and after trimming are listed together" with scenarios {
+  plan = """
+    shape box 9 8 7
+    surface gyroid 8
+    wall 2 0 along z
+    cell 1
+    trim whiskers under 2
+    drop loose
+    through x
+    """
+  expected = """
+    Grid     11 x 10 x 9 cells of 1 mm
+    Dropped  3 pieces, 5.00 mm³ in 5 cells
+             - 2.00 mm³ in 2 cells, around (-1.00, -3.00, 5.50)
+             - 2.00 mm³ in 2 cells, around (3.00, 3.00, 5.50)
+             - 1.00 mm³ in 1 cell, around (4.00, -3.50, 0.50)
+    Trimmed  22 whiskers, 22.00 mm³ in 22 cells
+             - 1.00 mm³ in 1 cell, around (0.00, -3.50, 4.50)
+             - 1.00 mm³ in 1 cell, around (1.00, -2.50, 4.50)
+             - 1.00 mm³ in 1 cell, around (-1.00, -1.50, 4.50)
+             - and 19 more
+    Solid    167.00 mm³ in 167 cells
+    Open     823 empty cells
+    Sealed   no pockets
+    Loose    no pieces
+    Chamber  the largest holds a ball of 3.00 mm, at (-3.00, -2.50, 5.50)
+    Route    a ball of 1.41 mm passes from left to right, by way of 16 cells
+             the narrowest doorway is at (0.00, 2.50, 5.50)
+             there it's the outer shape that stops a larger ball, and not the walls alone
+
+    """
+  expect_report(plan, expected)
+}

@@ -41,3 +41,13 @@ test "a limit of 0 for whiskers is a mistake, and so is a second line" with scen
     expect run_command("design") == CommandResult { exit_code: 1, stderr: "sponge: {complaint}\n" }
   })
 }
+
+test "a design with no solid cell is a mistake" with scenarios {
+  with_tool(() => {
+    write_file("design", "shape sphere 20\nsurface gyroid 12 weight 0\nwall 2\ncell 1\n")
+    expect run_command("design") == CommandResult {
+      exit_code: 1,
+      stderr: "sponge: no cell is solid: try a thicker wall or a smaller `cell`\n",
+    }
+  })
+}

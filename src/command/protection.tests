@@ -4,6 +4,16 @@ import io
 import server/scenarios { CommandResult, read_file, read_file_bytes, run_command, write_file }
 import ../main { tube, with_tool }
 
+test "a model can't replace its design under another name" with scenarios {
+  plan = "shape sphere 20\nsurface gyroid 12\nwall 2\ncell 1\n"
+  with_tool(() => {
+    write_file("design", plan)
+    expect run_command("design --stl ./design")
+      == CommandResult { exit_code: 2, stderr: "sponge: an output would overwrite the design\n" }
+    expect read_file("design") == plan
+  })
+}
+
 test "two outputs can't share a file" with scenarios {
   with_tool(() => {
     expect run_command("tube --svg out --ppm out --size 2").exit_code == 2

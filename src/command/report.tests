@@ -1,5 +1,5 @@
 // The report's entries and its cautions.
-import server/scenarios { CommandResult, run_command }
+import server/scenarios { CommandResult, run_command, write_file }
 import ../main { expect_report, report_of, tube, with_tool }
 
 test "the report on a tube" with scenarios {
@@ -32,6 +32,60 @@ test "the report on blocked routes, pockets, loose pieces and coarse cells" with
     tall = bare.replace("8 8 10", "8 8 20")
     expect report_of(tall + "base 1\nthrough x").contains("it's the outer shape that stops")
     expect report_of(tube.replace("wall 100", "wall 1.5")).contains("try `cell 0.75`")
+  })
+}
+
+test "the report on a twisted blend, written with comments and CR LF" with scenarios {
+  plan = """
+    # A bead
+    shape sphere 21
+    surface neovius 18 weight 1 0 along radius  # the core
+    surface iwp 19 weight 0 1 along radius
+    wall 2.6 2 along y
+    twist 35
+    wall 3 near 2 -1 8 within 6
+    cell 1
+    through y
+    """
+  expected = """
+    Grid     23 x 23 x 23 cells of 1 mm
+    Solid    2.08 cm³ in 2,081 cells
+    Open     10,086 empty cells
+    Sealed   no pockets
+    Loose    no pieces
+    Chamber  the largest holds a ball of 7.07 mm, at (0.00, 0.00, 16.50)
+    Route    a ball of 1.41 mm passes from front to back, by way of 28 cells
+             the narrowest doorway is at (0.00, -4.00, 9.50)
+
+    """
+  with_tool(() => {
+    write_file("design", "{plan}\n".replace("\n", "\r\n"))
+    expect run_command("design --ppm ppm --cut top --turn 40 --tilt 50 --size 32")
+      == CommandResult { stdout: expected }
+  })
+}
+
+test "the report on cells of under 0.1 mm has more decimal places" with scenarios {
+  plan = """
+    shape box 1.1 0.9 1.3
+    surface gyroid 0.83
+    wall 0.13
+    cell 0.06
+    """
+  expected = """
+    Grid     20 x 17 x 24 cells of 0.06 mm
+    Solid    0.588 mm³ in 2,722 cells
+    Open     5,438 empty cells
+    Sealed   no pockets
+    Loose    no pieces
+    Chamber  the largest holds a ball of 0.198 mm, at (0.090, -0.120, 0.320)
+    Route    a ball of 0.103 mm passes from bottom to top, by way of 38 cells
+             the narrowest doorway is at (-0.270, -0.060, 0.080)
+
+    """
+  with_tool(() => {
+    write_file("design", plan)
+    expect run_command("design --route csv") == CommandResult { stdout: expected }
   })
 }
 

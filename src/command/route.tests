@@ -143,6 +143,28 @@ test "a base that holds no layer's middle stops nothing" with scenarios {
   )
 }
 
+test "a ball goes around a floor that's made by `wall`" with scenarios {
+  plan = """
+    shape box 9 8 22
+    surface gyroid 9
+    wall 1000 2 2 2 2 2 2 2 2 2 2 2 2 2 2 2 2 2 2 2 2 2 2 along z
+    cell 1
+    """
+  expected = """
+    Grid     11 x 10 x 24 cells of 1 mm
+    Solid    1.02 cm³ in 1,022 cells
+    Open     1,618 empty cells
+    Sealed   no pockets
+    Loose    no pieces
+    Chamber  the largest holds a ball of 1.41 mm, at (1.00, -0.50, 2.50)
+    Route    a ball of 1.00 mm passes from bottom to top, by way of 34 cells
+             the narrowest doorway is at (-5.00, 0.50, 0.50)
+             there it's the outer shape that stops a larger ball, and not the walls alone
+
+    """
+  expect_report(plan, expected)
+}
+
 test "there's nothing else to try when the way from left to right is blocked" with scenarios {
   expected = """
     Grid     22 x 22 x 22 cells of 1 mm

@@ -58,6 +58,52 @@ test "the layer where the weights reach 0 is empty, and hides no loose piece" wi
   })
 }
 
+test "weights that are 0 at just one layer part the print in two" with scenarios {
+  plan = """
+    shape cylinder 17 21
+    surface gyroid 13 weight 1 0 1 along z
+    wall 2
+    cell 1
+    """
+  expected = """
+    Grid     19 x 19 x 23 cells of 1 mm
+    Solid    2.01 cm³ in 2,013 cells
+    Open     6,290 empty cells
+    Sealed   no pockets
+    Loose    2 pieces, 997.00 mm³ in 997 cells
+             - 996.00 mm³ in 996 cells, around (-0.11, 0.11, 4.97)
+             - 1.00 mm³ in 1 cell, around (6.00, -6.00, 0.50)
+    Chamber  the largest holds a ball of 3.16 mm, at (-5.00, -1.00, 2.50)
+    Route    a ball of 1.73 mm passes from bottom to top, by way of 43 cells
+             the narrowest doorway is at (-5.00, -1.00, 1.50)
+
+    """
+  expect_report(plan, expected)
+}
+
+test "a surface that fades out over a much fainter one narrows the passages" with scenarios {
+  plan = """
+    shape box 13 13 42
+    surface gyroid 17 weight 1 1 1 0 0 along z
+    surface diamond 19 weight 0.01
+    wall 2
+    cell 0.6
+    """
+  expected = """
+    Grid     24 x 24 x 72 cells of 0.6 mm
+    Solid    2.75 cm³ in 12,741 cells
+    Open     28,731 empty cells
+    Sealed   no pockets
+    Loose    1 piece, 0.22 mm³ in 1 cell
+             - 0.22 mm³ in 1 cell, around (-6.30, 6.30, 31.50)
+    Chamber  the largest holds a ball of 4.91 mm, at (2.10, 0.30, 3.90)
+    Route    a ball of 2.54 mm passes from bottom to top, by way of 109 cells
+             the narrowest doorway is at (-0.30, 0.30, 31.50)
+
+    """
+  expect_report(plan, expected)
+}
+
 test "a layer whose middle is at the top of the base isn't in it" with scenarios {
   plan = """
     shape box 12 10 20
