@@ -1,5 +1,5 @@
 import ./grid { Grid }
-import ./helpers { Noise, all_cells, joined_to }
+import ./helpers { Noise, all_cells, empty_cells, joined_to }
 
 test "an empty cell is open just when a slow search gets to it from the border" (noise: Noise) {
   solid = noise.solid()
@@ -10,7 +10,7 @@ test "an empty cell is open just when a slow search gets to it from the border" 
       or cell.z % max(noise.height - 1, 1) == 0
   })
 
-  open = joined_to(border, cells.filter(cell => not solid.at(cell)))
+  open = joined_to(border, empty_cells(solid))
   kinds = classify(solid)
   for cell in cells {
     expected: Kind = if solid.at(cell) { :solid } else if open.has(cell) { :open } else { :sealed }

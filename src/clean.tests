@@ -1,14 +1,14 @@
 // Cleaning, against a slow search of the same cells.
 import ./design { parse }
 import ./grid { Cell, Grid }
-import ./helpers { Noise, all_cells, sealed_cells, share_a_corner, share_a_face, split_by }
+import ./helpers {
+  Noise, all_cells, cells_in, floor_plan, sealed_cells, share_a_corner, share_a_face, split_by,
+}
 
 // A design with these lines, for cells of 1 mm.
 fn design_with(lines: Str) -> Design {
   parse("shape box 1 1 1\nsurface gyroid 9\nwall 1\ncell 1\n{lines}")
 }
-
-fn cells_in(solid: Volume<Bool>) -> List<Cell> { all_cells(solid.grid).filter(at => solid.at(at)) }
 
 fn is_list_of(listed: [Group], expected: [List<Cell>]) -> Bool {
   listed.map(group => (group.lowest, Int(group.cell_count)))
@@ -113,11 +113,7 @@ test "just the whiskers under the limit are trimmed, and none of those is left" 
   expect whiskers_of(cleaned.solid, trim).is_empty()
 }
 
-// One layer of cells, drawn a row at a time from the front.
-fn layer(rows: [Str]) -> Volume<Bool> {
-  grid = Grid { width: rows[0].size, depth: rows.size, height: 1 }
-  Volume.filled_by(grid, cell => rows[cell.y][cell.x] == '#')
-}
+fn layer(rows: [Str]) -> Volume<Bool> { floor_plan(rows, mark => mark == '#') }
 
 test "a whisker that's exactly at the limit stays, and so does the largest part of a loose piece" {
   solid = layer([

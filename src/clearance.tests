@@ -1,5 +1,5 @@
 import ./grid { max_side }
-import ./helpers { Noise, all_cells }
+import ./helpers { Noise, all_cells, cells_in }
 
 // The distance from the middle of a cell to the nearest point of a cube, by plain geometry.
 fn distance(center: Cell, cube: Cell) -> F64 {
@@ -15,7 +15,7 @@ fn distance(center: Cell, cube: Cell) -> F64 {
 
 test "each cell's ball reaches just to the nearest blocked cube" (noise: Noise) {
   blocked = noise.solid()
-  cubes = all_cells(blocked.grid).filter(cell => blocked.at(cell))
+  cubes = cells_in(blocked)
   sizes = measure(blocked)
   for cell in all_cells(blocked.grid) {
     match cubes.map(cube => distance(cell, cube)).min_by(radius => radius) {

@@ -1,15 +1,14 @@
 import ./grid { Grid }
-import ./helpers { Noise, all_cells, joined_to }
+import ./helpers { Noise, all_cells, empty_cells, joined_to }
 
 const origin = Cell { x: 0, y: 0, z: 0 }
 
 test "a flood reaches what a slow search does" (noise: Noise) {
   solid = noise.solid()
   room = Volume.filled_by(solid.grid, cell => u32(if solid.at(cell) { 0 } else { 1 }))
-  cells = all_cells(solid.grid)
-  expected = joined_to([origin], cells.filter(cell => not solid.at(cell)))
+  expected = joined_to([origin], empty_cells(solid))
   steps = Ball { size: 1, room, sources: [origin] }.flood()
-  for cell in cells { expect is_reached(steps, cell) == expected.has(cell) }
+  for cell in all_cells(solid.grid) { expect is_reached(steps, cell) == expected.has(cell) }
 }
 
 test "of two paths that are as short, it takes the roomier" {

@@ -1,12 +1,5 @@
 import ./grid { Grid }
-import ./helpers { Noise, all_cells, joined_by, steps_apart }
-
-fn shares(contact: Contact, a: Cell, b: Cell) -> Bool {
-  match contact {
-    :face => steps_apart(a, b) == 1
-    :corner => [a.x - b.x, a.y - b.y, a.z - b.z].all(apart => apart.abs() <= 1)
-  }
-}
+import ./helpers { Noise, all_cells, cells_in, joined_by, share_a_corner, share_a_face }
 
 test "each group is all that's joined to one cell, and no member is left out" (
   noise: Noise,
@@ -14,12 +7,16 @@ test "each group is all that's joined to one cell, and no member is left out" (
 ) {
   solid = noise.solid()
   cells = all_cells(solid.grid)
-  members = cells.filter(cell => solid.at(cell))
+  members = cells_in(solid)
   found = find(solid, contact)
   for group in found.largest_first {
     labeled = cells.filter(cell => found.labels.at(cell) == group.label)
-    expect Set.of(labeled)
-      == Set.of(joined_by([labeled[0]], members, (a, b) => shares(contact, a, b)))
+    joined = match contact {
+      :face => joined_by(labeled[..1], members, share_a_face)
+      :corner => joined_by(labeled[..1], members, share_a_corner)
+    }
+
+    expect Set.of(labeled) == Set.of(joined)
     expect group.cell_count == labeled.size and group.lowest == labeled[0]
   }
 

@@ -1,4 +1,4 @@
-// Small random solids, for comparing the measurements with slow and obvious models.
+// What the tests share: small solids, and slow and obvious models to compare the measurements with.
 import random
 import vectors { Vec3, vec3 }
 import ./grid { Cell, Grid, Volume }
@@ -24,6 +24,28 @@ pub fn all_cells(grid: Grid) -> List<Cell> {
   }
 
   cells
+}
+
+pub fn cells_in(solid: Volume<Bool>) -> List<Cell> {
+  all_cells(solid.grid).filter(cell => solid.at(cell))
+}
+
+pub fn empty_cells(solid: Volume<Bool>) -> List<Cell> {
+  all_cells(solid.grid).filter(cell => not solid.at(cell))
+}
+
+// Marks the cells on a grid's six faces. Those are the ones outside a box that fills it.
+pub fn border_of(grid: Grid) -> Volume<Bool> {
+  Grid { width, depth, height } = grid
+  Volume.filled_by(grid, cell => {
+    [cell.x, cell.y, cell.z, width - 1 - cell.x, depth - 1 - cell.y, height - 1 - cell.z].has(0)
+  })
+}
+
+// One layer of cells, drawn a row at a time from the front, with a character for each.
+pub fn floor_plan<T: Plain>(rows: [Str], value_of: pure fn(u8) -> T) -> Volume<T> {
+  grid = Grid { width: rows[0].size, depth: rows.size, height: 1 }
+  Volume.filled_by(grid, cell => value_of(rows[cell.y][cell.x]))
 }
 
 pub fn steps_apart(a: Cell, b: Cell) -> Int {
@@ -66,13 +88,8 @@ pub fn split_by(cells: [Cell], is_joined: fn(Cell, Cell) -> Bool) -> List<List<C
 
 // The empty cells that air can't get to from the border.
 pub fn sealed_cells(solid: Volume<Bool>) -> List<Cell> {
-  Grid { width, depth, height } = solid.grid
-  empty = all_cells(solid.grid).filter(cell => not solid.at(cell))
-  border = empty.filter(cell => {
-    [cell.x, cell.y, cell.z, width - 1 - cell.x, depth - 1 - cell.y, height - 1 - cell.z].has(0)
-  })
-
-  open = joined_to(border, empty)
+  empty = empty_cells(solid)
+  open = joined_to(cells_in(border_of(solid.grid)), empty)
   empty.filter(cell => not open.has(cell))
 }
 

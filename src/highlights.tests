@@ -1,3 +1,5 @@
+import ./helpers { border_of }
+
 const slab_grid = Grid { width: 16, depth: 9, height: 9 }
 
 // A slab with pockets of 1 and 4 cells in it, under pieces of 1 and 4 cells. A slot runs through
@@ -10,9 +12,7 @@ fn is_solid(cell: Cell) -> Bool {
 }
 
 fn slab_survey() -> Survey {
-  outside =
-    Volume.filled_by(slab_grid, cell => cell.x is 0 | 15 or cell.y is 0 | 8 or cell.z is 0 | 8)
-  Survey(Volume.filled_by(slab_grid, is_solid), outside, :z)
+  Survey(Volume.filled_by(slab_grid, is_solid), border_of(slab_grid), :z)
 }
 
 fn camera_spanning(span: F32) -> Camera { Camera { ..Camera(View {}, slab_grid, none), span } }

@@ -1,7 +1,9 @@
 // The model's triangles, checked as a slicer would see them.
 import math { tau }
 import ./design { parse }
-import ./helpers { Noise, all_cells, sealed_cells, share_a_corner, share_a_face, split_by }
+import ./helpers {
+  Noise, all_cells, cells_in, sealed_cells, share_a_corner, share_a_face, split_by,
+}
 
 type Face = [Point; 3]
 
@@ -79,8 +81,7 @@ fn jagged_model(cells: Volume<Bool>, seed: u32) -> Model {
 }
 
 fn slow_surface_count(solid: Volume<Bool>) -> Int {
-  split_by(all_cells(solid.grid).filter(cell => solid.at(cell)), share_a_corner).size
-    + split_by(sealed_cells(solid), share_a_face).size
+  split_by(cells_in(solid), share_a_corner).size + split_by(sealed_cells(solid), share_a_face).size
 }
 
 test "any cells get a closed surface for each piece and each pocket, around just their middles" (

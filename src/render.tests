@@ -1,14 +1,27 @@
 import ./grid { Grid }
+import ./helpers { border_of }
 import ./view { Cut }
 
 const cube = Grid { width: 12, depth: 12, height: 12 }
-const outside = Volume.filled_by(cube, cell => [cell.x, cell.y, cell.z].any(at => at is 0 | 11))
+const outside = border_of(cube)
+
+// A picture, with the camera that ought to have taken it.
+data Shot { image: Image, camera: Camera }
+
+fn shoot(solid: Volume<Bool>, view: View, pixels: Size) -> Shot {
+  survey = Survey(solid, border_of(solid.grid), :z)
+  doorway = survey.route.map(route => route.doorway_cell())
+  field = Volume.filled_by(solid.grid, cell => F32(if solid.at(cell) { -0.5 } else { 0.5 }))
+  Shot {
+    image: render(field, survey, view, pixels),
+    camera: framed(Camera(view, solid.grid, doorway), survey),
+  }
+}
 
 // The hues that are in a view from the front of these solid cells.
 fn hues_in(cut: Cut, is_solid: pure fn(Cell) -> Bool) -> Set<Paint> {
   solid = Volume.filled_by(cube, cell => is_solid(cell) and not outside.at(cell))
-  field = Volume.filled_by(cube, cell => F32(if solid.at(cell) { -0.5 } else { 0.5 }))
-  image = render(field, Survey(solid, outside, :z), View { cut, turn: 0.0, tilt: 0.0 }, 40)
+  image = shoot(solid, View { cut, turn: 0.0, tilt: 0.0 }, 40).image
   Set.of(image.bytes.chunks(3).filter_map(pixel => hue(pixel[0], pixel[1], pixel[2])))
 }
 
@@ -36,20 +49,6 @@ test "a pocket shows through the solid" {
 test "a loose piece shows, even behind the body" {
   expect hues_in(:off, cell => cell.y < 4 or cell.y > 8).has(:loose)
   expect not hues_in(:off, cell => cell.y < 4).has(:loose)
-}
-
-// A picture, with the camera that ought to have taken it.
-data Shot { image: Image, camera: Camera }
-
-fn shoot(solid: Volume<Bool>, view: View, pixels: Size) -> Shot {
-  border = Set.of(solid.grid.border())
-  survey = Survey(solid, Volume.filled_by(solid.grid, cell => border.has(cell)), :z)
-  doorway = survey.route.map(route => route.doorway_cell())
-  field = Volume.filled_by(solid.grid, cell => F32(if solid.at(cell) { -0.5 } else { 0.5 }))
-  Shot {
-    image: render(field, survey, view, pixels),
-    camera: framed(Camera(view, solid.grid, doorway), survey),
-  }
 }
 
 // Where the pixels of a hue are, in cells to the right of `cell` and above it.

@@ -2,7 +2,7 @@
 import vectors { Vec3, vec3 }
 import ./design { parse }
 import ./grid { Cell }
-import ./helpers { all_cells, mean_of, sealed_cells, share_a_corner, share_a_face, split_by }
+import ./helpers { cells_in, mean_of, sealed_cells, share_a_corner, share_a_face, split_by }
 
 // A box of 8 x 6 x 5 cells. Waves this short leave it full of pockets or of crumbs.
 fn coarse_study(period: F64, wall: F64, axis: Axis) -> Study {
@@ -41,7 +41,7 @@ fn listing(groups: [List<Cell>], noun: Str) -> Text {
 // it from the survey.
 fn expect_true_report(study: Study) {
   solid = study.sample.solid()
-  filled = all_cells(solid.grid).filter(cell => solid.at(cell))
+  filled = cells_in(solid)
   sealed = sealed_cells(solid)
   var expected = """
     Grid     10 x 8 x 7 cells of 0.5 mm

@@ -1,6 +1,6 @@
 import random
 import ./grid { Grid }
-import ./helpers { Noise, all_cells, joined_to, steps_apart }
+import ./helpers { Noise, all_cells, floor_plan, joined_to, steps_apart }
 
 // Tries every size in turn, from the largest down.
 fn slow_widest(room: Volume<BallSize>, axis: Axis) -> Int? {
@@ -46,37 +46,34 @@ test "the route is connected, and as wide and as short as a slow search finds" (
   for i in 1..route.cells.size { expect steps_apart(route.cells[i - 1], route.cells[i]) == 1 }
 }
 
-// A flat map, in which each digit is the room at a cell.
-fn floor_plan(rows: [Str]) -> Volume<BallSize> {
-  grid = Grid { width: rows[0].size, depth: rows.size, height: 1 }
-  Volume.filled_by(grid, cell => u32(rows[cell.y][cell.x] - '0'))
-}
+// Each digit is the room at a cell.
+fn room_of(rows: [Str]) -> Volume<BallSize> { floor_plan(rows, digit => u32(digit - '0')) }
 
 test "a long wide way beats a short narrow one" {
-  route = widest(floor_plan(["9929", "0909", "0959"]), :x) else panic("there's a route")
+  route = widest(room_of(["9929", "0909", "0959"]), :x) else panic("there's a route")
   expect route.ball == 5 and route.doorway_cell() == Cell { x: 2, y: 2, z: 0 }
 }
 
 test "the route takes the nearest exit, though another is nearer the middle" {
-  route = widest(floor_plan(["555", "050", "055", "000", "000"]), :x) else panic("there's a route")
+  route = widest(room_of(["555", "050", "055", "000", "000"]), :x) else panic("there's a route")
   expect route.cells == List.filled_by(3, x => Cell { x, y: 0, z: 0 })
 }
 
 test "of routes that are as short, it takes the one nearest the middle" {
-  route = widest(floor_plan(["555", "000", "555", "000", "555"]), :x) else panic("there's a route")
+  route = widest(room_of(["555", "000", "555", "000", "555"]), :x) else panic("there's a route")
   expect route.cells == List.filled_by(3, x => Cell { x, y: 2, z: 0 })
 }
 
 test "a wall that the route only grazes isn't the doorway" {
-  route = widest(floor_plan(["939939", "999000"]), :x) else panic("there's a route")
+  route = widest(room_of(["939939", "999000"]), :x) else panic("there's a route")
   expect route.cells.has(Cell { x: 1, y: 0, z: 0 })
   expect route.doorway_cell() == Cell { x: 4, y: 0, z: 0 }
 }
 
-test "nothing slips between two corners" { expect widest(floor_plan(["90", "09"]), :x) is none }
+test "nothing slips between two corners" { expect widest(room_of(["90", "09"]), :x) is none }
 
 test "the doorway is where the passage narrows, though the route hugs a wall on its way there" {
-  route = widest(floor_plan(["3333339", "9999900"]), :x) else panic("there's a route")
+  route = widest(room_of(["3333339", "9999900"]), :x) else panic("there's a route")
   expect route.cells == List.filled_by(7, x => Cell { x, y: 0, z: 0 })
   expect route.doorway_cell() == Cell { x: 5, y: 0, z: 0 }
 }

@@ -1,6 +1,6 @@
 import ./design { parse }
 import ./grid { Axis }
-import ./helpers { Noise, all_cells }
+import ./helpers { Noise, all_cells, cells_in }
 import ./shape { Shape }
 import ./study { Study }
 import ./surface { Surface }
@@ -191,8 +191,7 @@ test "the bands are just the layers that a base and a rim fill, even where a mid
   plates = each("base {base}\nrim {rim}", "base {base}\nrim 0.001", "base 0.001\nrim {rim}")
   cell = each("2", "2.4", "7")
   sample = Sample(parse("shape box 1 1 {height}\nsurface iwp 9\nwall 0\n{plates}\ncell {cell}"))
-  solid = sample.solid()
-  expect sample.bands == Set.of(all_cells(solid.grid).filter(at => solid.at(at)).map(at => at.z))
+  expect sample.bands == Set.of(cells_in(sample.solid()).map(at => at.z))
 }
 
 test "a base, a rim and a shell of seven cells and a half have seven layers" {

@@ -1,8 +1,9 @@
 import ./grid { Grid }
+import ./helpers { border_of }
 
 test "a section shows each kind of cell where it is" {
   grid = Grid { width: 5, depth: 5, height: 9 }
-  outside = Volume.filled_by(grid, cell => cell.x is 0 | 4 or cell.y is 0 | 4 or cell.z is 0 | 8)
+  outside = border_of(grid)
 
   // A box with a pocket in it, under a loose lid.
   pocket = Cell { x: 2, y: 2, z: 2 }

@@ -1,7 +1,10 @@
-import ./helpers { Noise, all_cells, mean_of, sealed_cells, share_a_corner, share_a_face, split_by }
+import ./helpers {
+  Noise, all_cells, border_of, cells_in, mean_of, sealed_cells, share_a_corner, share_a_face,
+  split_by,
+}
 
 const cube = Grid { width: 15, depth: 15, height: 15 }
-const outside = Volume.filled_by(cube, cell => reach(cell) == 7)
+const outside = border_of(cube)
 
 // How far a cell is from the middle, along whichever axis it's farthest.
 fn reach(cell: Cell) -> Int { max(sideways(cell), (cell.z - 7).abs()) }
@@ -46,12 +49,11 @@ fn expect_groups(found: [Group], expected: [List<Cell>]) {
 test "every piece but the body is loose, as a slow search finds them" (noise: Noise) {
   // Corners join so much that only a sparse solid is in several pieces.
   solid = Noise { ..noise, filled: noise.filled / each(1, 5) }.solid()
-  cells = all_cells(solid.grid)
-  pieces = split_by(cells.filter(cell => solid.at(cell)), share_a_corner)
+  pieces = split_by(cells_in(solid), share_a_corner)
   loose = pieces[min(1, pieces.size)..]
   survey = survey_of(solid)
   expect_groups(survey.loose_pieces, loose)
-  for cell in cells {
+  for cell in all_cells(solid.grid) {
     expect survey.is_loose.at(cell) == loose.any(piece => piece.has(cell))
   }
 }
