@@ -3,6 +3,12 @@ import random
 import vectors { Vec3, vec3 }
 import ./grid { Cell, Grid, Volume }
 
+// A length of a few millimeters, in tenths of one.
+pub type Tenths = Int where 5 <= it <= 40
+
+// A wall's thickness, as a share of its surface's period.
+pub type WallPercent = Int where 0 <= it <= 40
+
 pub type SmallSide = Int where 1 <= it <= 7
 pub type Percent = Int where 0 <= it <= 100
 

@@ -2,7 +2,8 @@
 import math { tau }
 import ./design { parse }
 import ./helpers {
-  Noise, all_cells, cells_in, sealed_cells, share_a_corner, share_a_face, split_by,
+  Noise, Tenths, WallPercent, all_cells, cells_in, sealed_cells, share_a_corner, share_a_face,
+  split_by,
 }
 
 type Face = [Point; 3]
@@ -124,9 +125,6 @@ fn expect_model_of_report(text: Str) {
   study = Study(parse(text))
   expect_true_model(Model.of(study), 1 + study.survey.loose_pieces.size + study.survey.pockets.size)
 }
-
-type Tenths = Int where 5 <= it <= 40
-type WallPercent = Int where 0 <= it <= 40
 
 test "a design's model has the cells, the pieces and the pockets of its report" (
   period: Tenths,

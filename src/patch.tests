@@ -63,13 +63,13 @@ test "on a face, any cube that can come next has the same sides in the other dir
   }
 }
 
-fn place_of(corner: Corner) -> Vec3<F64> {
+fn corner_point(corner: Corner) -> Vec3<F64> {
   vec3(F64(corner % 2), F64(corner / 2 % 2), F64(corner / 4))
 }
 
 test "a lone solid corner's triangle faces away from it" {
   corner = each(0..8)
   [facet] = patches[1 << corner] else panic("it has one triangle")
-  [a, b, c] = [place_of(facet[0].air), place_of(facet[1].air), place_of(facet[2].air)]
-  expect (b - a).cross(c - a).dot(a - place_of(corner)) > 0.0
+  [a, b, c] = [corner_point(facet[0].air), corner_point(facet[1].air), corner_point(facet[2].air)]
+  expect (b - a).cross(c - a).dot(a - corner_point(corner)) > 0.0
 }

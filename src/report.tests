@@ -2,7 +2,9 @@
 import vectors { Vec3, vec3 }
 import ./design { parse }
 import ./grid { Cell }
-import ./helpers { cells_in, mean_of, sealed_cells, share_a_corner, share_a_face, split_by }
+import ./helpers {
+  Tenths, WallPercent, cells_in, mean_of, sealed_cells, share_a_corner, share_a_face, split_by,
+}
 
 // A box of 8 x 6 x 5 cells. Waves this short leave it full of pockets or of crumbs.
 fn coarse_study(period: F64, wall: F64, axis: Axis) -> Study {
@@ -93,9 +95,6 @@ fn expect_true_report(study: Study) {
   expect route_table(study) == table
 }
 
-type Tenths = Int where 5 <= it <= 40
-type WallPercent = Int where 0 <= it <= 40
-
 test "the report says what a slow search finds" (period: Tenths, wall: WallPercent, axis: Axis) {
   expect_true_report(coarse_study(F64(period) / 10.0, F64(period * wall) / 1000.0, axis))
 }
@@ -161,12 +160,12 @@ test "a cell that's too small to ask for isn't suggested" {
   expect caution_for("surface gyroid 8\nwall 0.001").size == 1
 }
 
-type Hundredths = Int where 1 <= it <= 999
+type WallHundredths = Int where 1 <= it <= 999
 type Offset = Int where -1 <= it <= 1
 
 test "the report ends with one caution just if a wall is between a quarter and half a period" (
-  quarters: [Hundredths; 3],
-  other: Hundredths,
+  quarters: [WallHundredths; 3],
+  other: WallHundredths,
   offset: Offset,
 ) {
   [least, _, most] = quarters.sorted() else panic("there are three")

@@ -10,22 +10,24 @@ fn solid_volume(text: Str) -> F64 {
   F64(sample.solid().count(is_solid => is_solid)) * sample.scale.cell.powi(3)
 }
 
-fn is_near(value: F64, expected: F64, share: F64) -> Bool { (value / expected - 1.0).abs() < share }
+fn is_within_share(value: F64, expected: F64, share: F64) -> Bool {
+  (value / expected - 1.0).abs() < share
+}
 
 const filled = "\nsurface gyroid 10\nwall 100\ncell 0.5\n"
 
 test "a wall that fills everything leaves the outer shape" {
   expect solid_volume("shape box 4 5 6" + filled) == 120.0
-  expect is_near(solid_volume("shape sphere 12" + filled), 904.8, 0.02)
-  expect is_near(solid_volume("shape dome 12 9" + filled), 678.6, 0.02)
-  expect is_near(solid_volume("shape vase 6 12 10" + filled), 659.7, 0.02)
+  expect is_within_share(solid_volume("shape sphere 12" + filled), 904.8, 0.02)
+  expect is_within_share(solid_volume("shape dome 12 9" + filled), 678.6, 0.02)
+  expect is_within_share(solid_volume("shape vase 6 12 10" + filled), 659.7, 0.02)
 }
 
 // The areas are the published ones, for a period of 1.
 test "a wall's volume is its thickness times the surface's area" {
   (name, area) = each(("gyroid", 3.09), ("primitive", 2.35), ("diamond", 3.84))
   volume = solid_volume("shape box 10 10 10\nsurface {name} 10\nwall 0.8\ncell 0.27")
-  expect is_near(volume, area * 100.0 * 0.8, 0.05)
+  expect is_within_share(volume, area * 100.0 * 0.8, 0.05)
 }
 
 test "a hollow shape is open at both ends, unless it has a base" {
@@ -76,11 +78,11 @@ test "each end of a blend is one of its surfaces" {
 test "a weight that fades to nothing ends the lattice, and doesn't cap it" {
   whole = "shape box 10 10 20\nsurface gyroid 10\nwall 1\ncell 0.5"
   faded = whole.replace("gyroid 10", "gyroid 10 weight 0 0 1 along z")
-  expect is_near(solid_volume(faded), solid_volume(whole) / 2.0, 0.001)
+  expect is_within_share(solid_volume(faded), solid_volume(whole) / 2.0, 0.001)
 }
 
 type Weight = Int where 0 <= it <= 3
-type Tenths = Int where 1 <= it <= 12
+type CellTenths = Int where 1 <= it <= 12
 type Few = Int where 1 <= it <= 8
 
 // Whether some weight is above 0, at `part` over `whole` of the way along five stops.
@@ -99,7 +101,7 @@ fn blend_lines(names: (Str, Str), stops: [Int], along: Str) -> Text {
 
 test "fading weights take the lattice from just where they're all 0, and change no other cell" (
   weights: [Weight; 5],
-  cell: Tenths,
+  cell: CellTenths,
   count: Few,
   axis: Axis,
 ) {
@@ -133,7 +135,7 @@ test "fading weights take the lattice from just where they're all 0, and change 
 }
 
 test "weights that fade along the radius take the lattice from just where they're all 0" (
-  cell: Tenths,
+  cell: CellTenths,
   fades_out: Bool,
 ) {
   // They reach 0 at 5 cells from the axis, where each layer has 12 middles.
@@ -167,9 +169,9 @@ test "a design with nothing solid, or too many cells, is refused" {
   expect Sample(Design { ..design, cell: each(0.005, 0.0001) }) fails too_fine()
 }
 
-type Hundredths = Int where 10 <= it <= 150
+type ThinHundredths = Int where 10 <= it <= 150
 
-test "sound cells catch a base, a rim and a shell, however thin" (thin: Hundredths, extra: u8) {
+test "sound cells catch a base, a rim and a shell, however thin" (thin: ThinHundredths, extra: u8) {
   thickness = F64(thin) / 100.0
   size = thickness * (6.0 + F64(extra) / 100.0)
   (lines, pockets, pieces) = each(
@@ -183,10 +185,12 @@ test "sound cells catch a base, a rim and a shell, however thin" (thin: Hundredt
   expect (survey.pockets.size, survey.loose_pieces.size) == (pockets, pieces)
 }
 
+type ShapeSize = Int where 20 <= it <= 120
+
 test "the bands are just the layers that a base and a rim fill, even where a middle is on a face" (
-  height: Length,
-  base: Length,
-  rim: Length,
+  height: ShapeSize,
+  base: ShapeSize,
+  rim: ShapeSize,
 ) {
   plates = each("base {base}\nrim {rim}", "base {base}\nrim 0.001", "base 0.001\nrim {rim}")
   cell = each("2", "2.4", "7")
@@ -205,12 +209,12 @@ test "a base, a rim and a shell of seven cells and a half have seven layers" {
   expect solid.count(is_solid => is_solid) == count
 }
 
-type Quarters = Int where 16 <= it <= 40
+type SideQuarters = Int where 16 <= it <= 40
 type Layer = Int where 2 <= it <= 4
 
 test "a base, a rim and a box's shell hold just the middles that are less deep than is written" (
-  hundredths: Hundredths,
-  quarters: [Quarters; 3],
+  hundredths: ThinHundredths,
+  quarters: [SideQuarters; 3],
   layer: Layer,
   longest: Axis?,
 ) {
@@ -282,7 +286,6 @@ test "a hollow vase keeps its mouth, however steeply it flares" {
   expect study.survey.route?.ball == 3 * 3 + 1
 }
 
-type Length = Int where 20 <= it <= 120
 type Share = Int where 0 <= it < 100
 
 // How far a point is from the side of a round shape, by trying many places on that side.
@@ -303,7 +306,7 @@ fn slow_depth(shape: Shape, radius: F64, height: F64) -> F64 {
 }
 
 test "a hollow shape keeps what's within its depth of the sides, and no more" (
-  sizes: [Length; 4],
+  sizes: [ShapeSize; 4],
   out: Share,
   up: Share,
 ) {

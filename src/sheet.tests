@@ -13,7 +13,7 @@ fn green_circles(svg: Str) -> List<List<F64>> {
     .map(line => line.split('"').filter_map(word => word.to_float()))
 }
 
-fn is_near(found: [F64], expected: [F64]) -> Bool {
+fn agree_to_a_hundredth(found: [F64], expected: [F64]) -> Bool {
   found.size == expected.size and every i in 0..found.size { (found[i] - expected[i]).abs() < 0.01 }
 }
 
@@ -28,12 +28,14 @@ test "the slice and the chart both mark the doorway" {
   [in_slice, on_chart] = green_circles(sheet(study, View {}, 2)) else panic("each has a circle")
   (column, columns) = if axis == :y { (doorway.y, 14) } else { (doorway.x, 16) }
   zoom = min(352.0 / F64(columns), 296.0 / 12.0)
-  expect is_near(in_slice, [
+  expect agree_to_a_hundredth(in_slice, [
     1000.0 + (F64(column) + 0.5 - F64(columns) / 2.0) * zoom,
     600.0 - (F64(doorway.z) + 0.5 - 6.0) * zoom,
     F64(route.ball).sqrt() / 2.0 * zoom,
   ])
-  expect is_near(on_chart[..1], [824.0 + 352.0 * F64(route.doorway) / F64(route.cells.size - 1)])
+  expect agree_to_a_hundredth(on_chart[..1], [
+    824.0 + 352.0 * F64(route.doorway) / F64(route.cells.size - 1),
+  ])
 }
 
 test "the large picture is the view that was asked for, and the small one is uncut" {
@@ -80,11 +82,11 @@ test "the ball in a wide tube stays off the slice's key" {
   expect disc_bounds(sheet(study, View {}, 2))[3] < 766.0
 }
 
-type Length = Int where 3 <= it <= 24
+type BoxSide = Int where 3 <= it <= 24
 
 test "any ball shows at its true size all over the map, and touches no label or other figure" (
-  breadth: Length,
-  height: Length,
+  breadth: BoxSide,
+  height: BoxSide,
 ) {
   lattice = each(
     "wall 9\nhollow 1",
@@ -109,7 +111,7 @@ test "any ball shows at its true size all over the map, and touches no label or 
   [x, y, radius] = green_circles(svg)[0] else panic("a circle has three numbers")
   zoom = min(352.0 / F64(breadth + 2), 296.0 / F64(height + 2))
   (across, up) = (F64(breadth + 2) * zoom / 2.0, F64(height + 2) * zoom / 2.0)
-  expect is_near([radius], [F64(route.ball).sqrt() / 2.0 * zoom])
+  expect agree_to_a_hundredth([radius], [F64(route.ball).sqrt() / 2.0 * zoom])
   expect left <= max(x - radius, 1000.0 - across) and right >= min(x + radius, 1000.0 + across)
   expect top <= max(y - radius, 600.0 - up) and bottom >= min(y + radius, 600.0 + up)
 }

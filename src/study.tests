@@ -9,9 +9,9 @@ type Width = Int where 5 <= it <= 9
 type Height = Int where 10 <= it <= 40
 
 // The height of a base or a rim, in quarters of a cell. With 0 there's none.
-type Quarters = Int where 0 <= it <= 18
+type BandQuarters = Int where 0 <= it <= 18
 
-data Print { width: Width, height: Height, base: Quarters, rim: Quarters }
+data Print { width: Width, height: Height, base: BandQuarters, rim: BandQuarters }
 
 // Tries each kind of shape, full or hollow, on cells of 1 mm.
 fn Print.study(self, axis: Axis) -> Study {
@@ -51,11 +51,11 @@ test "nothing passes a floor or a lid from bottom to top" (print: Print) {
   if closed.base > 0 or study.design.hollow is none { expect study.survey.route is none }
 }
 
-type Length = Int where 2 <= it <= 16
+type FeatureSize = Int where 2 <= it <= 16
 
 test "where a lattice gives out, the light meets only the print's own cells" (
-  period: Length,
-  reach: Length,
+  period: FeatureSize,
+  reach: FeatureSize,
 ) {
   lack = each(
     "\nwall 2\nwall 0 near 0 -4 0 within {reach}",
