@@ -30,6 +30,9 @@ pub data Design {
   fill: Cleanup?,
 }
 
+// Every thickness that's in one of the design's `wall` lines.
+pub fn Design.written_walls(self) -> List<F64> { @wall.stops + @spots.map(spot => spot.wall) }
+
 pub data DesignError { line_number: Int?, message: Text }
 
 pub DesignError is Shown {

@@ -1,6 +1,10 @@
+import math { tau }
+import vectors { Vec3, vec2 }
 import ./design { parse }
 import ./grid { Axis }
 import ./helpers { Noise, all_cells, cells_in }
+import ./lattice { blend_at }
+import ./ramp { interpolate }
 import ./shape { Shape }
 import ./study { Study }
 import ./surface { Surface }
@@ -37,22 +41,6 @@ test "a hollow shape is open at both ends, unless it has a base" {
   expect solid_volume(tube.replace("wall 100", "wall 0") + "rim 1") == 64.0
 }
 
-test "the wall follows its ramp and its spots" {
-  design =
-    parse("shape box 40 40 40\nsurface gyroid 10\nwall 1 3 along x\nwall 9 near 0 0 30 within 8")
-  expect thickness(design, vec3(-20.0, 0.0, 0.0)) == 1.0
-    and thickness(design, vec3(10.0, 0.0, 0.0)) == 2.5
-  expect [33.0, 36.0, 38.0].map(z => thickness(design, vec3(0.0, 0.0, z))) == [9.0, 5.5, 2.0]
-  expect largest_sound_cell(design) == 0.5
-}
-
-test "a later spot goes over an earlier one" {
-  design = parse(
-    "shape box 9 9 9\nsurface iwp 5\nwall 1\nwall 4 near 0 0 0 within 8\nwall 2 near 0 0 0 within 2"
-  )
-  expect [0.0, 3.0].map(z => thickness(design, vec3(0.0, 0.0, z))) == [2.0, 4.0]
-}
-
 test "a wall of half a period fills the space, even at the crests of the waves" {
   lattice = "surface {each(Surface.all).name} 4\nwall 2"
   expect solid_volume("shape box 5 5 4.5\ncell 1\n{lattice}") == 125.0
@@ -63,16 +51,6 @@ test "the cells that are outside are just those that a full shape leaves empty" 
   sample = Sample(parse("shape {shape}" + filled))
   solid = sample.solid()
   expect all_cells(solid.grid).all(cell => sample.outside.at(cell) != solid.at(cell))
-}
-
-test "each end of a blend is one of its surfaces" {
-  design = parse(
-    "shape box 9 9 9\nsurface gyroid 7 weight 1 0 along z\nsurface iwp 5 weight 0 1 along z\nwall 1"
-  )
-  bottom = vec3(1.0, 2.0, 0.0)
-  top = vec3(1.0, 2.0, 9.0)
-  expect blend(design, bottom) == design.waves[0].surface.wave(bottom * (tau / 7.0))
-  expect blend(design, top) == design.waves[1].surface.wave(top * (tau / 5.0))
 }
 
 test "a weight that fades to nothing ends the lattice, and doesn't cap it" {
@@ -147,12 +125,6 @@ test "weights that fade along the radius take the lattice from just where they'r
     squared = (at.x - 8).pow(2) + (at.y - 8).pow(2)
     expect solid.at(at) == (steady.at(at) and if fades_out { squared < 25 } else { squared > 25 })
   }
-}
-
-test "a twist turns the lattice counterclockwise as it rises" (x: i8, y: i8) {
-  straight = "shape box 300 300 20\nsurface gyroid 13\nwall 2\n"
-  turned = blend(parse(straight + "twist 180"), vec3(-F64(y), F64(x), 10.0))
-  expect (turned - blend(parse(straight), vec3(F64(x), F64(y), 10.0))).abs() < 1e-9
 }
 
 test "the border is empty and outside, whatever the size of a cell" {
@@ -273,7 +245,7 @@ test "a wave changes little from one sound cell to the next, however it's twiste
   // This is what a gyroid can rise by in an eighth of its period, where it's steepest.
   most = 3.0.sqrt() / 1.5 * tau / 8.0
   for step in [vec3(cell, 0.0, 0.0), vec3(0.0, cell, 0.0), vec3(0.0, 0.0, cell)] {
-    expect (blend(design, point + step) - blend(design, point)).abs() <= most
+    expect (blend_at(design, point + step) - blend_at(design, point)).abs() <= most
   }
 }
 

@@ -6,7 +6,8 @@ import ./clearance { diameter_in_cells }
 import ./design { Design }
 import ./grid { Cell, Volume, is_same_volume }
 import ./groups { Group, are_joined }
-import ./sample { Sample, may_give_out }
+import ./lattice { may_give_out }
+import ./sample { Sample }
 import ./survey { Survey, heeds_bands }
 
 pub type Study {
