@@ -6,6 +6,9 @@ import ./grid { Cell, Grid, Volume }
 // A length of a few millimeters, in tenths of one.
 pub type Tenths = Int where 5 <= it <= 40
 
+// The thickness of a cell or of a thin part, in hundredths of a millimeter.
+pub type ThinHundredths = Int where 10 <= it <= 150
+
 // A wall's thickness, as a share of its surface's period.
 pub type WallPercent = Int where 0 <= it <= 40
 

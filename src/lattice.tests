@@ -1,5 +1,4 @@
 import ./design { parse }
-import ./sample { largest_sound_cell }
 
 // The blend of a design's formulas at a point, by the weights that they have there.
 pub fn blend_at(design: Design, point: Point) -> F64 { blend(design, point) }
@@ -10,7 +9,6 @@ test "the wall follows its ramp and its spots" {
   expect thickness(design, vec3(-20.0, 0.0, 0.0)) == 1.0
     and thickness(design, vec3(10.0, 0.0, 0.0)) == 2.5
   expect [33.0, 36.0, 38.0].map(z => thickness(design, vec3(0.0, 0.0, z))) == [9.0, 5.5, 2.0]
-  expect largest_sound_cell(design) == 0.5
 }
 
 test "a later spot goes over an earlier one" {

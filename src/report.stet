@@ -1,9 +1,9 @@
 // Puts the measurements into words.
 import ./air { Kind }
-import ./design { Design, least_length }
+import ./caution { Caution, cautions_for }
+import ./design { Design }
 import ./grid { Axis }
 import ./groups { Group }
-import ./sample { grid_for, largest_sound_cell, may_swell }
 import ./scale { Scale }
 import ./study { Study }
 import ./survey { Chamber, Survey }
@@ -95,14 +95,7 @@ pub fn lines(study: Study) -> List<Line> {
   }
 
   add(edit report, "Route", describe_route(scale, survey, study.design))
-  if is_coarse(study.design, scale.cell) { add(edit report, "Caution", describe_caution(study)) }
-  if may_swell(study.design) {
-    add(edit report, "Caution", [
-      "a wall is over a quarter of the shortest period",
-      "it may come out much too thick, and seal passages",
-    ])
-  }
-
+  add_cautions(edit report, cautions_for(study.design, scale))
   report
 }
 
@@ -118,6 +111,12 @@ fn add(edit report: List<Line>, label: Str, texts: [Text]) {
   }
 
   prove is_entry_at(report, (old report).size, label, texts)
+}
+
+fn add_cautions(edit report: List<Line>, cautions: [Caution]) {
+  claim (old report).is_prefix_of(report)
+
+  for caution in cautions { add(edit report, "Caution", caution.describe()) }
 }
 
 proof fn keeps_entry(report: [Line], longer: [Line], label: [u8], texts: [Text]) {
@@ -204,19 +203,6 @@ fn describe_route(scale: Scale, survey: Survey, design: Design) -> List<Text> {
   }
 
   texts
-}
-
-// The allowance keeps a float's error from faulting the very cell that was suggested.
-fn is_coarse(design: Design, cell: F64) -> Bool { cell > largest_sound_cell(design) * (1.0 + 1e-9) }
-
-// It suggests the largest cell that would do, but only if the design can ask for it.
-fn describe_caution(study: Study) -> List<Text> {
-  sound = largest_sound_cell(study.design)
-  caution = "these cells are coarse for this design, and may show false holes or pieces"
-  suggestion = Scale { ..study.sample.scale, cell: sound }.rounded_down(sound)
-  cell = suggestion.to_float() else panic("a length is written as a number")
-  if cell < least_length or grid_for(study.design.shape.extent(), cell) is none { return [caution] }
-  [caution, "try `cell {suggestion}`"]
 }
 
 // Lists the route's cells as CSV, each with the diameter of the largest ball that clears the walls.

@@ -204,36 +204,3 @@ pub fn solid_distance(design: Design, sides: Sides, point: Point, cell: F64) -> 
 
   distance
 }
-
-// Whether a wall is too thick for its estimate to be trusted, and too thin to be meant as a solid.
-pub fn may_swell(design: Design) -> Bool {
-  design.written_walls().any(wall => {
-    design.waves.any(wave => wall > wave.period / 4.0)
-      and design.waves.any(wave => wall < wave.period / 2.0)
-  })
-}
-
-// The largest cell that's sure to catch the design's walls and waves, and its other parts.
-pub fn largest_sound_cell(design: Design) -> F64 {
-  var cell = F64.infinity()
-  for wave in design.waves {
-    cell = min(cell, wave.period / (8.0 * wave.surface.frequency * squeeze(design)))
-  }
-
-  for wall in design.written_walls() {
-    if wall > 0.0 { cell = min(cell, wall / 2.0) }
-  }
-
-  if design.hollow is some(depth) { cell = min(cell, depth / 2.0) }
-
-  // These are level, so one layer of cells is enough.
-  if design.base is some(height) { cell = min(cell, height) }
-  if design.rim is some(height) { cell = min(cell, height) }
-  cell
-}
-
-// How many times shorter the twist can make a wave. It shears the lattice most at the outside.
-fn squeeze(design: Design) -> F64 {
-  shear = design.twist.to_radians().abs() * design.shape.reach() / design.shape.extent().z
-  (shear + (shear * shear + 4.0).sqrt()) / 2.0
-}

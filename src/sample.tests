@@ -2,8 +2,7 @@ import math { tau }
 import vectors { Vec3, vec2 }
 import ./design { parse }
 import ./grid { Axis }
-import ./helpers { Noise, all_cells, cells_in }
-import ./lattice { blend_at }
+import ./helpers { Noise, ThinHundredths, all_cells, cells_in }
 import ./ramp { interpolate }
 import ./shape { Shape }
 import ./study { Study }
@@ -141,22 +140,6 @@ test "a design with nothing solid, or too many cells, is refused" {
   expect Sample(Design { ..design, cell: each(0.005, 0.0001) }) fails too_fine()
 }
 
-type ThinHundredths = Int where 10 <= it <= 150
-
-test "sound cells catch a base, a rim and a shell, however thin" (thin: ThinHundredths, extra: u8) {
-  thickness = F64(thin) / 100.0
-  size = thickness * (6.0 + F64(extra) / 100.0)
-  (lines, pockets, pieces) = each(
-    ("shape sphere {size}\nwall 99\nhollow {thickness}", 1, 0),
-    ("shape cylinder {size} {size}\nwall 0\nbase {thickness}\nrim {size / 3.0}", 0, 1),
-    ("shape cylinder {size} {size}\nwall 0\nrim {thickness}\nbase {size / 3.0}", 0, 1),
-  )
-
-  design = parse("{lines}\nsurface gyroid 99")
-  survey = Study(Design { ..design, cell: largest_sound_cell(design) }).survey
-  expect (survey.pockets.size, survey.loose_pieces.size) == (pockets, pieces)
-}
-
 type ShapeSize = Int where 20 <= it <= 120
 
 test "the bands are just the layers that a base and a rim fill, even where a middle is on a face" (
@@ -230,23 +213,6 @@ test "a base, a rim and a box's shell hold just the middles that are less deep t
 // How far a layer's middle is from the start of a length that the layers are centered on.
 fn depth_of_layer(layer: Int, layer_count: Int, length: Int, cell: Int) -> Int {
   (length + (2 * layer + 1 - layer_count) * cell) / 2
-}
-
-test "a wave changes little from one sound cell to the next, however it's twisted" (
-  twist: i16,
-  x: i8,
-  y: i8,
-  z: u8,
-) {
-  design = parse("shape box 256 256 256\nsurface gyroid 40\nwall 99\ntwist {twist}")
-  cell = largest_sound_cell(design)
-  point = vec3(F64(x), F64(y), F64(z))
-
-  // This is what a gyroid can rise by in an eighth of its period, where it's steepest.
-  most = 3.0.sqrt() / 1.5 * tau / 8.0
-  for step in [vec3(cell, 0.0, 0.0), vec3(0.0, cell, 0.0), vec3(0.0, 0.0, cell)] {
-    expect (blend_at(design, point + step) - blend_at(design, point)).abs() <= most
-  }
 }
 
 test "a hollow vase keeps its mouth, however steeply it flares" {
