@@ -1,5 +1,6 @@
 // A design, and the text that it's read from. Lengths are in millimeters.
 import vectors { vec3 }
+import ./fraction { Fraction }
 import ./grid { Axis }
 import ./ramp { Direction, Ramp, Stops }
 import ./shape { Point, Shape }
@@ -28,6 +29,18 @@ pub data Design {
   drop: Cleanup?,
   trim: Cleanup?,
   fill: Cleanup?,
+}
+
+// The number of cells along the longest side, if the design doesn't give their size.
+const default_cell_count = 160
+
+pub fn Design.cell_width(self) -> F64 {
+  @cell else @shape.extent().max_abs_component() / F64(default_cell_count)
+}
+
+pub fn Design.exact_cell_width(self) -> Fraction {
+  if @cell is some(cell) { return Fraction.of(cell) }
+  Fraction.of(@shape.extent().max_abs_component()).over(Fraction.of(F64(default_cell_count)))
 }
 
 // Every thickness that's in one of the design's `wall` lines.

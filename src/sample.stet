@@ -1,15 +1,12 @@
 // Samples a design's solid at the middle of each cell of a grid.
-import big { Integer }
 import vectors { vec3 }
 import ./clearance { BallSize, diameter_in_cells }
 import ./design { Design, DesignError }
+import ./fraction { Fraction }
 import ./grid { Axis, Cell, Grid, Side, Volume, is_same_volume, max_cells, max_side }
 import ./lattice { wall_distance }
 import ./scale { Scale }
 import ./shape { Point, Sides }
-
-// The number of cells along the longest side, if the design doesn't give their size.
-const default_cell_count = 160
 
 // `field` is about how many cells each cell is from the solid's surface, and is negative inside it.
 // Where there's no lattice, it takes no account of the walls that are elsewhere.
@@ -61,7 +58,7 @@ fn across_surface(solid: Volume<Bool>) -> Volume<BallSize> {
 
 pub fn Sample.new(design: Design) -> Sample {
   extent = design.shape.extent()
-  width = design.cell else extent.max_abs_component() / F64(default_cell_count)
+  width = design.cell_width()
   grid = grid_for(extent, width) else fail too_fine()
   span = vec3(F64(grid.width - 1), F64(grid.depth - 1), F64(grid.height - 1)) * width
   scale = Scale { cell: width, origin: vec3(0.0, 0.0, extent.z / 2.0) - span / 2.0 }
@@ -119,13 +116,8 @@ fn clear_of_middles(design: Design, grid: Grid, cell: F64, depth: F64, axes: [Ax
 // Of layers that are centered on a length, how many have their middles before a depth into it. It's
 // worked out exactly, and counts on past the last layer.
 fn layers_within(design: Design, depth: F64, length: F64, layers: Side) -> Int {
-  (cell_digits, cell_unit) = exact_cell(design)
-  (depth_digits, depth_unit) = as_fraction(depth)
-  (length_digits, length_unit) = as_fraction(length)
-  twice_past_center = depth_digits.mul(length_unit).mul_int(2).sub(length_digits.mul(depth_unit))
-  half_cells = twice_past_center.mul(cell_unit)
-      .div_rounded(depth_unit.mul(length_unit).mul(cell_digits), :ceiling)
-      ?.to_int()
+  twice_past_center = Fraction.of(depth).times(2).minus(Fraction.of(length))
+  half_cells = twice_past_center.over(design.exact_cell_width()).ceil()
     else panic("a design's lengths are from a micron to a kilometer")
   (half_cells + layers - 1).ceil_div(2)
 }
@@ -133,28 +125,7 @@ fn layers_within(design: Design, depth: F64, length: F64, layers: Side) -> Int {
 // The fewest cells that add up to at least this many mm³, or none if an Int can't count them. It's
 // worked out exactly, since floats would put 2 cells of 0.3 mm just under 0.054.
 pub fn cells_to_reach(design: Design, volume: F64) -> Int? {
-  (cell_digits, cell_unit) = exact_cell(design)
-  (volume_digits, volume_unit) = as_fraction(volume)
-  count = volume_digits.mul(cell_unit.pow(3))
-      .div_rounded(volume_unit.mul(cell_digits.pow(3)), :ceiling)
-    else panic("a cell has a width")
-  count.to_int()
-}
-
-// A cell's width, as one whole number over another.
-fn exact_cell(design: Design) -> (Integer, Integer) {
-  if design.cell is some(cell) { return as_fraction(cell) }
-  (digits, unit) = as_fraction(design.shape.extent().max_abs_component())
-  (digits, unit.mul_int(default_cell_count))
-}
-
-// A number as it's written, as its digits over a power of ten.
-fn as_fraction(number: F64) -> (Integer, Integer) {
-  written = number.without_exponent()
-  (whole, rest) = written.cut('.')
-  places = rest else ""
-  digits = Integer.parse_decimal("{whole}{places}") else panic("a design's numbers are finite")
-  (digits, Integer.from_int(10).pow(places.size))
+  Fraction.of(volume).over(design.exact_cell_width().cubed()).ceil()
 }
 
 // Whether a level is within the base's height or the rim's. Neither goes beyond the shape, and as
