@@ -3,6 +3,9 @@ import random
 import vectors { Vec3, vec3 }
 import ./grid { Cell, Grid, Volume }
 
+// A side or a diameter of an outer shape, in millimeters.
+pub type ShapeSize = Int where 20 <= it <= 120
+
 // A length of a few millimeters, in tenths of one.
 pub type Tenths = Int where 5 <= it <= 40
 

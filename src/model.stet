@@ -4,9 +4,8 @@
 import vectors { Vec3, vec3 }
 import ./grid { Axis, Cell, Grid, Volume }
 import ./patch { Crossing, facets_in }
-import ./sample { settle_ties, solid_distance }
 import ./scale { Scale }
-import ./shape { Point, Sides }
+import ./shape { Point }
 import ./study { Study }
 
 // It goes counterclockwise as seen from the air. Its corners are just as they'll be saved.
@@ -24,11 +23,8 @@ const margin = 4
 pub type Model { solid: Volume<Bool>, steps: Volume<[u8; 3]>, scale: Scale, extent: Point }
 
 pub fn Model.of(study: Study) -> Model {
-  scale = study.sample.scale
-  design = settle_ties(study.design, study.sample.field.grid, scale.cell)
-  sides = Sides(design.shape)
-  Model(study.sample.solid(), scale, design.shape.extent(), point => {
-    solid_distance(design, sides, point, scale.cell) < 0.0
+  Model(study.sample.solid(), study.sample.scale, study.design.shape.extent(), point => {
+    study.sample.smooth.distance(point) < 0.0
   })
 }
 

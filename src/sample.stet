@@ -2,17 +2,23 @@
 import vectors { vec3 }
 import ./clearance { BallSize, diameter_in_cells }
 import ./design { Design, DesignError }
-import ./fraction { Fraction }
-import ./grid { Axis, Cell, Grid, Side, Volume, is_same_volume, max_cells, max_side }
-import ./lattice { wall_distance }
+import ./grid { Cell, Grid, Side, Volume, is_same_volume, max_cells, max_side }
 import ./scale { Scale }
-import ./shape { Point, Sides }
+import ./shape { Point }
+import ./smooth { SmoothSolid }
+import ./fraction
 
 // `field` is about how many cells each cell is from the solid's surface, and is negative inside it.
 // Where there's no lattice, it takes no account of the walls that are elsewhere.
 // `outside` marks the cells beyond the outer shape, which include all those on the border.
 // `bands` has the z of each layer whose middle is within the height of the base or of the rim.
-pub data Sample { scale: Scale, field: Volume<F32>, outside: Volume<Bool>, bands: Set<Int> }
+pub data Sample {
+  smooth: SmoothSolid,
+  scale: Scale,
+  field: Volume<F32>,
+  outside: Volume<Bool>,
+  bands: Set<Int>,
+}
 
 pub fn Sample.solid(self) -> Volume<Bool> {
   Volume.filled_by(@field.grid, cell => @field.at(cell) < 0.0)
@@ -62,12 +68,8 @@ pub fn Sample.new(design: Design) -> Sample {
   grid = grid_for(extent, width) else fail too_fine()
   span = vec3(F64(grid.width - 1), F64(grid.depth - 1), F64(grid.height - 1)) * width
   scale = Scale { cell: width, origin: vec3(0.0, 0.0, extent.z / 2.0) - span / 2.0 }
-  sides = Sides(design.shape)
-  settled = settle_ties(design, grid, width)
-  field = Volume.filled_by(
-    grid,
-    cell => F32(solid_distance(settled, sides, scale.middle_of(cell), width) / width),
-  )
+  smooth = SmoothSolid(design, grid)
+  field = Volume.filled_by(grid, cell => F32(smooth.distance(scale.middle_of(cell)) / width))
   if field.count(distance => distance < 0.0) == 0 {
     fail DesignError {
       line_number: none,
@@ -78,62 +80,16 @@ pub fn Sample.new(design: Design) -> Sample {
   outside = Volume.filled_by(grid, cell => design.shape.distance(scale.middle_of(cell)) >= 0.0)
   var bands = Set<Int>()
   for z in 0..grid.height {
-    if is_in_band(settled, scale.middle_of(Cell { x: 0, y: 0, z }).z) { bands.add(z) }
+    if smooth.is_in_band(scale.middle_of(Cell { x: 0, y: 0, z }).z) { bands.add(z) }
   }
 
-  Sample { scale, field, outside, bands }
-}
-
-// The design to sample. Where a face of its base, its rim or a box's shell is so close to a layer's
-// middle that floats could put that on the wrong side, the face is moved just clear of it.
-pub fn settle_ties(design: Design, grid: Grid, cell: F64) -> Design {
-  flat_sides: List<Axis> = if design.shape is :box(_, _, _) { [:x, :y] } else { [] }
-  Design {
-    ..design,
-    base: design.base.map(depth => clear_of_middles(design, grid, cell, depth, [:z])),
-    rim: design.rim.map(depth => clear_of_middles(design, grid, cell, depth, [:z])),
-    hollow: design.hollow.map(depth => clear_of_middles(design, grid, cell, depth, flat_sides)),
-  }
-}
-
-// A depth from either end of these axes, that's well past the last middle within the written depth,
-// and well short of the next.
-fn clear_of_middles(design: Design, grid: Grid, cell: F64, depth: F64, axes: [Axis]) -> F64 {
-  var least = 0.0, most = F64.infinity()
-  for axis in axes {
-    length = design.shape.extent().component(Int(axis))
-    layers = grid.side(axis)
-    within = layers_within(design, depth, length, layers)
-    next = (length + F64(2 * within + 1 - layers) * cell) / 2.0
-    rounding = 16.0 * F64.epsilon() * F64(layers) * cell
-    least = max(least, next - cell + rounding)
-    most = min(most, next - rounding)
-  }
-
-  min(max(depth, least), most)
-}
-
-// Of layers that are centered on a length, how many have their middles before a depth into it. It's
-// worked out exactly, and counts on past the last layer.
-fn layers_within(design: Design, depth: F64, length: F64, layers: Side) -> Int {
-  twice_past_center = Fraction.of(depth).times(2).minus(Fraction.of(length))
-  half_cells = twice_past_center.over(design.exact_cell_width()).ceil()
-    else panic("a design's lengths are from a micron to a kilometer")
-  (half_cells + layers - 1).ceil_div(2)
+  Sample { smooth, scale, field, outside, bands }
 }
 
 // The fewest cells that add up to at least this many mm³, or none if an Int can't count them. It's
 // worked out exactly, since floats would put 2 cells of 0.3 mm just under 0.054.
 pub fn cells_to_reach(design: Design, volume: F64) -> Int? {
-  Fraction.of(volume).over(design.exact_cell_width().cubed()).ceil()
-}
-
-// Whether a level is within the base's height or the rim's. Neither goes beyond the shape, and as
-// with any solid, what's just on its face isn't in it.
-fn is_in_band(design: Design, z: F64) -> Bool {
-  top = design.shape.extent().z
-  0.0 < z < top
-    and ((design.base is some(base) and z < base) or (design.rim is some(rim) and z > top - rim))
+  fraction.Fraction.of(volume).over(design.exact_cell_width().cubed()).ceil()
 }
 
 // The grid of cells of this width that holds a shape, unless that's too large.
@@ -158,20 +114,4 @@ fn too_fine() -> DesignError {
     message: "`cell` is too small: a grid can have {max_side.with_commas()} cells on a side, "
       + "and {max_cells.with_commas()} in all",
   }
-}
-
-// About how far a point is from the solid's surface. It's negative inside the solid.
-pub fn solid_distance(design: Design, sides: Sides, point: Point, cell: F64) -> F64 {
-  outer = design.shape.distance(point)
-  var shell = outer
-  if design.hollow is some(depth) { shell = max(outer, sides.depth_of(point) - depth) }
-
-  // The formulas are the slow part, and well away from the shell they can't matter.
-  var distance = if shell > 4.0 * cell { shell } else { max(shell, wall_distance(design, point)) }
-  if design.base is some(height) { distance = min(distance, max(outer, point.z - height)) }
-  if design.rim is some(height) {
-    distance = min(distance, max(shell, design.shape.extent().z - height - point.z))
-  }
-
-  distance
 }

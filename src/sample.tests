@@ -1,10 +1,6 @@
-import math { tau }
-import vectors { Vec3, vec2 }
 import ./design { parse }
 import ./grid { Axis }
-import ./helpers { Noise, ThinHundredths, all_cells, cells_in }
-import ./ramp { interpolate }
-import ./shape { Shape }
+import ./helpers { Noise, ShapeSize, ThinHundredths, all_cells, cells_in }
 import ./study { Study }
 import ./surface { Surface }
 
@@ -140,8 +136,6 @@ test "a design with nothing solid, or too many cells, is refused" {
   expect Sample(Design { ..design, cell: each(0.005, 0.0001) }) fails too_fine()
 }
 
-type ShapeSize = Int where 20 <= it <= 120
-
 test "the bands are just the layers that a base and a rim fill, even where a middle is on a face" (
   height: ShapeSize,
   base: ShapeSize,
@@ -224,41 +218,6 @@ test "a hollow vase keeps its mouth, however steeply it flares" {
   expect study.survey.route?.ball == 3 * 3 + 1
 }
 
-type Share = Int where 0 <= it < 100
-
-// How far a point is from the side of a round shape, by trying many places on that side.
-fn slow_depth(shape: Shape, radius: F64, height: F64) -> F64 {
-  var least = F64.infinity()
-  for step in 0..=4000 {
-    share = F64(step) / 4000.0
-    place = match shape {
-      :vase(diameters, top) => vec2(interpolate(diameters, share) / 2.0, share * top)
-      else => vec2((share * tau / 4.0).cos(), (share * tau / 4.0).sin())
-        .times(vec2(shape.extent().x / 2.0, shape.extent().z))
-    }
-
-    least = min(least, (place - vec2(radius, height)).length())
-  }
-
-  least
-}
-
-test "a hollow shape keeps what's within its depth of the sides, and no more" (
-  sizes: [ShapeSize; 4],
-  out: Share,
-  up: Share,
-) {
-  [a, b, c, height] = sizes
-  shape = each("vase {a} {b} {c} {height}", "vase {a} {a} {b} {c} {height}", "dome {a} {height}")
-  design = parse("shape {shape}\nsurface gyroid 10\nwall 100")
-  point = vec3(F64(out * a) / 200.0, 0.0, (F64(up) + 0.5) * F64(height) / 100.0)
-  if design.shape.distance(point) >= 0.0 { return }
-  depth = slow_depth(design.shape, point.x, point.z)
-  sides = Sides(design.shape)
-  expect solid_distance(Design { ..design, hollow: depth + 0.1 }, sides, point, 1.0) < 0.0
-  expect solid_distance(Design { ..design, hollow: depth - 0.1 }, sides, point, 1.0) > 0.0
-}
-
 type Thousandths = Int where 1 <= it <= 4000
 type Count = Int where 1 <= it <= 1000
 
@@ -276,10 +235,9 @@ test "cells that are exactly at a limit reach it, and don't reach one that's a h
 test "a sample that's reshaped has just the new cells solid" (noise: Noise) {
   solid = noise.solid()
   var sample = Sample {
-    scale: Scale { cell: 1.0, origin: Vec3.zero() },
+    ..Sample(parse("shape box 1 1 1" + filled)),
     field: Volume.filled_by(solid.grid, cell => F32(cell.x + cell.y - 4) / 3.0),
     outside: Volume.filled(solid.grid, false),
-    bands: Set(),
   }
 
   sample.reshape(solid)
