@@ -10,26 +10,18 @@ const no_wall = 1e9
 
 // About how far a point is from the nearest face of a wall. It's negative inside the wall.
 pub fn wall_distance(design: Design, point: Point) -> F64 {
-  var total_weight = 0.0, total_rate = 0.0
-  for wave in design.waves {
-    weight = weight_at(design, wave.weight, point)
-    total_weight += weight
-    total_rate += weight * wave.surface.frequency * tau / wave.period
-  }
-
-  // A wall of 0 isn't there, and where every weight is zero, there's no surface to put one on.
   wall = thickness(design, point)
-  if wall <= 0.0 or total_rate <= 0.0 or fades_between(design, point, point) { return no_wall }
-  rate = total_rate / total_weight  // in radians per millimeter
+  if wall <= 0.0 { return no_wall }
+  rate = wave_rate(design, point) else return no_wall
 
-  value = blend(design, point)
+  value = blend(design, point, weights_at: point)
   nudge = 1e-6 / rate
   slope = (
     vec3(
-      nudged_blend(design, point, vec3(nudge, 0.0, 0.0)),
-      nudged_blend(design, point, vec3(0.0, nudge, 0.0)),
-      nudged_blend(design, point, vec3(0.0, 0.0, nudge)),
-    ).map(nudged => nudged - value) / nudge
+      rise(design, point, value, vec3(nudge, 0.0, 0.0)),
+      rise(design, point, value, vec3(0.0, nudge, 0.0)),
+      rise(design, point, value, vec3(0.0, 0.0, nudge)),
+    ) / nudge
   ).length()
 
   // This is the exact distance to a zero of a sine wave, and close for any smooth formula that's
@@ -37,8 +29,25 @@ pub fn wall_distance(design: Design, point: Point) -> F64 {
   (value.abs() * rate).atan2(slope) / rate - wall / 2.0
 }
 
+// How fast the blend waves at a point, in radians per millimeter, or none where no weight is left.
+fn wave_rate(design: Design, point: Point) -> F64? {
+  // Rounding can put a point just beside a ramp's 0, and leave it a tiny weight. Only the ratios
+  // matter, so that would make a whole wall. The sums below can't show this, but the stops can.
+  if weights_run_out(design, from: point, to: point) { return none }
+
+  var total_weight = 0.0, total_rate = 0.0
+  for wave in design.waves {
+    weight = weight_at(design, wave.weight, point)
+    total_weight += weight
+    total_rate += weight * wave.surface.frequency * tau / wave.period
+  }
+
+  // Rounding can also take a tiny weight to 0, where no stop is 0.
+  if total_rate <= 0.0 { none } else { total_rate / total_weight }
+}
+
 // Whether every weight reaches 0 on the way between two points that are close together.
-fn fades_between(design: Design, from: Point, to: Point) -> Bool {
+fn weights_run_out(design: Design, from: Point, to: Point) -> Bool {
   design.waves.all(wave => {
     Ramp { stops, along } = wave.weight
     stops.has(0.0)
@@ -50,21 +59,17 @@ fn fades_between(design: Design, from: Point, to: Point) -> Bool {
   })
 }
 
-// The blend a small step from a point. It jumps where the weights run out, and so steep a slope
-// would look like a surface. So within a step of there, it keeps the point's own weights.
-fn nudged_blend(design: Design, point: Point, step: Point) -> F64 {
-  nudged = point + step
-  blend_as_at(
-    design,
-    nudged,
-    if fades_between(design, point - step, nudged) { point } else { nudged },
-  )
+// How far the blend rises in a small step from a point, where it has `value`. It jumps where the
+// weights run out, and so steep a slope would look like a surface. So within a step of there, the
+// weights are held as they are at the point.
+fn rise(design: Design, point: Point, value: F64, step: Point) -> F64 {
+  end = point + step
+  is_near_jump = weights_run_out(design, from: point - step, to: end)
+  blend(design, end, weights_at: if is_near_jump { point } else { end }) - value
 }
 
-fn blend(design: Design, point: Point) -> F64 { blend_as_at(design, point, point) }
-
-// The formulas' values at a point, blended by the weights that they have at `weighed`.
-fn blend_as_at(design: Design, point: Point, weighed: Point) -> F64 {
+// The formulas' values at a point, blended by the weights that they have at `weights_at`.
+fn blend(design: Design, point: Point, weights_at: Point) -> F64 {
   var turned = point
   if design.twist != 0.0 {
     angle = -design.twist.to_radians() * design.shape.fraction_along(:z, point)
@@ -73,7 +78,7 @@ fn blend_as_at(design: Design, point: Point, weighed: Point) -> F64 {
 
   var sum = 0.0, total_weight = 0.0
   for wave in design.waves {
-    weight = weight_at(design, wave.weight, weighed)
+    weight = weight_at(design, wave.weight, weights_at)
     sum += weight * wave.surface.wave(turned * (tau / wave.period))
     total_weight += weight
   }
