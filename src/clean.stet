@@ -2,14 +2,13 @@
 part proofs/clean, proofs/whiskers
 
 import ./air { are_sealed, is_airway, is_right_kind }
-import ./design { Cleanup, Design }
 import ./flood { Trail }
 import ./grid { Cell, Volume, is_beside, is_same_volume, touches }
 import ./groups {
   Contact, Group, are_at_least, are_joined, is_among, is_census, is_in_any, may_come_before,
   size_at,
 }
-import ./sample { cells_to_reach }
+import ./limits { Limits }
 import ./survey { Survey, are_loose, are_pockets, is_one_piece }
 
 // The cells that are solid after cleaning, and what was dropped, trimmed and filled, largest first.
@@ -144,38 +143,31 @@ pub spec fn is_dropping_again(
 // Whether `pared` comes of dropping, then trimming, and then dropping again if any was trimmed.
 pub spec fn is_paring(
   solid: Volume<Bool>,
-  least_piece: Int,
-  least_whisker: Int,
+  limits: Limits,
   dropped: [Group],
   trimmed: [Group],
   pared: Volume<Bool>,
 ) -> Bool {
   if trimmed.is_empty() {
-    is_dropping(solid, least_piece, dropped, pared)
-      and is_trimming(pared, least_whisker, trimmed, pared)
+    is_dropping(solid, limits.piece, dropped, pared)
+      and is_trimming(pared, limits.whisker, trimmed, pared)
   } else {
     any first: Census {
       any kept: Volume<Bool> {
-        is_dropping(solid, least_piece, first.groups, kept) and any shorn: Volume<Bool> {
-          is_trimming(kept, least_whisker, trimmed, shorn)
-            and is_dropping_again(shorn, least_piece, first.groups, dropped, pared)
+        is_dropping(solid, limits.piece, first.groups, kept) and any shorn: Volume<Bool> {
+          is_trimming(kept, limits.whisker, trimmed, shorn)
+            and is_dropping_again(shorn, limits.piece, first.groups, dropped, pared)
         }
       }
     }
   }
 }
 
-// Whether `cleaned` comes of dropping and trimming what the design asks to, and then filling.
-pub spec fn is_cleaning(
-  solid: Volume<Bool>,
-  least_piece: Int,
-  least_whisker: Int,
-  least_pocket: Int,
-  cleaned: Cleaned,
-) -> Bool {
+// Whether `cleaned` comes of dropping and trimming what's under the limits, and then filling.
+pub spec fn is_cleaning(solid: Volume<Bool>, limits: Limits, cleaned: Cleaned) -> Bool {
   any pared: Volume<Bool> {
-    is_paring(solid, least_piece, least_whisker, cleaned.dropped, cleaned.trimmed, pared)
-      and is_filling(pared, least_pocket, cleaned.filled, cleaned.solid)
+    is_paring(solid, limits, cleaned.dropped, cleaned.trimmed, pared)
+      and is_filling(pared, limits.pocket, cleaned.filled, cleaned.solid)
   }
 }
 
@@ -215,58 +207,35 @@ pub spec fn has_no_bubbles(solid: Volume<Bool>, least: Int) -> Bool {
   }
 }
 
-// The fewest cells that a piece, a whisker or a pocket needs in order to stay. With no line,
-// it's 0.
-pub fn least_kept(design: Design, cleanup: Cleanup?) -> Int {
-  match cleanup {
-    none => 0
-    some(:all) => more_than_any
-    some(:under(volume)) => cells_to_reach(design, volume) else more_than_any
-  }
-}
-
-const more_than_any = Int.max_value()
-
 // Filling comes last, so it sees the pockets as they are without what's dropped or trimmed.
-pub fn clean(solid: Volume<Bool>, design: Design) -> Cleaned {
-  claim is_cleaning(
-    solid,
-    least_kept(design, design.drop),
-    least_kept(design, design.trim),
-    least_kept(design, design.fill),
-    result,
-  )
-  claim has_no_crumbs(result.solid, least_kept(design, design.drop))
-  claim has_no_whiskers(result.solid, least_kept(design, design.trim))
-  claim has_no_bubbles(result.solid, least_kept(design, design.fill))
+pub fn clean(solid: Volume<Bool>, limits: Limits) -> Cleaned {
+  claim is_cleaning(solid, limits, result)
+  claim has_no_crumbs(result.solid, limits.piece)
+  claim has_no_whiskers(result.solid, limits.whisker)
+  claim has_no_bubbles(result.solid, limits.pocket)
 
-  (pared, dropped, trimmed) =
-    pare(solid, least_kept(design, design.drop), least_kept(design, design.trim))
-  (whole, filled) = fill_sealed(pared, least_kept(design, design.fill))
-  proof firm_has_no_whiskers(whole, least_kept(design, design.trim))
+  (pared, dropped, trimmed) = pare(solid, limits)
+  (whole, filled) = fill_sealed(pared, limits.pocket)
+  proof firm_has_no_whiskers(whole, limits.whisker)
   Cleaned { solid: whole, dropped, trimmed, filled }
 }
 
 // Returns what's left of the solid, the pieces that were dropped and the whiskers that were
 // trimmed. Dropping comes first, so a piece's whiskers go with it.
-fn pare(
-  solid: Volume<Bool>,
-  least_piece: Int,
-  least_whisker: Int,
-) -> (Volume<Bool>, List<Group>, List<Group>) {
-  claim is_paring(solid, least_piece, least_whisker, result.1, result.2, result.0)
-  claim has_no_crumbs(result.0, least_piece) and is_firm(result.0, least_whisker)
+fn pare(solid: Volume<Bool>, limits: Limits) -> (Volume<Bool>, List<Group>, List<Group>) {
+  claim is_paring(solid, limits, result.1, result.2, result.0)
+  claim has_no_crumbs(result.0, limits.piece) and is_firm(result.0, limits.whisker)
 
-  (kept, first) = drop_loose(solid, least_piece)
-  (shorn, trimmed) = trim_whiskers(kept, least_whisker)
+  (kept, first) = drop_loose(solid, limits.piece)
+  (shorn, trimmed) = trim_whiskers(kept, limits.whisker)
   if trimmed.is_empty() {
     proof is_same_volume(kept, shorn)
     return (kept, first, trimmed)
   }
 
   // Trimming can cut a larger whisker loose, or shrink a piece to under its limit.
-  (pared, later) = drop_loose(shorn, least_piece)
-  proof dropping_keeps_firm(shorn, least_whisker, later, pared)
+  (pared, later) = drop_loose(shorn, limits.piece)
+  proof dropping_keeps_firm(shorn, limits.whisker, later, pared)
   dropped = (first + later).sorted_by(piece => {
     (-piece.cell_count, piece.lowest.z, piece.lowest.y, piece.lowest.x)
   })

@@ -5,9 +5,9 @@ import ./helpers {
   Noise, all_cells, cells_in, floor_plan, sealed_cells, share_a_corner, share_a_face, split_by,
 }
 
-// A design with these lines, for cells of 1 mm.
-fn design_with(lines: Str) -> Design {
-  parse("shape box 1 1 1\nsurface gyroid 9\nwall 1\ncell 1\n{lines}")
+// The limits of a design with these lines, for cells of 1 mm.
+fn limits_of(lines: Str) -> Limits {
+  Limits(parse("shape box 1 1 1\nsurface gyroid 9\nwall 1\ncell 1\n{lines}"))
 }
 
 fn is_list_of(listed: [Group], expected: [List<Cell>]) -> Bool {
@@ -18,7 +18,7 @@ fn is_list_of(listed: [Group], expected: [List<Cell>]) -> Bool {
 test "every piece but the body is dropped" (noise: Noise) {
   solid = noise.solid()
   pieces = split_by(cells_in(solid), share_a_corner)
-  cleaned = clean(solid, design_with("drop loose"))
+  cleaned = clean(solid, limits_of("drop loose"))
   expect is_list_of(cleaned.dropped, pieces[min(1, pieces.size)..])
   expect Set.of(cells_in(cleaned.solid)) == Set.of(pieces.first() else [])
 }
@@ -26,7 +26,7 @@ test "every piece but the body is dropped" (noise: Noise) {
 test "every pocket is filled" (noise: Noise) {
   solid = noise.solid()
   sealed = sealed_cells(solid)
-  cleaned = clean(solid, design_with("fill sealed"))
+  cleaned = clean(solid, limits_of("fill sealed"))
   expect is_list_of(cleaned.filled, split_by(sealed, share_a_face))
   expect Set.of(cells_in(cleaned.solid)) == Set.of(cells_in(solid) + sealed)
 }
@@ -71,7 +71,7 @@ fn expect_true_cleaning(solid: Volume<Bool>, drop: Limit?, fill: Limit?) {
   dropped = loose_under(solid, drop)
   kept = with_cells(solid, dropped, false)
   filled = sealed_under(kept, fill)
-  cleaned = clean(solid, design_with("fill sealed {under(fill)}\ndrop loose {under(drop)}"))
+  cleaned = clean(solid, limits_of("fill sealed {under(fill)}\ndrop loose {under(drop)}"))
   expect is_list_of(cleaned.dropped, dropped) and is_list_of(cleaned.filled, filled)
   expect cells_in(cleaned.solid) == cells_in(with_cells(kept, filled, true))
   expect loose_under(cleaned.solid, drop).is_empty()
@@ -98,7 +98,7 @@ test "a shell inside a shell is cleaned of just what's under the limits" {
 test "a limit of more cells than can be counted takes every piece but the body" {
   design = parse("shape sphere 0.001\nsurface gyroid 9\nwall 1\ndrop loose under 1000000")
   row = Volume.filled_by(Grid { width: 4, depth: 1, height: 1 }, cell => cell.x != 1)
-  expect cells_in(clean(row, design).solid).map(cell => cell.x) == [2, 3]
+  expect cells_in(clean(row, Limits(design)).solid).map(cell => cell.x) == [2, 3]
 }
 
 test "just the whiskers under the limit are trimmed, and none of those is left" (
@@ -107,7 +107,7 @@ test "just the whiskers under the limit are trimmed, and none of those is left" 
 ) {
   solid = noise.solid()
   whiskers = whiskers_of(solid, trim)
-  cleaned = clean(solid, design_with("trim whiskers {under(trim)}"))
+  cleaned = clean(solid, limits_of("trim whiskers {under(trim)}"))
   expect is_list_of(cleaned.trimmed, whiskers)
   expect cleaned.solid == with_cells(solid, whiskers, false)
   expect whiskers_of(cleaned.solid, trim).is_empty()
@@ -120,7 +120,7 @@ test "a whisker that's exactly at the limit stays, and so does the largest part 
     "..###...#.",
     "##...#...#",
   ])
-  expect clean(solid, design_with("trim whiskers under 2")).solid == layer([
+  expect clean(solid, limits_of("trim whiskers under 2")).solid == layer([
     "..###...#.",
     "##........",
   ])
@@ -132,11 +132,11 @@ test "of parts that tie, the lowest stays, and of those the one in front" {
     (Cell { x: 1, y: 0, z: 0 }, Cell { x: 0, y: 1, z: 0 }),
   )
   pair = Volume.filled_by(Grid { width: 2, depth: 2, height: 2 }, at => at == first or at == second)
-  expect cells_in(clean(pair, design_with("trim whiskers")).solid) == [first]
+  expect cells_in(clean(pair, limits_of("trim whiskers")).solid) == [first]
 }
 
 test "of parts that tie, and are as low and as far in front, the one on the left stays" {
-  expect clean(layer(["#.#", ".#."]), design_with("trim whiskers")).solid == layer(["#..", "..."])
+  expect clean(layer(["#.#", ".#."]), limits_of("trim whiskers")).solid == layer(["#..", "..."])
 }
 
 test "a whisker that hung by a smaller one is left loose" {
@@ -144,7 +144,7 @@ test "a whisker that hung by a smaller one is left loose" {
     "###.##",
     "...#..",
   ])
-  expect clean(solid, design_with("trim whiskers under 2")).solid == layer(["###.##", "......"])
+  expect clean(solid, limits_of("trim whiskers under 2")).solid == layer(["###.##", "......"])
 }
 
 test "a whisker that trimming cuts loose is dropped, if the design asks for that" {
@@ -152,7 +152,7 @@ test "a whisker that trimming cuts loose is dropped, if the design asks for that
     "###.##..#",
     "...#.....",
   ])
-  cleaned = clean(solid, design_with("drop loose\ntrim whiskers under 2"))
+  cleaned = clean(solid, limits_of("drop loose\ntrim whiskers under 2"))
   expect cleaned.solid == layer(["###......", "........."])
   expect cleaned.dropped.map(piece => piece.lowest.x) == [4, 8]
   expect cleaned.trimmed.map(whisker => whisker.lowest.x) == [3]
@@ -163,7 +163,7 @@ test "a piece that trimming shrinks to under its limit is dropped, even if it wa
     "##.#..###",
     "..#......",
   ])
-  cleaned = clean(solid, design_with("drop loose under 3\ntrim whiskers"))
+  cleaned = clean(solid, limits_of("drop loose under 3\ntrim whiskers"))
   expect cleaned.solid == layer(["......###", "........."])
   expect cleaned.dropped.map(piece => Int(piece.cell_count)) == [2] and cleaned.trimmed.size == 2
 }
@@ -181,7 +181,7 @@ fn expect_true_trimming(solid: Volume<Bool>, drop: Limit?, trim: Limit?, fill: L
   )
 
   lines = "fill sealed {under(fill)}\ntrim whiskers {under(trim)}\ndrop loose {under(drop)}"
-  cleaned = clean(solid, design_with(lines))
+  cleaned = clean(solid, limits_of(lines))
   expect is_list_of(cleaned.dropped, dropped) and is_list_of(cleaned.trimmed, trimmed)
   expect is_list_of(cleaned.filled, filled) and cleaned.solid == with_cells(pared, filled, true)
   expect loose_under(cleaned.solid, drop).is_empty()
@@ -214,7 +214,7 @@ test "a whisker in a pocket is trimmed, and then filled with the rest of the poc
     [cell.x, cell.y, cell.z].any(at => at is 0 | 4) or (cell.x == cell.y == cell.z and cell.x < 3)
   })
 
-  cleaned = clean(solid, design_with("trim whiskers\nfill sealed"))
+  cleaned = clean(solid, limits_of("trim whiskers\nfill sealed"))
   expect cleaned.trimmed.size == 1 and cleaned.filled.map(pocket => Int(pocket.cell_count)) == [26]
   expect_true_trimming(solid, none, none, each<Limit?>(none, 12))
 }

@@ -6,7 +6,6 @@ import ./grid { Cell, Grid, Side, Volume, is_same_volume, max_cells, max_side }
 import ./scale { Scale }
 import ./shape { Point }
 import ./smooth { SmoothSolid }
-import ./fraction
 
 // `field` is about how many cells each cell is from the solid's surface, and is negative inside it.
 // Where there's no lattice, it takes no account of the walls that are elsewhere.
@@ -84,12 +83,6 @@ pub fn Sample.new(design: Design) -> Sample {
   }
 
   Sample { smooth, scale, field, outside, bands }
-}
-
-// The fewest cells that add up to at least this many mm³, or none if an Int can't count them. It's
-// worked out exactly, since floats would put 2 cells of 0.3 mm just under 0.054.
-pub fn cells_to_reach(design: Design, volume: F64) -> Int? {
-  fraction.Fraction.of(volume).over(design.exact_cell_width().cubed()).ceil()
 }
 
 // The grid of cells of this width that holds a shape, unless that's too large.

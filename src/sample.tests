@@ -218,20 +218,6 @@ test "a hollow vase keeps its mouth, however steeply it flares" {
   expect study.survey.route?.ball == 3 * 3 + 1
 }
 
-type Thousandths = Int where 1 <= it <= 4000
-type Count = Int where 1 <= it <= 1000
-
-test "cells that are exactly at a limit reach it, and don't reach one that's a hair higher" (
-  width: Thousandths,
-  count: Count,
-) {
-  size = each("sphere 1\ncell {width}e-3", "box 0.1 {160 * width}e-3 0.1")
-  design = parse("shape {size}\nsurface gyroid 9\nwall 1")
-  (hair, expected) = each((-1, count), (0, count), (1, count + 1))
-  volume = "{count * width.pow(3) * 10 + hair}e-10".to_float() else panic("it's a number")
-  expect cells_to_reach(design, volume) == expected
-}
-
 test "a sample that's reshaped has just the new cells solid" (noise: Noise) {
   solid = noise.solid()
   var sample = Sample {

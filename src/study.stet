@@ -1,12 +1,11 @@
 // A design, with all that's measured of it. The report and the pictures only read one of these.
-import ./clean {
-  Cleaned, clean, has_no_whiskers, is_cleaning, least_kept, lists_no_bubbles, lists_no_crumbs,
-}
+import ./clean { Cleaned, clean, has_no_whiskers, is_cleaning, lists_no_bubbles, lists_no_crumbs }
 import ./clearance { diameter_in_cells }
 import ./design { Design }
 import ./grid { Cell, Volume, is_same_volume }
 import ./groups { Group, are_joined }
 import ./lattice { may_give_out }
+import ./limits { Limits }
 import ./sample { Sample }
 import ./survey { Survey, heeds_bands }
 
@@ -31,32 +30,22 @@ pub fn Study.new(design: Design) -> Study {
   // Cleaning changes just the cells of the pieces, the whiskers and the pockets that it lists.
   claim if succeeds {
     identical(result.sample, Sample { ..Sample(design), field: result.sample.field })
-      and is_cleaning(
-        Sample(design).solid(),
-        least_kept(design, design.drop),
-        least_kept(design, design.trim),
-        least_kept(design, design.fill),
-        Cleaned {
-          solid: result.sample.solid(),
-          dropped: result.dropped,
-          trimmed: result.trimmed,
-          filled: result.filled,
-        },
-      )
+      and is_cleaning(Sample(design).solid(), Limits(design), Cleaned {
+        solid: result.sample.solid(),
+        dropped: result.dropped,
+        trimmed: result.trimmed,
+        filled: result.filled,
+      })
   }
 
   // Nothing is left that the design asks to be rid of.
   claim if succeeds {
-    (every piece in result.survey.loose_pieces {
-      piece.cell_count >= least_kept(design, design.drop)
-    })
-      and every pocket in result.survey.pockets {
-        pocket.cell_count >= least_kept(design, design.fill)
-      }
+    (every piece in result.survey.loose_pieces { piece.cell_count >= Limits(design).piece })
+      and every pocket in result.survey.pockets { pocket.cell_count >= Limits(design).pocket }
   }
 
   claim if succeeds {
-    has_no_whiskers(result.sample.solid(), least_kept(design, design.trim))
+    has_no_whiskers(result.sample.solid(), Limits(design).whisker)
   }
 
   // With no limit on the whiskers, nothing hangs by an edge or a corner.
@@ -90,8 +79,8 @@ pub fn Study.new(design: Design) -> Study {
   (dropped, trimmed, filled) = clean_sample(edit sample, design)
   solid = sample.solid()
   survey = Survey(solid, sample.outside, design.through, sample.bands)
-  proof lists_no_crumbs(solid, least_kept(design, design.drop), survey)
-  proof lists_no_bubbles(solid, least_kept(design, design.fill), survey)
+  proof lists_no_crumbs(solid, Limits(design).piece, survey)
+  proof lists_no_bubbles(solid, Limits(design).pocket, survey)
   Study { design, sample, dropped, trimmed, filled, survey }
 }
 
@@ -117,11 +106,11 @@ fn clean_sample(edit sample: Sample, design: Design) -> (List<Group>, List<Group
 
   claim identical(
     Cleaned { solid: sample.solid(), dropped: result.0, trimmed: result.1, filled: result.2 },
-    clean((old sample).solid(), design),
+    clean((old sample).solid(), Limits(design)),
   )
 
   spec sampled = sample.solid()
-  Cleaned { solid, dropped, trimmed, filled } = clean(sample.solid(), design)
+  Cleaned { solid, dropped, trimmed, filled } = clean(sample.solid(), Limits(design))
   if dropped.is_empty() and trimmed.is_empty() and filled.is_empty() {
     proof is_same_volume(sampled, solid)
   } else {
