@@ -19,6 +19,13 @@ pub data Cleaned {
   filled: List<Group>,
 }
 
+// The cells that are solid after one pass of dropping, trimming or filling, and the groups of cells
+// that it changed.
+data Pass { solid: Volume<Bool>, changed: List<Group> }
+
+// The cells that are solid after dropping and trimming, and what those took.
+data Pared { solid: Volume<Bool>, dropped: List<Group>, trimmed: List<Group> }
+
 // A list of groups of any length at all.
 pub spec data Census { groups: List<Group> }
 
@@ -214,40 +221,44 @@ pub fn clean(solid: Volume<Bool>, limits: Limits) -> Cleaned {
   claim has_no_whiskers(result.solid, limits.whisker)
   claim has_no_bubbles(result.solid, limits.pocket)
 
-  (pared, dropped, trimmed) = pare(solid, limits)
-  (whole, filled) = fill_sealed(pared, limits.pocket)
-  proof firm_has_no_whiskers(whole, limits.whisker)
-  Cleaned { solid: whole, dropped, trimmed, filled }
+  pared = pare(solid, limits)
+  filling = fill_sealed(pared.solid, limits.pocket)
+  proof firm_has_no_whiskers(filling.solid, limits.whisker)
+  Cleaned {
+    solid: filling.solid,
+    dropped: pared.dropped,
+    trimmed: pared.trimmed,
+    filled: filling.changed,
+  }
 }
 
-// Returns what's left of the solid, the pieces that were dropped and the whiskers that were
-// trimmed. Dropping comes first, so a piece's whiskers go with it.
-fn pare(solid: Volume<Bool>, limits: Limits) -> (Volume<Bool>, List<Group>, List<Group>) {
-  claim is_paring(solid, limits, result.1, result.2, result.0)
-  claim has_no_crumbs(result.0, limits.piece) and is_firm(result.0, limits.whisker)
+// Dropping comes before trimming, so a piece's whiskers go with it.
+fn pare(solid: Volume<Bool>, limits: Limits) -> Pared {
+  claim is_paring(solid, limits, result.dropped, result.trimmed, result.solid)
+  claim has_no_crumbs(result.solid, limits.piece) and is_firm(result.solid, limits.whisker)
 
-  (kept, first) = drop_loose(solid, limits.piece)
-  (shorn, trimmed) = trim_whiskers(kept, limits.whisker)
-  if trimmed.is_empty() {
-    proof is_same_volume(kept, shorn)
-    return (kept, first, trimmed)
+  dropping = drop_loose(solid, limits.piece)
+  trimming = trim_whiskers(dropping.solid, limits.whisker)
+  if trimming.changed.is_empty() {
+    proof is_same_volume(dropping.solid, trimming.solid)
+    return Pared { solid: dropping.solid, dropped: dropping.changed, trimmed: trimming.changed }
   }
 
   // Trimming can cut a larger whisker loose, or shrink a piece to under its limit.
-  (pared, later) = drop_loose(shorn, limits.piece)
-  proof dropping_keeps_firm(shorn, limits.whisker, later, pared)
-  dropped = (first + later).sorted_by(piece => {
+  again = drop_loose(trimming.solid, limits.piece)
+  proof dropping_keeps_firm(trimming.solid, limits.whisker, again.changed, again.solid)
+  dropped = (dropping.changed + again.changed).sorted_by(piece => {
     (-piece.cell_count, piece.lowest.z, piece.lowest.y, piece.lowest.x)
   })
 
-  (pared, dropped, trimmed)
+  Pared { solid: again.solid, dropped, trimmed: trimming.changed }
 }
 
-// Returns what's left of the solid, and the pieces that were dropped.
-fn drop_loose(solid: Volume<Bool>, least: Int) -> (Volume<Bool>, List<Group>) {
-  claim is_dropping(solid, least, result.1, result.0) and has_no_crumbs(result.0, least)
+fn drop_loose(solid: Volume<Bool>, least: Int) -> Pass {
+  claim is_dropping(solid, least, result.changed, result.solid)
+    and has_no_crumbs(result.solid, least)
 
-  if least <= 0 { return (solid, []) }
+  if least <= 0 { return Pass { solid, changed: [] } }
   pieces = groups.find(solid, :corner)
   loose = pieces.largest_first[min(1, pieces.largest_first.size)..]
   dropped = loose.filter(piece => piece.cell_count < least)
@@ -255,24 +266,23 @@ fn drop_loose(solid: Volume<Bool>, least: Int) -> (Volume<Bool>, List<Group>) {
   is_dropped = pieces.cells_of(dropped)
   kept = Volume.filled_by(solid.grid, cell => solid.at(cell) and not is_dropped.at(cell))
   proof dropping_leaves_no_crumbs(solid, least, pieces.largest_first, dropped, kept)
-  (kept, dropped)
+  Pass { solid: kept, changed: dropped }
 }
 
-// Returns what's left of the solid, and the whiskers that were trimmed.
-fn trim_whiskers(solid: Volume<Bool>, least: Int) -> (Volume<Bool>, List<Group>) {
-  claim is_trimming(solid, least, result.1, result.0) and is_firm(result.0, least)
+fn trim_whiskers(solid: Volume<Bool>, least: Int) -> Pass {
+  claim is_trimming(solid, least, result.changed, result.solid) and is_firm(result.solid, least)
 
   // No piece is trimmed away, and none keeps only parts that are smaller than one that it lost.
-  claim keeps_largest_parts(solid, result.0)
+  claim keeps_largest_parts(solid, result.solid)
 
-  if least <= 0 { return (solid, []) }
+  if least <= 0 { return Pass { solid, changed: [] } }
   parts = groups.find(solid, :face)
   trimmed = find_whiskers(solid, least, parts.largest_first)
   is_trimmed = parts.cells_of(trimmed)
   kept = Volume.filled_by(solid.grid, cell => solid.at(cell) and not is_trimmed.at(cell))
   proof trimming_leaves_firm(solid, least, parts.largest_first, trimmed, kept)
   proof trimming_keeps_largest(solid, least, parts.largest_first, trimmed, kept)
-  (kept, trimmed)
+  Pass { solid: kept, changed: trimmed }
 }
 
 // The parts come largest first, so a whisker is one whose piece has been seen before.
@@ -302,18 +312,18 @@ fn find_whiskers(solid: Volume<Bool>, least: Int, parts: [Group]) -> List<Group>
   whiskers
 }
 
-// Returns what's solid afterward, and the pockets that were filled.
-fn fill_sealed(solid: Volume<Bool>, least: Int) -> (Volume<Bool>, List<Group>) {
-  claim is_filling(solid, least, result.1, result.0) and has_no_bubbles(result.0, least)
+fn fill_sealed(solid: Volume<Bool>, least: Int) -> Pass {
+  claim is_filling(solid, least, result.changed, result.solid)
+    and has_no_bubbles(result.solid, least)
   claim every size: Int {
-    if has_no_crumbs(solid, size) { has_no_crumbs(result.0, size) }
+    if has_no_crumbs(solid, size) { has_no_crumbs(result.solid, size) }
   }
 
   claim every size: Int {
-    if is_firm(solid, size) { is_firm(result.0, size) }
+    if is_firm(solid, size) { is_firm(result.solid, size) }
   }
 
-  if least <= 0 { return (solid, []) }
+  if least <= 0 { return Pass { solid, changed: [] } }
   kinds = air.classify(solid)
   sealed = Volume.filled_by(solid.grid, cell => kinds.at(cell) == :sealed)
   pockets = groups.find(sealed, :face)
@@ -325,5 +335,5 @@ fn fill_sealed(solid: Volume<Bool>, least: Int) -> (Volume<Bool>, List<Group>) {
   proof filling_leaves_no_bubbles(solid, sealed, least, pockets.largest_first, filled, whole)
   proof filling_makes_no_crumbs(solid, sealed, filled, whole)
   proof filling_keeps_firm(solid, sealed, filled, whole)
-  (whole, filled)
+  Pass { solid: whole, changed: filled }
 }
