@@ -179,7 +179,7 @@ pub spec fn is_cleaning(solid: Volume<Bool>, limits: Limits, cleaned: Cleaned) -
 }
 
 // Whether nothing is loose, or else no piece has fewer than `least` cells.
-pub spec fn has_no_crumbs(solid: Volume<Bool>, least: Int) -> Bool {
+pub spec fn has_no_small_pieces(solid: Volume<Bool>, least: Int) -> Bool {
   is_one_piece(solid) or are_at_least(solid, :corner, least)
 }
 
@@ -208,7 +208,7 @@ spec fn keeps_largest_parts(solid: Volume<Bool>, kept: Volume<Bool>) -> Bool {
 }
 
 // Whether no pocket has fewer than `least` cells.
-pub spec fn has_no_bubbles(solid: Volume<Bool>, least: Int) -> Bool {
+pub spec fn has_no_small_pockets(solid: Volume<Bool>, least: Int) -> Bool {
   every sealed: Volume<Bool> {
     if are_sealed(solid, sealed) { are_at_least(sealed, :face, least) }
   }
@@ -217,9 +217,9 @@ pub spec fn has_no_bubbles(solid: Volume<Bool>, least: Int) -> Bool {
 // Filling comes last, so it sees the pockets as they are without what's dropped or trimmed.
 pub fn clean(solid: Volume<Bool>, limits: Limits) -> Cleaned {
   claim is_cleaning(solid, limits, result)
-  claim has_no_crumbs(result.solid, limits.piece)
+  claim has_no_small_pieces(result.solid, limits.piece)
   claim has_no_whiskers(result.solid, limits.whisker)
-  claim has_no_bubbles(result.solid, limits.pocket)
+  claim has_no_small_pockets(result.solid, limits.pocket)
 
   pared = pare(solid, limits)
   filling = fill_sealed(pared.solid, limits.pocket)
@@ -235,7 +235,7 @@ pub fn clean(solid: Volume<Bool>, limits: Limits) -> Cleaned {
 // Dropping comes before trimming, so a piece's whiskers go with it.
 fn pare(solid: Volume<Bool>, limits: Limits) -> Pared {
   claim is_paring(solid, limits, result.dropped, result.trimmed, result.solid)
-  claim has_no_crumbs(result.solid, limits.piece) and is_firm(result.solid, limits.whisker)
+  claim has_no_small_pieces(result.solid, limits.piece) and is_firm(result.solid, limits.whisker)
 
   dropping = drop_loose(solid, limits.piece)
   trimming = trim_whiskers(dropping.solid, limits.whisker)
@@ -256,7 +256,7 @@ fn pare(solid: Volume<Bool>, limits: Limits) -> Pared {
 
 fn drop_loose(solid: Volume<Bool>, least: Int) -> Pass {
   claim is_dropping(solid, least, result.changed, result.solid)
-    and has_no_crumbs(result.solid, least)
+    and has_no_small_pieces(result.solid, least)
 
   if least <= 0 { return Pass { solid, changed: [] } }
   pieces = groups.find(solid, :corner)
@@ -265,7 +265,7 @@ fn drop_loose(solid: Volume<Bool>, least: Int) -> Pass {
   prove is_census(solid, :corner, Census { groups: pieces.largest_first }.groups)
   is_dropped = pieces.cells_of(dropped)
   kept = Volume.filled_by(solid.grid, cell => solid.at(cell) and not is_dropped.at(cell))
-  proof dropping_leaves_no_crumbs(solid, least, pieces.largest_first, dropped, kept)
+  proof dropping_leaves_no_small_pieces(solid, least, pieces.largest_first, dropped, kept)
   Pass { solid: kept, changed: dropped }
 }
 
@@ -314,9 +314,9 @@ fn find_whiskers(solid: Volume<Bool>, least: Int, parts: [Group]) -> List<Group>
 
 fn fill_sealed(solid: Volume<Bool>, least: Int) -> Pass {
   claim is_filling(solid, least, result.changed, result.solid)
-    and has_no_bubbles(result.solid, least)
+    and has_no_small_pockets(result.solid, least)
   claim every size: Int {
-    if has_no_crumbs(solid, size) { has_no_crumbs(result.solid, size) }
+    if has_no_small_pieces(solid, size) { has_no_small_pieces(result.solid, size) }
   }
 
   claim every size: Int {
@@ -332,8 +332,8 @@ fn fill_sealed(solid: Volume<Bool>, least: Int) -> Pass {
   filled = pockets.largest_first.filter(pocket => pocket.cell_count < least)
   is_filled = pockets.cells_of(filled)
   whole = Volume.filled_by(solid.grid, cell => solid.at(cell) or is_filled.at(cell))
-  proof filling_leaves_no_bubbles(solid, sealed, least, pockets.largest_first, filled, whole)
-  proof filling_makes_no_crumbs(solid, sealed, filled, whole)
+  proof filling_leaves_no_small_pockets(solid, sealed, least, pockets.largest_first, filled, whole)
+  proof filling_makes_no_small_pieces(solid, sealed, filled, whole)
   proof filling_keeps_firm(solid, sealed, filled, whole)
   Pass { solid: whole, changed: filled }
 }

@@ -86,7 +86,7 @@ test "just what's under the limits is cleaned, and none of that is left" (
   expect_true_cleaning(noise.solid(), drop, fill)
 }
 
-// Noise is too small to have a piece in a pocket, and this has a bubble in that piece too.
+// Noise is too small to have a piece in a pocket, and this has a pocket in that piece too.
 test "a shell inside a shell is cleaned of just what's under the limits" {
   shells = Volume.filled_by(Grid { width: 7, depth: 7, height: 7 }, cell => {
     max((cell.x - 3).abs(), max((cell.y - 3).abs(), (cell.z - 3).abs())) is 1 | 3

@@ -105,17 +105,17 @@ test "the green ball is in the doorway, at its true size, with a ring just outsi
 }
 
 test "a flaw of one cell in a large print is ringed, even behind the solid" {
-  // A long bar, with a bubble in it and a crumb behind it.
-  bubble = Cell { x: 40, y: 2, z: 2 }
-  crumb = Cell { x: 200, y: 5, z: 3 }
+  // A long bar, with a pocket in it and a loose piece behind it.
+  pocket = Cell { x: 40, y: 2, z: 2 }
+  piece = Cell { x: 200, y: 5, z: 3 }
   solid = Volume.filled_by(Grid { width: 260, depth: 7, height: 6 }, cell => {
-    cell == crumb or (cell != bubble and cell.x is 1..=258 and cell.y is 1..=3 and cell.z is 1..=4)
+    cell == piece or (cell != pocket and cell.x is 1..=258 and cell.y is 1..=3 and cell.z is 1..=4)
   })
 
   shot = shoot(solid, View { cut: :off, turn: 0.0, tilt: 0.0 }, 250)
   pixel = shot.camera.span / 250.0
-  expect extends_to(shot.places_of(:sealed, bubble), 4.0 * pixel, pixel)
-  expect extends_to(shot.places_of(:loose, crumb), 4.0 * pixel, pixel)
+  expect extends_to(shot.places_of(:sealed, pocket), 4.0 * pixel, pixel)
+  expect extends_to(shot.places_of(:loose, piece), 4.0 * pixel, pixel)
 }
 
 test "a large loose piece is red just where it is, and redder when nothing hides it" {

@@ -6,7 +6,7 @@ import ./helpers {
   Tenths, WallPercent, cells_in, mean_of, sealed_cells, share_a_corner, share_a_face, split_by,
 }
 
-// A box of 8 x 6 x 5 cells. Waves this short leave it full of pockets or of crumbs.
+// A box of 8 x 6 x 5 cells. Waves this short leave it full of pockets or of loose pieces.
 fn coarse_study(period: F64, wall: F64, axis: Axis) -> Study {
   Study(
     parse(

@@ -1,5 +1,7 @@
 // A design, with all that's measured of it. The report and the pictures only read one of these.
-import ./clean { Cleaned, clean, has_no_whiskers, is_cleaning, lists_no_bubbles, lists_no_crumbs }
+import ./clean {
+  Cleaned, clean, has_no_whiskers, is_cleaning, lists_no_small_pockets, lists_no_small_pieces,
+}
 import ./clearance { diameter_in_cells }
 import ./design { Design }
 import ./grid { Cell, Volume, is_same_volume }
@@ -79,8 +81,8 @@ pub fn Study.new(design: Design) -> Study {
   (dropped, trimmed, filled) = clean_sample(edit sample, design)
   solid = sample.solid()
   survey = Survey(solid, sample.outside, design.through, sample.bands)
-  proof lists_no_crumbs(solid, Limits(design).piece, survey)
-  proof lists_no_bubbles(solid, Limits(design).pocket, survey)
+  proof lists_no_small_pieces(solid, Limits(design).piece, survey)
+  proof lists_no_small_pockets(solid, Limits(design).pocket, survey)
   Study { design, sample, dropped, trimmed, filled, survey }
 }
 

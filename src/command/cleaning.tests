@@ -26,7 +26,7 @@ test "a design that doesn't ask to be cleaned keeps the piece in its pocket" wit
   expect_report(plan, expected)
 }
 
-test "the crumbs of a wall that fades away are dropped" with scenarios {
+test "the loose pieces of a wall that fades away are dropped" with scenarios {
   plan = """
     shape dome 27 20
     base 2
@@ -79,7 +79,7 @@ test "a piece that's kept in a filled pocket joins what surrounds it" with scena
   expect_report(plan, expected)
 }
 
-test "a bubble in a dropped piece is just part of the air around it" with scenarios {
+test "a pocket in a dropped piece is just part of the air around it" with scenarios {
   plan = """
     shape box 20 17 21
     base 4

@@ -43,7 +43,7 @@ proof fn keeps_others(
   groups.stays_joined(members, later, contact, start)
 }
 
-proof fn dropping_leaves_no_crumbs(
+proof fn dropping_leaves_no_small_pieces(
   solid: Volume<Bool>,
   least: Int,
   census: [Group],
@@ -59,7 +59,7 @@ proof fn dropping_leaves_no_crumbs(
     is_among(kept, cell) == (is_among(solid, cell) and not is_in_any(solid, :corner, dropped, cell))
   }
 
-  claim has_no_crumbs(kept, least)
+  claim has_no_small_pieces(kept, least)
 
   prove every cell: Cell {
     if is_among(kept, cell) {
@@ -111,7 +111,7 @@ proof fn is_open_by(solid: Volume<Bool>, trail: Trail, goal: Cell) {
   claim solid.grid.has(goal) and not is_right_kind(solid, goal, :sealed)
 }
 
-proof fn filling_leaves_no_bubbles(
+proof fn filling_leaves_no_small_pockets(
   solid: Volume<Bool>,
   sealed: Volume<Bool>,
   least: Int,
@@ -202,7 +202,7 @@ proof fn joins_a_wall(
 }
 
 // Filling only adds to the pieces that there are.
-proof fn filling_makes_no_crumbs(
+proof fn filling_makes_no_small_pieces(
   solid: Volume<Bool>,
   sealed: Volume<Bool>,
   filled: [Group],
@@ -214,7 +214,7 @@ proof fn filling_makes_no_crumbs(
   }
 
   claim every least: Int {
-    if has_no_crumbs(solid, least) { has_no_crumbs(whole, least) }
+    if has_no_small_pieces(solid, least) { has_no_small_pieces(whole, least) }
   } by {
     if is_one_piece(solid) {
       prove every wall: Cell {
@@ -260,8 +260,8 @@ proof fn filling_makes_no_crumbs(
 }
 
 // So a survey of the cleaned solid lists no loose piece under the limit.
-pub proof fn lists_no_crumbs(solid: Volume<Bool>, least: Int, survey: Survey) {
-  require has_no_crumbs(solid, least), are_loose(solid, survey.loose_pieces, survey.is_loose)
+pub proof fn lists_no_small_pieces(solid: Volume<Bool>, least: Int, survey: Survey) {
+  require has_no_small_pieces(solid, least), are_loose(solid, survey.loose_pieces, survey.is_loose)
   require survey.loose_pieces.is_empty() == is_one_piece(solid)
   claim every i, piece in survey.loose_pieces { piece.cell_count >= least } by {
     prove every body: Group {
@@ -275,8 +275,8 @@ pub proof fn lists_no_crumbs(solid: Volume<Bool>, least: Int, survey: Survey) {
 }
 
 // Nor any pocket.
-pub proof fn lists_no_bubbles(solid: Volume<Bool>, least: Int, survey: Survey) {
-  require has_no_bubbles(solid, least), are_pockets(survey.kinds, survey.pockets)
+pub proof fn lists_no_small_pockets(solid: Volume<Bool>, least: Int, survey: Survey) {
+  require has_no_small_pockets(solid, least), are_pockets(survey.kinds, survey.pockets)
   require survey.kinds.grid == solid.grid and every cell: Cell {
     if solid.grid.has(cell) { is_right_kind(solid, cell, survey.kinds.at(cell)) }
   }
