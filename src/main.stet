@@ -5,6 +5,7 @@ import file_details
 import io
 import system
 import ./design { Design, DesignError }
+import ./drawn { DrawnField }
 import ./model { Model }
 import ./render { render }
 import ./report
@@ -67,8 +68,10 @@ fn publish(plan: Design, options: Options) {
   claim before io.write_stdout(printed) { printed == report.text(report.lines(Study(plan))) }
   claim if succeeds { io.write_stdout returned _ }
   claim never uses Stdout except [io.write_stdout, save]
-  claim before sheet(shown, _, _) { identical(shown, Study(plan)) }
+  claim before sheet(shown, _, _, _) { identical(shown, Study(plan)) }
+  claim before sheet(_, shown, _, _) { identical(shown, DrawnField.of(Study(plan))) }
   claim before report.route_table(listed) { identical(listed, Study(plan)) }
+  claim before render(shown, _, _, _) { identical(shown, DrawnField.of(Study(plan))) }
   claim before render(_, shown, _, _) { identical(shown, Study(plan).survey) }
   claim before Model.of(modeled) { identical(modeled, Study(plan)) }
 
@@ -79,15 +82,18 @@ fn publish(plan: Design, options: Options) {
     save(file.path(), edit saved, add => add(report.route_table(study)))
   }
 
-  view = View { cut: options.cut, turn: options.turn, tilt: options.tilt }
-  if options.svg is some(file) {
-    page = sheet(study, view, options.size)
-    save(file.path(), edit saved, add => add(page))
-  }
+  if options.svg is not none or options.ppm is not none {
+    field = DrawnField.of(study)
+    view = View { cut: options.cut, turn: options.turn, tilt: options.tilt }
+    if options.svg is some(file) {
+      page = sheet(study, field, view, options.size)
+      save(file.path(), edit saved, add => add(page))
+    }
 
-  if options.ppm is some(file) {
-    picture = render(study.field_to_draw(), study.survey, view, options.size)
-    save(file.path(), edit saved, add => add(picture.ppm()))
+    if options.ppm is some(file) {
+      picture = render(field, study.survey, view, options.size)
+      save(file.path(), edit saved, add => add(picture.ppm()))
+    }
   }
 
   if options.stl is some(file) {

@@ -1,7 +1,8 @@
 // Paints a lit view of the solid.
 import shading { Rgb, Vec2, Vec3, black, mix, rgb, smoothstep, vec2, vec3 }
 import ./air { Kind }
-import ./grid { Cell, Volume }
+import ./drawn { DrawnField }
+import ./grid { Cell }
 import ./highlights { Mark, XRay, marks_within, paint_marks }
 import ./image { Image }
 import ./palette { Paint }
@@ -21,13 +22,14 @@ const floor_color = rgb(0.022, 0.065, 0.105)
 // The height of the floor, which is the underside of the first layer of cells that can be solid.
 const floor_height: F32 = 0.5
 
-pub fn render(field: Volume<F32>, survey: Survey, view: View, pixels: Size) -> Image {
-  camera = framed(Camera(view, field.grid, survey.route.map(route => route.doorway_cell())), survey)
-  scene = Scene { field, camera }
+pub fn render(field: DrawnField, survey: Survey, view: View, pixels: Size) -> Image {
+  grid = field.distances.grid
+  camera = framed(Camera(view, grid, survey.route.map(route => route.doorway_cell())), survey)
+  scene = Scene { field: field.distances, camera }
   marks = highlights.marks(camera, survey)
   x_rays = [
-    XRay(camera, field.grid, :sealed, cell => survey.kinds.at(cell) == :sealed),
-    XRay(camera, field.grid, :loose, cell => survey.is_loose.at(cell)),
+    XRay(camera, grid, :sealed, cell => survey.kinds.at(cell) == :sealed),
+    XRay(camera, grid, :loose, cell => survey.is_loose.at(cell)),
   ]
 
   Image.from_rows(pixels, pixels, y => paint_row(scene, survey, x_rays, marks, pixels, y))

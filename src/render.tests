@@ -1,4 +1,5 @@
-import ./grid { Grid }
+import ./drawn { field_of_cubes }
+import ./grid { Grid, Volume }
 import ./helpers { border_of }
 import ./view { Cut }
 
@@ -11,9 +12,8 @@ data Shot { image: Image, camera: Camera }
 fn shoot(solid: Volume<Bool>, view: View, pixels: Size) -> Shot {
   survey = Survey(solid, border_of(solid.grid), :z)
   doorway = survey.route.map(route => route.doorway_cell())
-  field = Volume.filled_by(solid.grid, cell => F32(if solid.at(cell) { -0.5 } else { 0.5 }))
   Shot {
-    image: render(field, survey, view, pixels),
+    image: render(field_of_cubes(solid), survey, view, pixels),
     camera: framed(Camera(view, solid.grid, doorway), survey),
   }
 }

@@ -3,6 +3,7 @@ import codec
 import markup
 import shading { Vec2, vec2 }
 import ./clearance { diameter_in_cells }
+import ./drawn { DrawnField }
 import ./grid { Axis }
 import ./highlights { smoothed }
 import ./image { Image }
@@ -31,12 +32,11 @@ const line_height = 21
 const ball_panel = Panel { x: 808.0, y: 444.0, width: 384.0, height: 312.0 }
 
 // `pixels` is the width of the main view's image. The layout is the same whatever it is.
-pub fn sheet(study: Study, view: View, pixels: Size) -> Text {
+pub fn sheet(study: Study, field: DrawnField, view: View, pixels: Size) -> Text {
   sample = study.sample
   survey = study.survey
   lines = report.lines(study)
   height = max(report_top + line_height * lines.size + 10, 1056)
-  field = study.field_to_draw()
   main = render(field, survey, view, pixels)
   other_view = View { ..view, cut: if view.cut == :off { :wedge } else { :off } }
   other = render(field, survey, other_view, pixels.ceil_div(2))

@@ -6,6 +6,10 @@ fn lattice_study(axis: Axis) -> Study {
   Study(parse("shape box 14 12 10\ncell 1\nsurface gyroid 13\nwall 2\nthrough {axis.name}"))
 }
 
+fn sheet_of(study: Study, view: View, pixels: Size) -> Text {
+  sheet(study, DrawnField.of(study), view, pixels)
+}
+
 // The x, y and radius of each green circle, apart from the legend's.
 fn green_circles(svg: Str) -> List<List<F64>> {
   svg.lines()
@@ -25,7 +29,7 @@ test "the slice and the chart both mark the doorway" {
   expect 0 < route.doorway < route.cells.size - 1
   expect Section(study.survey, axis).through == doorway
 
-  [in_slice, on_chart] = green_circles(sheet(study, View {}, 2)) else panic("each has a circle")
+  [in_slice, on_chart] = green_circles(sheet_of(study, View {}, 2)) else panic("each has a circle")
   (column, columns) = if axis == :y { (doorway.y, 14) } else { (doorway.x, 16) }
   zoom = min(352.0 / F64(columns), 296.0 / 12.0)
   expect agree_to_a_hundredth(in_slice, [
@@ -41,19 +45,19 @@ test "the slice and the chart both mark the doorway" {
 test "the large picture is the view that was asked for, and the small one is uncut" {
   study = lattice_study(:z)
   view = View { cut: :half, turn: 40.0, tilt: 10.0 }
-  svg = sheet(study, view, 12)
-  large = render(study.sample.field, study.survey, view, 12)
-  small = render(study.sample.field, study.survey, View { ..view, cut: :off }, 6)
+  svg = sheet_of(study, view, 12)
+  large = render(DrawnField.of(study), study.survey, view, 12)
+  small = render(DrawnField.of(study), study.survey, View { ..view, cut: :off }, 6)
   expect svg.contains(picture(large, main_panel).text())
   expect svg.contains(picture(small, other_panel).text())
 }
 
 test "neither picture shows a wall of 0" {
   study = Study(parse("shape box 9 9 9\ncell 1\nsurface gyroid 7\nwall 3 0 0 along z"))
-  svg = sheet(study, View {}, 24)
+  svg = sheet_of(study, View {}, 24)
   (cut, pixels, panel) = each((Cut.wedge, 24, main_panel), (Cut.off, 12, other_panel))
   expect svg.contains(
-    picture(render(study.field_to_draw(), study.survey, View { cut }, pixels), panel).text()
+    picture(render(DrawnField.of(study), study.survey, View { cut }, pixels), panel).text()
   )
 }
 
@@ -79,7 +83,7 @@ fn disc_bounds(svg: Str) -> [F64; 4] {
 
 test "the ball in a wide tube stays off the slice's key" {
   study = Study(parse("shape cylinder 40 40\nsurface gyroid 15\nwall 20\nhollow 3\ncell 1"))
-  expect disc_bounds(sheet(study, View {}, 2))[3] < 766.0
+  expect disc_bounds(sheet_of(study, View {}, 2))[3] < 766.0
 }
 
 type BoxSide = Int where 3 <= it <= 24
@@ -97,7 +101,7 @@ test "any ball shows at its true size all over the map, and touches no label or 
   study =
     Study(parse("shape box {breadth} {breadth} {height}\ncell 1\nsurface gyroid 4\n{lattice}"))
   route = study.survey.route else panic("nothing is in the way")
-  svg = sheet(study, View {}, 2)
+  svg = sheet_of(study, View {}, 2)
   [left, top, right, bottom] = disc_bounds(svg)
   expect 800.0 < left and right <= 1200.0 and 400.0 < top and bottom < 800.0
 

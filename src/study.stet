@@ -2,11 +2,9 @@
 import ./clean {
   Cleaned, clean, has_no_whiskers, is_cleaning, lists_no_small_pockets, lists_no_small_pieces,
 }
-import ./clearance { diameter_in_cells }
 import ./design { Design }
-import ./grid { Cell, Volume, is_same_volume }
+import ./grid { Cell, is_same_volume }
 import ./groups { Group, are_joined }
-import ./lattice { may_give_out }
 import ./limits { Limits }
 import ./sample { Sample }
 import ./survey { Survey, heeds_bands }
@@ -84,19 +82,6 @@ pub fn Study.new(design: Design) -> Study {
   proof lists_no_small_pieces(solid, Limits(design).piece, survey)
   proof lists_no_small_pockets(solid, Limits(design).pocket, survey)
   Study { design, sample, dropped, trimmed, filled, survey }
-}
-
-// The distances that a picture's rays and its soft light go by. If the lattice gives out, the
-// formulas can't say how far the print is. So then they're held to the clearance, give or take the
-// one cell by which the smooth surface can differ from the cubes.
-pub fn Study.field_to_draw(self) -> Volume<F32> {
-  field = @sample.field
-  if not may_give_out(@design) { return field }
-  Volume.filled_by(field.grid, cell => {
-    sampled = field.at(cell)
-    to_cubes = F32(diameter_in_cells(@survey.clearance.at(cell)) / 2.0)
-    if sampled < 0.0 { sampled } else { sampled.clamp(to_cubes - 1.0, to_cubes + 1.0) }
-  })
 }
 
 // Returns what was dropped, what was trimmed and what was filled.

@@ -2,7 +2,6 @@
 import ./clearance
 import ./design { parse }
 import ./grid { Axis, Volume }
-import ./helpers { all_cells }
 import ./route
 
 type Width = Int where 5 <= it <= 9
@@ -49,29 +48,4 @@ test "nothing passes a floor or a lid from bottom to top" (print: Print) {
   closed = each(Print { ..print, base: thickness }, Print { ..print, base: 0, rim: thickness })
   study = closed.study(:z)
   if closed.base > 0 or study.design.hollow is none { expect study.survey.route is none }
-}
-
-type FeatureSize = Int where 2 <= it <= 16
-
-test "where a lattice gives out, the light meets only the print's own cells" (
-  period: FeatureSize,
-  reach: FeatureSize,
-) {
-  lack = each(
-    "\nwall 2\nwall 0 near 0 -4 0 within {reach}",
-    "\nwall 0\nwall 2 near 0 -4 0 within {reach}",
-    "\nwall 2 0 0 along x\ndrop loose",
-    "weight 1 0 0 along z\nwall 2",
-  )
-
-  study = Study(parse("shape box 9 8 10\ncell 1\nbase 1\nsurface gyroid {period} {lack}"))
-  field = study.field_to_draw()
-  for cell in all_cells(field.grid) {
-    to_print = F32(study.survey.clearance.at(cell)).sqrt() / 2.0
-    expect if to_print == 0.0 {
-      field.at(cell) < 0.0
-    } else {
-      max(to_print - 1.01, 0.0) <= field.at(cell) <= to_print + 1.01
-    }
-  }
 }

@@ -1,6 +1,7 @@
 // The pictures and the model that the command saves.
 import server/scenarios { read_file, read_file_bytes, run_command, write_file }
 import ../design
+import ../drawn { DrawnField }
 import ../main { tube, with_tool }
 import ../model { Model }
 import ../render { render }
@@ -44,12 +45,14 @@ test "each cut gives a picture of its own, and the same measurements" with scena
   })
 }
 
-test "the view's options reach the picture" with scenarios {
+test "the view's options and the corrected field reach the picture" with scenarios {
+  plan = each(tube, "shape box 9 9 9\ncell 1\nsurface gyroid 7\nwall 3 0 0 along z")
   with_tool(() => {
-    expect run_command("tube --ppm view.ppm --size 8 --cut half --turn 50 --tilt 40").exit_code == 0
-    study = Study(design.parse(tube))
+    write_file("design", plan)
+    expect run_command("design --ppm ppm --size 8 --cut half --turn 50 --tilt 40").exit_code == 0
+    study = Study(design.parse(plan))
     view = View { cut: :half, turn: 50.0, tilt: 40.0 }
-    expect read_file_bytes("view.ppm") == render(study.sample.field, study.survey, view, 8).ppm()
+    expect read_file_bytes("ppm") == render(DrawnField.of(study), study.survey, view, 8).ppm()
   })
 }
 
