@@ -19,6 +19,10 @@ pub data Cleaned {
   filled: List<Group>,
 }
 
+pub fn Cleaned.is_unchanged(self) -> Bool {
+  @dropped.is_empty() and @trimmed.is_empty() and @filled.is_empty()
+}
+
 // The cells that are solid after one pass of dropping, trimming or filling, and the groups of cells
 // that it changed.
 data Pass { solid: Volume<Bool>, changed: List<Group> }
@@ -217,6 +221,10 @@ pub spec fn has_no_small_pockets(solid: Volume<Bool>, least: Int) -> Bool {
 // Filling comes last, so it sees the pockets as they are without what's dropped or trimmed.
 pub fn clean(solid: Volume<Bool>, limits: Limits) -> Cleaned {
   claim is_cleaning(solid, limits, result)
+  claim if result.is_unchanged() { identical(result.solid, solid) } by {
+    is_same_volume(result.solid, solid)
+  }
+
   claim has_no_small_pieces(result.solid, limits.piece)
   claim has_no_whiskers(result.solid, limits.whisker)
   claim has_no_small_pockets(result.solid, limits.pocket)

@@ -1,5 +1,5 @@
 import ./design { parse }
-import ./helpers { all_cells }
+import ./helpers { Noise, all_cells }
 
 // A field that shows these cells as plain cubes, for the tests of pictures that have no design.
 pub fn field_of_cubes(solid: Volume<Bool>) -> DrawnField {
@@ -30,4 +30,16 @@ test "where a lattice gives out, the light meets only the print's own cells" (
       max(to_print - 1.01, 0.0) <= field.at(cell) <= to_print + 1.01
     }
   }
+}
+
+test "a sample that's reshaped has just the new cells solid" (noise: Noise) {
+  solid = noise.solid()
+  sample = Sample {
+    ..Sample(parse("shape box 1 1 1\nsurface gyroid 9\nwall 9\ncell 1")),
+    field: Volume.filled_by(solid.grid, cell => F32(cell.x + cell.y - 4) / 3.0),
+    outside: Volume.filled(solid.grid, false),
+  }
+
+  field = reshaped(sample, solid, clearance.measure(solid))
+  expect Sample { ..sample, field }.solid() == solid
 }

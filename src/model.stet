@@ -23,7 +23,7 @@ const margin = 4
 pub type Model { solid: Volume<Bool>, steps: Volume<[u8; 3]>, scale: Scale, extent: Point }
 
 pub fn Model.of(study: Study) -> Model {
-  Model(study.sample.solid(), study.sample.scale, study.design.shape.extent(), point => {
+  Model(study.cleaned.solid, study.sample.scale, study.design.shape.extent(), point => {
     study.sample.smooth.distance(point) < 0.0
   })
 }

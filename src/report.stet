@@ -34,15 +34,23 @@ pub spec fn count_of(survey: Survey, kind: Kind) -> Int {
 
 pub fn lines(study: Study) -> List<Line> {
   claim if study.design.drop is not none {
-    has_entry(result, "Dropped", describe_groups(study.sample.scale, study.dropped, "piece"))
+    has_entry(
+      result,
+      "Dropped",
+      describe_groups(study.sample.scale, study.cleaned.dropped, "piece"),
+    )
   }
 
   claim if study.design.trim is not none {
-    has_entry(result, "Trimmed", describe_groups(study.sample.scale, study.trimmed, "whisker"))
+    has_entry(
+      result,
+      "Trimmed",
+      describe_groups(study.sample.scale, study.cleaned.trimmed, "whisker"),
+    )
   }
 
   claim if study.design.fill is not none {
-    has_entry(result, "Filled", describe_groups(study.sample.scale, study.filled, "pocket"))
+    has_entry(result, "Filled", describe_groups(study.sample.scale, study.cleaned.filled, "pocket"))
   }
 
   claim has_entry(result, "Solid", [study.sample.scale.amount(count_of(study.survey, :solid))])
@@ -71,15 +79,15 @@ pub fn lines(study: Study) -> List<Line> {
     "{grid.width} x {grid.depth} x {grid.height} cells of {scale.cell.round_to(6)} mm",
   ])
   if study.design.drop is not none {
-    add(edit report, "Dropped", describe_groups(scale, study.dropped, "piece"))
+    add(edit report, "Dropped", describe_groups(scale, study.cleaned.dropped, "piece"))
   }
 
   if study.design.trim is not none {
-    add(edit report, "Trimmed", describe_groups(scale, study.trimmed, "whisker"))
+    add(edit report, "Trimmed", describe_groups(scale, study.cleaned.trimmed, "whisker"))
   }
 
   if study.design.fill is not none {
-    add(edit report, "Filled", describe_groups(scale, study.filled, "pocket"))
+    add(edit report, "Filled", describe_groups(scale, study.cleaned.filled, "pocket"))
   }
 
   add(edit report, "Solid", [scale.amount(survey.kinds.count(kind => kind == :solid))])

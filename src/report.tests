@@ -42,7 +42,7 @@ fn listing(groups: [List<Cell>], noun: Str) -> Text {
 // Checks all that's before the caution, and the CSV. It takes the balls, the route and what limits
 // it from the survey.
 fn expect_true_report(study: Study) {
-  solid = study.sample.solid()
+  solid = study.cleaned.solid
   filled = cells_in(solid)
   sealed = sealed_cells(solid)
   var expected = """

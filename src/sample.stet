@@ -1,8 +1,7 @@
 // Samples a design's solid at the middle of each cell of a grid.
 import vectors { vec3 }
-import ./clearance { BallSize, diameter_in_cells }
 import ./design { Design, DesignError }
-import ./grid { Cell, Grid, Side, Volume, is_same_volume, max_cells, max_side }
+import ./grid { Cell, Grid, Side, Volume, max_cells, max_side }
 import ./scale { Scale }
 import ./shape { Point }
 import ./smooth { SmoothSolid }
@@ -19,46 +18,15 @@ pub data Sample {
   bands: Set<Int>,
 }
 
+// Whether a field is negative at just these cells.
+pub spec fn is_field_of(field: Volume<F32>, solid: Volume<Bool>) -> Bool {
+  field.grid == solid.grid and every cell: Cell {
+    if solid.grid.has(cell) { (field.at(cell) < 0.0) == solid.at(cell) }
+  }
+}
+
 pub fn Sample.solid(self) -> Volume<Bool> {
   Volume.filled_by(@field.grid, cell => @field.at(cell) < 0.0)
-}
-
-// Makes just these cells solid. The field forgets the surfaces that are gone, or they would still
-// cast shadows and leave marks on a cut.
-pub fn Sample.reshape(edit self, solid: Volume<Bool>) {
-  require solid.grid == @field.grid
-  claim identical(self, Sample { ..old self, field: @field })
-  claim identical(@solid(), solid)
-
-  before = across_surface(@solid())
-  after = across_surface(solid)
-  @field = Volume.filled_by(solid.grid, cell => {
-    sampled = @field.at(cell)
-    if solid.at(cell) == (sampled < 0.0) and after.at(cell) <= before.at(cell) { return sampled }
-    deepened(sampled, solid.at(cell), after.at(cell))
-  })
-
-  proof is_same_volume(@solid(), solid)
-}
-
-// A cell's field, moved at least a ball's radius into the solid or into the air.
-fn deepened(sampled: F32, is_solid: Bool, ball: BallSize) -> F32 {
-  require ball >= 1
-  claim (result < 0.0) == is_solid
-
-  radius = F32(diameter_in_cells(ball) / 2.0)
-  if is_solid { sampled.min_ignoring_nan(-radius) } else { sampled.max_ignoring_nan(radius) }
-}
-
-// The largest ball at each cell that's all in the air, or all in the solid.
-fn across_surface(solid: Volume<Bool>) -> Volume<BallSize> {
-  claim result.grid == solid.grid and every cell: Cell {
-    if solid.grid.has(cell) { result.at(cell) >= 1 }
-  }
-
-  in_air = clearance.measure(solid)
-  in_solid = clearance.measure(Volume.filled_by(solid.grid, cell => not solid.at(cell)))
-  Volume.filled_by(solid.grid, cell => max(in_air.at(cell), in_solid.at(cell)))
 }
 
 pub fn Sample.new(design: Design) -> Sample {

@@ -1,6 +1,6 @@
 import ./design { parse }
 import ./grid { Axis }
-import ./helpers { Noise, ShapeSize, ThinHundredths, all_cells, cells_in }
+import ./helpers { ShapeSize, ThinHundredths, all_cells, cells_in }
 import ./study { Study }
 import ./surface { Surface }
 
@@ -216,16 +216,4 @@ test "a hollow vase keeps its mouth, however steeply it flares" {
 
   // From a cell next to the axis, the nearest cube of the mouth is 1.5 cells along and 0.5 across.
   expect study.survey.route?.ball == 3 * 3 + 1
-}
-
-test "a sample that's reshaped has just the new cells solid" (noise: Noise) {
-  solid = noise.solid()
-  var sample = Sample {
-    ..Sample(parse("shape box 1 1 1" + filled)),
-    field: Volume.filled_by(solid.grid, cell => F32(cell.x + cell.y - 4) / 3.0),
-    outside: Volume.filled(solid.grid, false),
-  }
-
-  sample.reshape(solid)
-  expect sample.solid() == solid
 }

@@ -1,41 +1,35 @@
 // A design, with all that's measured of it. The report and the pictures only read one of these.
 import ./clean {
-  Cleaned, clean, has_no_whiskers, is_cleaning, lists_no_small_pockets, lists_no_small_pieces,
+  Cleaned, clean, has_no_whiskers, is_cleaning, lists_no_small_pieces, lists_no_small_pockets,
 }
 import ./design { Design }
-import ./grid { Cell, is_same_volume }
-import ./groups { Group, are_joined }
+import ./grid { Cell }
+import ./groups { are_joined }
 import ./limits { Limits }
-import ./sample { Sample }
+import ./sample { Sample, is_field_of }
 import ./survey { Survey, heeds_bands }
 
 pub type Study {
   pub readonly design: Design,
-  pub readonly sample: Sample,  // of the cleaned print
-  pub readonly dropped: List<Group>,
-  pub readonly trimmed: List<Group>,
-  pub readonly filled: List<Group>,
-  pub readonly survey: Survey,
+  pub readonly sample: Sample,    // before cleaning
+  pub readonly cleaned: Cleaned,  // the print
+  pub readonly survey: Survey,    // of the print
 }
+  claim if @cleaned.is_unchanged() { is_field_of(@sample.field, @cleaned.solid) }
 
 pub fn Study.new(design: Design) -> Study {
   claim if succeeds {
     identical(result.design, design)
       and identical(
         result.survey,
-        Survey(result.sample.solid(), result.sample.outside, design.through, result.sample.bands),
+        Survey(result.cleaned.solid, result.sample.outside, design.through, result.sample.bands),
       )
   }
 
   // Cleaning changes just the cells of the pieces, the whiskers and the pockets that it lists.
   claim if succeeds {
-    identical(result.sample, Sample { ..Sample(design), field: result.sample.field })
-      and is_cleaning(Sample(design).solid(), Limits(design), Cleaned {
-        solid: result.sample.solid(),
-        dropped: result.dropped,
-        trimmed: result.trimmed,
-        filled: result.filled,
-      })
+    identical(result.sample, Sample(design))
+      and is_cleaning(Sample(design).solid(), Limits(design), result.cleaned)
   }
 
   // Nothing is left that the design asks to be rid of.
@@ -45,15 +39,15 @@ pub fn Study.new(design: Design) -> Study {
   }
 
   claim if succeeds {
-    has_no_whiskers(result.sample.solid(), Limits(design).whisker)
+    has_no_whiskers(result.cleaned.solid, Limits(design).whisker)
   }
 
   // With no limit on the whiskers, nothing hangs by an edge or a corner.
   claim if succeeds and design.trim is some(:all) {
     every a: Cell {
       every b: Cell {
-        if are_joined(result.sample.solid(), :corner, a, b) {
-          are_joined(result.sample.solid(), :face, a, b)
+        if are_joined(result.cleaned.solid, :corner, a, b) {
+          are_joined(result.cleaned.solid, :face, a, b)
         }
       }
     }
@@ -63,46 +57,20 @@ pub fn Study.new(design: Design) -> Study {
   claim if succeeds and design.fill is some(:all) { result.survey.pockets.is_empty() }
 
   claim if succeeds and design.drop is none and design.trim is none and design.fill is none {
-    identical(result.sample, Sample(design))
+    result.cleaned.is_unchanged() and identical(result.cleaned.solid, Sample(design).solid())
   }
 
   claim if succeeds and design.through == :z {
     heeds_bands(
-      result.sample.solid(),
-      result.sample.outside,
-      result.sample.bands,
-      result.survey.route,
+      result.cleaned.solid, result.sample.outside, result.sample.bands, result.survey.route,
     )
   }
 
-  var sample = Sample(design)
-  (dropped, trimmed, filled) = clean_sample(edit sample, design)
-  solid = sample.solid()
-  survey = Survey(solid, sample.outside, design.through, sample.bands)
-  proof lists_no_small_pieces(solid, Limits(design).piece, survey)
-  proof lists_no_small_pockets(solid, Limits(design).pocket, survey)
-  Study { design, sample, dropped, trimmed, filled, survey }
-}
-
-// Returns what was dropped, what was trimmed and what was filled.
-fn clean_sample(edit sample: Sample, design: Design) -> (List<Group>, List<Group>, List<Group>) {
-  claim identical(sample, Sample { ..old sample, field: sample.field })
-  claim if design.drop is none and design.trim is none and design.fill is none {
-    identical(sample, old sample)
-  }
-
-  claim identical(
-    Cleaned { solid: sample.solid(), dropped: result.0, trimmed: result.1, filled: result.2 },
-    clean((old sample).solid(), Limits(design)),
-  )
-
-  spec sampled = sample.solid()
-  Cleaned { solid, dropped, trimmed, filled } = clean(sample.solid(), Limits(design))
-  if dropped.is_empty() and trimmed.is_empty() and filled.is_empty() {
-    proof is_same_volume(sampled, solid)
-  } else {
-    sample.reshape(solid)
-  }
-
-  (dropped, trimmed, filled)
+  sample = Sample(design)
+  limits = Limits(design)
+  cleaned = clean(sample.solid(), limits)
+  survey = Survey(cleaned.solid, sample.outside, design.through, sample.bands)
+  proof lists_no_small_pieces(cleaned.solid, limits.piece, survey)
+  proof lists_no_small_pockets(cleaned.solid, limits.pocket, survey)
+  Study { design, sample, cleaned, survey }
 }

@@ -32,7 +32,7 @@ test "the route is the widest that keeps inside at the base and the rim, but onl
 ) {
   axis = each(Axis.all)
   study = print.study(axis)
-  solid = study.sample.solid()
+  solid = study.cleaned.solid
   side = solid.grid.side(axis)
   blocked = Volume.filled_by(solid.grid, cell => {
     is_near_end = 10 * min(cell.along(axis), side - 1 - cell.along(axis)) < side

@@ -145,7 +145,7 @@ test "the model is of the whole cleaned print, whatever the view" with scenarios
       "shape box 7 7 8\nsurface gyroid 5\nwall 2.2 0 0 along z\nbase 2\nrim 1\ncell 1\ndrop loose"
     write_file("design", plan)
     study = Study(design.parse(plan))
-    expect not study.dropped.is_empty()
+    expect not study.cleaned.dropped.is_empty()
     var expected = List<u8>()
     stl.write(Model.of(study), piece => expected.extend(piece))
 
