@@ -1,27 +1,55 @@
 # Through the Glass Sponge
 
-Samples a spongelike lattice into cells, and finds its sealed pockets, its loose pieces and the
-largest ball that can travel through it. Then it draws the lattice cut open, with those highlighted.
-It can also clean them away, trim whiskers that hang by a corner, and save a model to print.
+This is a command for someone who designs 3D-printed lamps and aquarium shelters out of spongelike
+lattices, and wants to check a design before printing it. You describe an outer shape and the
+repeating surfaces that fill it, in a few lines of text. The command divides that into small cubic
+cells, and finds the largest ball that can travel through it, the pockets that are sealed inside it
+and the pieces that would fall off. It can also draw the lattice cut open, clean those flaws away
+and save a model to print.
+
+## Checking a design
+Here is the whole design of a lamp, from examples/lamp.sponge:
+
+    # A table lamp. Its gyroid twists as it rises, and thins to let more light out at the top.
+    shape vase 56 84 72 54 66 140
+    hollow 11
+    base 4
+    rim 2.5
+    twist 50
+    surface gyroid 19
+    wall 2.8 1.4 along z
+    cell 0.6
+    through x
+
+Build the command, and run it on that design:
 
     stet build -o tmp/sponge
-    tmp/sponge examples/lamp.sponge --svg tmp/lamp.svg
-    tmp/sponge examples/flawed.sponge --ppm tmp/flawed.ppm --cut half --size 1200
-    tmp/sponge examples/shelter.sponge --route tmp/route.csv
-    tmp/sponge examples/lamp.sponge --stl tmp/lamp.stl
+    tmp/sponge examples/lamp.sponge --svg tmp/lamp.svg --stl tmp/lamp.stl
 
-The first of these prints:
+In a few seconds, it saves a sheet of pictures and a model, and prints this report:
 
     Grid     142 x 142 x 235 cells of 0.6 mm
-    Solid    108.80 cm³ in 503,695 cells
-    Open     4,234,845 empty cells
+    Solid    107.55 cm³ in 497,931 cells
+    Open     4,240,609 empty cells
     Sealed   no pockets
     Loose    no pieces
     Chamber  the largest holds a ball of 59.91 mm, at (-0.30, -0.30, 37.60)
     Route    a ball of 4.60 mm passes from left to right, by way of 264 cells
              the narrowest doorway is at (-27.90, -20.70, 46.60)
 
-| Option | |
+An empty cell is open if air can reach it from outside, and is otherwise in a sealed pocket. The
+largest solid piece is the body of the print, and any other piece is loose. The lamp has neither
+flaw. Its largest chamber holds a ball of 59.91 mm, but the largest ball that the command can get in
+at one side and out at the other is 4.60 mm across. The doorway is the place that stops a larger
+one. A ball's diameter is always rounded down.
+
+There are two more examples. The first has pockets and loose pieces, and the second is a shelter.
+
+    tmp/sponge examples/flawed.sponge --ppm tmp/flawed.ppm --cut half --size 1200
+    tmp/sponge examples/shelter.sponge --route tmp/route.csv
+
+## Options
+| Option | Meaning |
 |-|-|
 | `--svg FILE` | A sheet with a cutaway, the whole object, a map and a chart of clearance, and the report |
 | `--ppm FILE` | The lit view alone |
@@ -32,9 +60,10 @@ The first of these prints:
 | `--size PIXELS` | The view's width and height, 800 by default |
 
 The route is gold, the ball in its narrowest doorway green, sealed pockets violet and loose pieces
-red. They all show faintly through whatever hides them. A mistake in the design exits with 1, and
-any other error with 2. That includes an output that would replace the design or another output, or
-that's a link to nothing.
+red. They all show faintly through whatever hides them.
+
+A mistake in the design exits with 1, and other errors with 2. Those include an output that would
+replace the design or another output, or that's a link to nothing.
 
 ## Writing a design
 A design is a text file. It needs a `shape`, a `surface` and a `wall`, and `#` starts a comment.
@@ -56,40 +85,8 @@ Lengths are in millimeters. The shape stands on the origin, with x to the right,
 | `trim whiskers` or `trim whiskers under 2` | Remove every whisker, which hangs on only by edges or corners of cells, or those of less than 2 mm³ |
 | `fill sealed` or `fill sealed under 5` | Make every sealed pocket solid, or those of less than 5 mm³ |
 
-A ramp's values are spread evenly along `x`, `y`, `z` or `radius`, and joined smoothly. Where
-the weights are all 0, there's no lattice. A layer of cells whose middle is exactly there is empty,
-so `weight 1 0 1` can part the print in two.
-
-A cell whose middle is exactly at the top of the base, at the bottom of the rim or at a box's
-`hollow` depth isn't in that base, rim or shell. That goes by the numbers as they're written.
-
-So that it can't just go around, the ball has to stay inside the outer shape, except in the first
-and last tenth of its way. Along z, it also has to stay inside in each layer of cells whose middle
-is within the height of the base or the rim. So a floor or a lid stops it, and it passes an open rim
-only through the mouth. Its middle always stays on the grid, which goes a cell beyond the shape. The
-report says when the outer shape or the grid's edge limits the ball. Cells count as whole cubes, so
-expect the ball to come out up to three cells smaller than the smooth surface would allow.
-
-A wall's thickness is estimated, and the report describes the cells as they were sampled. The error
-is small for a thin wall, and grows with its share of the period. `gyroid 20` stays within about a
-tenth up to `wall 8`. `primitive 20` is about a tenth too thick with `wall 4`, over a quarter with
-`wall 6`, and about double with `wall 8`, which seals necks that ought to be open. A blend can also
-get bubbles of a few cells inside a wall, as both pockets of examples/shelter.sponge are.
-
-So the report ends with a caution if any thickness that's written in a `wall` line, a ramp's or a
-`near`'s too, is more than a quarter of the shortest period and less than half of the longest. Every
-`surface` line counts, whatever its weight, since even a little of a fine surface swells the walls:
-`gyroid 40` with `fischer_koch 5 weight 0.2` and `wall 4` is 92% solid, where true walls would make
-about 45%. The rule only reads those numbers, and measures nothing, so it has limits:
-- It can warn of a wall that's sound, such as `gyroid 20` with `wall 6`, or of a surface or a `near`
-  that has no effect on the print.
-- A thinner wall can swell with no caution. `wall 5` seals the passages of `neovius 20`, and makes a
-  solid block of `fischer_koch 20`. A twist shortens the waves too, and isn't counted.
-- A wall of half the longest period or more fills the space, and is taken to be meant to. The
-  thicknesses that a ramp or a `near` only passes through aren't counted.
-
-The examples take a few seconds. 65 million cells take a minute or two on four cores, and 1.3 GB.
-Cleaning about doubles the time, and so does saving a model.
+A ramp is several values and a direction. The values are spread evenly along `x`, `y`, `z` or
+`radius`, and joined smoothly. Where the weights are all 0, there's no lattice.
 
 ## Cleaning and printing
 Dropping comes first, whatever the order of the lines, then trimming, and filling sees the pockets
@@ -114,11 +111,68 @@ beveled by up to a cell, and where two cells share only a corner, the neck betwe
 too thin to print. `trim whiskers` removes what hangs only by such necks. The lamp's model is 45 MB,
 and cells of half the size make it four times that.
 
+## Known limits
+- A real ball can be larger than the reported one, so the report doesn't show that a fish is kept
+  out. Cells count as whole cubes, so expect the ball to come out up to three cells too small. A
+  square bore of 4 mm gets a ball of 3.00 mm with `cell 1`.
+- A ball can go around a floor that's made by `wall`, in the first or last tenth of its way. A floor
+  that's made by `base` stops it.
+- Thick walls can come out much too thick, and seal passages. The report's caution about that can
+  miss, and can be a false alarm. "Thick walls" below has examples.
+- Where one surface fades out over a much fainter one, the walls are the blend's own, and may narrow
+  the passages.
+- A tiny flaw can be listed as 0.00 mm³.
+- `--cut top` can cut away nearly everything, and the lit views can crop a very large ball.
+- `--route out > out` loses the printed report.
+- Running out of memory doesn't exit with 2, but with 102, unless the system kills the run first.
+  A run needs 20 to 25 bytes a cell. With `cell 0.25`, the lamp has 65 million cells, and takes
+  1.3 GB and about a minute on four cores. Cleaning it and saving every output takes 1.6 GB, and
+  about half a minute more.
+
+## Finer points
+### Where the ball may go
+So that it can't just go around, the ball has to stay inside the outer shape, except in the first
+and last tenth of its way. Along z, it also has to stay inside in each layer of cells that's in the
+base or the rim. So a base or a lid stops it, and it passes an open rim only through the mouth. Its
+middle always stays on the grid, which goes a cell beyond the shape. The report says when the outer
+shape or the grid's edge limits the ball.
+
+### Ties
+A cell is judged by its middle. One whose middle is exactly at the top of the base, at the bottom of
+the rim or at a box's `hollow` depth isn't in that base, rim or shell. That goes by the numbers as
+they're written, with the default cell too. A layer whose middle is exactly where the weights are
+all 0 is empty, so `weight 1 0 1 along z` can part the print in two.
+
+### Thick walls
+A wall's thickness is estimated from its formula's value and slope, and the report describes the
+cells as they were sampled. The error is small for a thin wall, and grows with its share of the
+period. `gyroid 20` stays within about a tenth up to `wall 8`. `primitive 20` is about a tenth too
+thick with `wall 4`, and over a quarter with `wall 6`. With `wall 8` it's about double or more,
+which seals necks that ought to be open. A blend can also get pockets of a few cells inside a wall,
+as both pockets of examples/shelter.sponge are.
+
+So the report ends with a caution if any thickness that's written in a `wall` line, a ramp's or a
+`near`'s too, is more than a quarter of the shortest period and less than half of the longest. Every
+`surface` line counts, whatever its weight, since even a little of a fine surface swells the walls:
+`gyroid 40` with `fischer_koch 5 weight 0.2` and `wall 4` is 92% solid, where true walls would make
+about 45%. The rule only reads those numbers, and measures nothing, so it can be wrong:
+- It can warn of a wall that's sound, such as `gyroid 20` with `wall 6`, or of a surface or a `near`
+  that has no effect on the print.
+- A thinner wall can swell with no caution. `wall 5` seals the passages of `neovius 20`, and makes a
+  solid block of `fischer_koch 20`. A twist shortens the waves too, and isn't counted.
+- A wall of half the longest period or more fills the space, and is taken to be meant to. The
+  thicknesses that a ramp or a `near` only passes through aren't counted.
+
 ## What's proved, and what's only tested
+In short, the measurements and the cleaning are proved right for any cells. Turning a design into
+cells, writing out the numbers, drawing the pictures and making the model are only tested.
+`stet prove` checks the proofs, and `stet test --scripts` runs the tests, among them the examples at
+the top of this page.
+
 The proofs are about the sampled cells, and not the smooth design. In all of them, a ball is centered
 on the middle of a cell, so a real ball may fit where the report's doesn't.
 
-Proved of the ball:
+This is proved of the ball:
 - Each cell's clearance is exactly the largest ball there that overlaps no solid cell.
 - The route goes from the first layer of cells to the last, face to face, and its ball fits at every
   cell. It keeps inside the outer shape, as "Writing a design" describes.
@@ -131,9 +185,9 @@ Proved of the ball:
   cell. From there on, a larger ball can't join the route.
 - The chamber's ball is the largest that fits among the walls and inside the outer shape.
 
-Proved of pockets and loose pieces:
-- An empty cell is open if a path of empty cells leads to it from the grid's border, and is sealed
-  otherwise.
+This is proved of pockets and loose pieces:
+- An empty cell is open if a path of empty cells leads to it from the grid's border, face to face,
+  and is sealed otherwise.
 - Each sealed cell is in just one pocket, with all the sealed cells that it's joined to face to
   face. There are no pockets just when no cell is sealed.
 - Solid cells that share even a corner are in one piece. The body is the piece with the most cells,
@@ -141,7 +195,7 @@ Proved of pockets and loose pieces:
   else is.
 - Each pocket and loose piece is counted once, with its true number of cells, the largest first.
 
-Proved of cleaning:
+This is proved of cleaning:
 - It drops just the loose pieces that are under their limit, and then trims just the whiskers that
   are under theirs. If it trimmed any, it drops again. Last, it fills just the pockets that are under
   their limit. It changes no other cell, and all the measurements above are of the cleaned cells.
@@ -151,7 +205,7 @@ Proved of cleaning:
 - No loose piece, whisker or pocket under its limit is left, and none at all by a line that has no
   limit.
 
-Proved of the report:
+This is proved of the report:
 - A run that succeeds prints it, and it depends on the design's text alone, whatever the cut or the
   camera.
 - Its lines are made from the measurements above: the solid and open cells, the pockets, the loose
