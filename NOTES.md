@@ -22,54 +22,39 @@
 12. Rounding never adds a layer to a base, a rim or a box's shell.
 
 ## Other rules
-- A route "through" crosses the whole grid along one axis. The ball may be outside the outer shape
-  only in the first and last tenth of the way, and along z not at a base or a rim.
-- Air and the ball pass only between cells that share a face, and solid cells hold together if they
-  share even a corner. So a crack along an edge doesn't open a pocket, and a piece that hangs by a
-  hair isn't called loose.
-- A wall's thickness is estimated from the formula's value and slope, and the report describes the
-  cells as they were sampled, even where the estimate seals a neck or leaves a bubble in a wall.
-- A wall that fades to 0 gets no caution. The crumbs that its thin edge sheds are reported as loose.
-- The body is the solid piece with the most cells. If several tie, it's the one that reaches lowest,
-  and then the one whose lowest layer reaches farthest to the front, and then to the left.
-- A part is a set of solid cells that are joined face to face, and a whisker is any part but the
-  largest of its piece, even of a loose one. If several tie, the largest is chosen as the body is.
-- A whisker that's too large to trim, and hung only by one that was trimmed, is a loose piece.
-- `drop loose` also takes what trimming leaves loose, before the filling. Such a piece is listed in
-  order among the others, and the whiskers that it had already lost are listed under Trimmed.
-- A layer whose middle is exactly at the top of the base, or at the bottom of the rim, is in
-  neither, so the ball isn't held inside there. Nor is a layer above or below the shape.
-- A cell whose middle is exactly the `hollow` depth from a box's nearest side is hollowed out. This
-  tie and those of the base and the rim go by the numbers as written, with the default cell too.
-- If no ball passes along z, any design with a `base` or a `rim` is told to try `through x`, even if
-  that isn't what stops the ball.
-- If several doorways are as narrow, the one named is the last that a larger ball can get up to, by
-  a cell that shares at least a corner with it.
-- If the outer shape or the grid's edge limits the ball at the doorway, and not the walls alone, the
-  report says so. That's when it keeps a larger ball from a cell next to the doorway.
-- A ball's diameter is rounded down. The largest chamber is wholly inside the outer shape.
-- The report lists the three largest pockets and loose pieces, and counts the rest.
-- The report adds a caution if a wall that the design names or a hollow shell is under two cells
-  thick, a base or a rim is under one, or a wave is under eight cells long where the twist shortens
-  it most. The caution suggests a cell that would do, unless a design with that cell is refused.
-- A `wall … near` has its own thickness out to half its radius, and later ones go over earlier ones.
-- Only the ratios of the weights matter. Where they're all 0, there's no lattice, even if that's
-  only at the middle of one layer. A middle counts as at a ramp's 0 to within 1e-14 of its length.
-- A wall of half a period or more fills the space.
+Designs:
 - A design is refused if no cell is solid, if a length isn't from 0.001 to 1,000,000 mm, or if its
   grid is too large for 32-bit distances and counts: 16,384 cells on a side, or 4 billion in all.
-  Memory, at about 20 bytes a cell, usually runs out first.
-- An output that would overwrite the design or another output is refused, before anything is saved.
-  So is any output that's a link to nothing, even if it's the only one. If two names for a new
-  file differ only in case, on a disk that ignores it, the first is saved and the second refused.
-- On the sheet's map, the ball is at its true size, and is cut off just short of the title and key.
-- With no route, the CSV has only its header.
+- A `wall … near` has its own thickness out to half its radius, and later ones go over earlier ones.
+- Only the ratios of the weights matter. A middle counts as at a weight's 0 to within 1e-14 of the
+  ramp's length.
+- The report adds a caution if a written wall other than 0 or a hollow shell is under two cells
+  thick, a base or a rim is under one, or a wave is under eight cells long where the twist shortens
+  it most. The caution suggests a cell that would do, unless a design with that cell is refused.
+  So a wall that fades to 0 gets no caution for that, though its thin edge sheds loose pieces.
+
+The ball:
+- Along z, the ball is held inside at the height of a base or a rim even if that has been dropped,
+  but neither of those reaches a layer that's above or below the shape.
+- A cell is next to the doorway if they share at least a corner. The report says that the outer
+  shape or the grid's edge limits the ball when that keeps a larger one from such a cell.
+
+Cleaning:
+- Of pieces that are as large and reach as low, the body is the one whose lowest layer reaches
+  farthest to the front, and then to the left. A piece's largest part is chosen in the same way. The
+  body is chosen afresh after trimming and after filling, so if filling makes a kept piece the
+  largest, the old body is reported as loose.
 - A volume is compared with the limit of a `drop`, a `trim` or a `fill` in exact decimals, so two
   cells of 0.3 mm aren't under 0.054. Digits past a number's fifteenth may be rounded.
-- The body that's never dropped is that of the design as sampled, and after trimming, the largest
-  piece that's then left. If filling makes a kept piece larger than it, that piece is the body in
-  the report, and the old body is loose.
+- A piece that's dropped after trimming is listed in order among the others, and the whiskers that
+  it had already lost are listed under Trimmed.
 - A piece or a whisker that's taken from a pocket which is then filled is listed as dropped or
   trimmed, and its cells are counted in the filled pocket too.
-- Along z, the ball is held inside at the height of a base or a rim even if that has been dropped.
+
+Outputs:
+- Outputs that clash, or that are links to nothing, are refused before anything is saved. But if two
+  names for a new file differ only in case, on a disk that ignores it, the first is saved and the
+  second refused.
+- On the sheet's map, the ball is at its true size, and is cut off just short of the title and key.
+- With no route, the CSV has only its header.
 - A model of more triangles than an STL can count, about 4.29 billion, is refused with 2.
