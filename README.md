@@ -164,10 +164,10 @@ about 45%. The rule only reads those numbers, and measures nothing, so it can be
   thicknesses that a ramp or a `near` only passes through aren't counted.
 
 ## What's proved, and what's only tested
-In short, the measurements and the cleaning are proved right for any cells. Turning a design into
-cells, writing out the numbers, drawing the pictures and making the model are only tested.
-`stet prove` checks the proofs, and `stet test --scripts` runs the tests, among them the examples at
-the top of this page.
+In short, it's proved that the route is the widest on the grid, that every pocket and loose piece is
+found, and that cleaning changes only what it lists. Turning a design into cells, writing out the
+numbers, drawing the pictures and making the model are only tested. `stet prove` checks the proofs,
+and `stet test --scripts` runs the tests, among them the examples at the top of this page.
 
 The proofs are about the sampled cells, and not the smooth design. In all of them, a ball is centered
 on the middle of a cell, so a real ball may fit where the report's doesn't.

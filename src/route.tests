@@ -1,5 +1,4 @@
 import random
-import ./grid { Grid }
 import ./helpers { Noise, all_cells, floor_plan, joined_to, steps_apart }
 
 // Tries every size in turn, from the largest down.

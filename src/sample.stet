@@ -25,6 +25,7 @@ pub spec fn is_field_of(field: Volume<F32>, solid: Volume<Bool>) -> Bool {
   }
 }
 
+// The cells that are solid before any cleaning.
 pub fn Sample.solid(self) -> Volume<Bool> {
   Volume.filled_by(@field.grid, cell => @field.at(cell) < 0.0)
 }

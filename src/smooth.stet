@@ -1,5 +1,4 @@
-// The solid that a design describes, at any point. The cells and the model's corners both come from
-// it.
+// The solid that a design describes, at any point. It gives the cells and the model's corners.
 import ./design { Design }
 import ./grid { Grid }
 import ./lattice { wall_distance }
